@@ -1,0 +1,65 @@
+// Where all of the mud is. It can only be dredged into the barge or dumped out of it, so whatever
+// leaves one place has to turn up in another.
+import ./grid { Cell, cell_count }
+
+pub const barge_liters = 300_000_000
+
+// The dredger reaches three meters below low water, and a bank can be piled five above it.
+pub const deepest_cut = -300_000
+pub const highest_bank = 500_000
+
+// The ground's height above low water, in liters to a cell.
+pub type Height = i32 where -1_000_000 <= it <= 1_000_000
+pub type Load = i32 where 0 <= it <= barge_liters
+
+// `natural` is the ground as it was before anyone dug.
+pub type Mud {
+  pub readonly natural: List<Height>,
+  pub readonly heights: List<Height>,
+  pub readonly barge: Load,
+} where natural.size == cell_count and heights.size == cell_count
+  claim @barge + @heights.sum(height => Int(height)) == @natural.sum(height => Int(height))
+
+pub fn Mud.new(natural: List<Height>) -> Mud {
+  require natural.size == cell_count
+
+  Mud { natural, heights: natural, barge: 0 }
+}
+
+// Takes as much of `liters` as the dredger can reach and the barge can hold.
+pub fn Mud.dredge(edit self, cell: Cell, liters: Load) {
+  claim never panics
+  claim 0 <= @barge - old @barge <= liters
+  claim @heights[cell] == old @heights[cell] - (@barge - old @barge)
+  claim is_same_elsewhere(self, old self, cell)
+
+  within_reach = max(@heights[cell] - deepest_cut, 0)
+  moved = min(liters, min(within_reach, barge_liters - @barge))
+  @heights[cell] -= moved
+  @barge += moved
+}
+
+// Drops as much of `liters` as the barge has and the bank can bear.
+pub fn Mud.dump(edit self, cell: Cell, liters: Load) {
+  claim never panics
+  claim 0 <= old @barge - @barge <= liters
+  claim @heights[cell] == old @heights[cell] + (old @barge - @barge)
+  claim is_same_elsewhere(self, old self, cell)
+
+  room = max(highest_bank - @heights[cell], 0)
+  moved = min(liters, min(room, @barge))
+  @heights[cell] += moved
+  @barge -= moved
+}
+
+spec fn is_same_elsewhere(now: Mud, before: Mud, cell: Cell) -> Bool {
+  now.natural == before.natural
+    and every other: Cell { other == cell or now.heights[other] == before.heights[other] }
+}
+
+// How many liters lie somewhere that nature didn't put them.
+pub fn Mud.moved_liters(self) -> Int {
+  var moved = 0
+  for cell, height in @heights { moved += max(height - @natural[cell], 0) }
+  moved
+}
