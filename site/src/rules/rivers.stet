@@ -1,0 +1,104 @@
+// The rivers that there are to play on. Each has its own ways of killing a wave.
+import vectors { vec2 }
+import ./terrain { Chart, Feature, Section }
+
+pub table River | title: Str | advice: Str {
+  sabrina       | "Sabrina"  | "The wave spreads out and dies in the Great Pool. Bank it off."
+  serpent       | "Serpent"  | "Tight bends throw the surfers off. Cut through the necks."
+  braids        | "Braids"   | "Islands split the wave, and creeks bleed it. Give it one way to go."
+}
+
+pub fn River.chart(self) -> Chart {
+  match self {
+    :sabrina => sabrina()
+    :serpent => serpent()
+    :braids => braids()
+  }
+}
+
+fn sabrina() -> Chart {
+  Chart {
+    sections: [
+      section(-100, 720, 1700, 3.2),
+      section(200, 720, 1080, 2.4),
+      section(500, 740, 640, 1.7),
+      section(800, 790, 420, 1.3),
+      section(1100, 760, 290, 1.1),
+      section(1400, 660, 210, 1.0),
+      section(1700, 650, 180, 1.0),
+      section(2000, 740, 150, 1.0),
+      section(2300, 830, 130, 1.0),
+      section(2600, 760, 120, 1.0),
+      section(2900, 640, 120, 1.0),
+      section(3210, 660, 120, 1.0),
+    ],
+    features: [
+      hollow((1700, 560), (1900, 640), 190, -1.6),
+      hollow((2380, 850), (2560, 1120), 45, -0.9),
+      mound((430, 590), (600, 640), 26, 0.6),
+      mound((880, 850), (1000, 820), 34, 3.9),
+    ],
+  }
+}
+
+fn serpent() -> Chart {
+  Chart {
+    sections: [
+      section(-100, 720, 1700, 3.2),
+      section(200, 730, 1050, 2.4),
+      section(500, 720, 600, 1.7),
+      section(800, 670, 370, 1.3),
+      section(1100, 680, 250, 1.1),
+      section(1350, 780, 190, 1.1),
+      section(1570, 830, 160, 1.0),
+      section(1790, 450, 140, 1.0),
+      section(2010, 900, 130, 1.0),
+      section(2230, 830, 120, 1.0),
+      section(2430, 620, 110, 1.0),
+      section(2630, 1030, 110, 1.0),
+      section(2840, 650, 100, 1.0),
+      section(3030, 620, 90, 1.0),
+      section(3210, 680, 90, 1.0),
+    ],
+    features: [mound((380, 860), (560, 800), 30, 0.6), mound((700, 600), (820, 610), 16, 0.4)],
+  }
+}
+
+fn braids() -> Chart {
+  Chart {
+    sections: [
+      section(-100, 720, 1700, 3.2),
+      section(200, 710, 1120, 2.4),
+      section(500, 700, 700, 1.7),
+      section(800, 720, 480, 1.3),
+      section(1100, 740, 400, 1.1),
+      section(1400, 720, 440, 1.0),
+      section(1700, 680, 420, 1.0),
+      section(2000, 700, 380, 1.0),
+      section(2300, 760, 380, 1.0),
+      section(2600, 780, 300, 1.0),
+      section(2900, 730, 200, 1.0),
+      section(3210, 720, 130, 1.0),
+    ],
+    features: [
+      hollow((1250, 560), (1560, 230), 42, -1.0),
+      hollow((1750, 860), (2080, 1200), 48, -1.0),
+      hollow((2380, 620), (2700, 340), 40, -1.0),
+      mound((520, 560), (680, 610), 24, 0.6),
+      mound((1230, 770), (1440, 780), 52, 3.9),
+      mound((1600, 610), (1790, 600), 44, 3.9),
+      mound((1960, 740), (2130, 790), 46, 3.9),
+      mound((2330, 690), (2520, 740), 40, 3.9),
+    ],
+  }
+}
+
+fn section(x: F64, y: F64, width: F64, depth: F64) -> Section { Section { x, y, width, depth } }
+
+fn hollow(from: (F64, F64), to: (F64, F64), radius: F64, height: F64) -> Feature {
+  Feature { ..mound(from, to, radius, height), is_hollow: true }
+}
+
+fn mound(from: (F64, F64), to: (F64, F64), radius: F64, height: F64) -> Feature {
+  Feature { from: vec2(from.0, from.1), to: vec2(to.0, to.1), radius, height, is_hollow: false }
+}
