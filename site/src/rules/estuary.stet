@@ -1,0 +1,84 @@
+// The mud, the water and the tide together. The ground is only reshaped at low water, and the sea
+// is only let in once the barge is empty.
+import ./flow { Flow }
+import ./grid { Cell, cell_count }
+import ./mud { Height, Mud }
+import ./tide
+import ./water { Depth, Water }
+
+pub const flood_seconds = 600.0
+pub const ebb_seconds = 400.0
+
+// The share of a cell's extra water that seeps away in each step, once the tide is out.
+const seepage = 0.025
+
+pub type Phase = low_water | flood | ebb
+
+// `seconds` counts from the start of the phase, and `earlier_depths` are those of one step ago.
+pub type Estuary {
+  pub readonly mud: Mud,
+  pub readonly water: Water,
+  pub readonly earlier_depths: List<Depth>,
+  pub readonly flow: Flow = Flow.new(),
+  pub readonly phase: Phase = :low_water,
+  pub readonly seconds: F64 = 0.0,
+} where earlier_depths.size == cell_count
+  claim @phase is :low_water or @mud.barge == 0
+  // A player can't be rid of mud by leaving it on the barge while the tide runs.
+  claim @phase is :low_water
+    or @mud.heights.sum(height => Int(height)) == @mud.natural.sum(height => Int(height))
+
+pub fn Estuary.new(ground: List<Height>) -> Estuary {
+  require ground.size == cell_count
+
+  at_rest = tide.low_water(ground)
+  Estuary { mud: Mud(ground), earlier_depths: at_rest.depths, water: at_rest }
+}
+
+// The height of the water's surface, or of the ground where that's dry.
+pub fn Estuary.level(self, cell: Cell) -> i32 { @mud.heights[cell] + @water.depths[cell] }
+
+pub fn Estuary.let_sea_in(edit self) -> Bool {
+  claim result == (old @phase is :low_water and old @mud.barge == 0)
+  claim if result { @phase is :flood } else { identical(self, old self) }
+  claim identical(@water, old @water) and identical(@mud, old @mud)
+
+  if @phase is not :low_water or @mud.barge > 0 { return false }
+
+  // The last tide's eddies are stilled, so that two tides differ only by what was dug between them.
+  (@phase, @seconds, @flow) = (:flood, 0.0, Flow())
+  true
+}
+
+pub fn Estuary.step(edit self) {
+  claim identical(@mud, old @mud)
+  claim @earlier_depths == old @water.depths
+
+  @earlier_depths = @water.depths
+  @seconds += flow.step_seconds
+  (sea_level, seeping) = (@sea_level(), @seeping())
+  tide.meet_sea(edit @water, @mud.heights, sea_level)
+  if seeping > 0 { tide.seep(edit @water, @mud.heights, seeping) }
+  @flow.step(edit @water, @mud.heights)
+
+  if @phase is :flood and @seconds >= flood_seconds { (@phase, @seconds) = (:ebb, 0.0) }
+  if @phase is :ebb and @seconds >= ebb_seconds { (@phase, @seconds) = (:low_water, 0.0) }
+}
+
+// The open sea's height above low water, in meters.
+pub fn Estuary.sea_level(self) -> F64 {
+  match @phase {
+    :low_water => 0.0
+    :flood => tide.rising_level(@seconds)
+    :ebb => tide.falling_level(@seconds)
+  }
+}
+
+// Seepage sets in slowly, since the bore may still be running upriver when the sea begins to fall.
+fn Estuary.seeping(self) -> F64 {
+  match @phase {
+    :low_water => seepage
+    :flood => 0.0
+    :ebb => seepage * (@seconds / ebb_seconds).powi(5)
+  }
+}
