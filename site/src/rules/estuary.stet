@@ -3,6 +3,7 @@
 import ./flow { Flow }
 import ./grid { Cell, cell_count }
 import ./mud { Height, Mud }
+import ./stroke { Stroke }
 import ./tide
 import ./water { Depth, Water }
 
@@ -37,6 +38,15 @@ pub fn Estuary.new(ground: List<Height>) -> Estuary {
 
 // The height of the water's surface, or of the ground where that's dry.
 pub fn Estuary.level(self, cell: Cell) -> i32 { @mud.heights[cell] + @water.depths[cell] }
+
+// The water stays in its cells, so mud that's dumped in the river lifts it, and it runs off.
+pub fn Estuary.reshape(edit self, stroke: Stroke) {
+  claim identical(@water, old @water) and @phase == old @phase
+  claim @mud.natural == old @mud.natural
+  claim @phase is :low_water or identical(@mud, old @mud)
+
+  if @phase is :low_water { stroke.work(edit @mud) }
+}
 
 pub fn Estuary.let_sea_in(edit self) -> Bool {
   claim result == (old @phase is :low_water and old @mud.barge == 0)

@@ -35,3 +35,63 @@ test "a tide fills the estuary from the sea, and empties it again" {
   expect estuary.water.offshore + estuary.water.depths.sum(depth => Int(depth))
     == water.total_liters
 }
+
+fn Estuary.dab(edit self, tool: stroke.Tool, x: F64, y: F64, seconds: F64) {
+  @reshape(Stroke { tool, from: vec2(x, y), to: vec2(x + 100, y), radius: 40, seconds })
+}
+
+test "a stroke digs along its line, and no further than its radius" {
+  var estuary = Estuary(List.filled(cell_count, 300_000))
+  estuary.dab(:dredge, 1005, 505, 0.1)
+  expect (estuary.meters_at(1005, 505), estuary.meters_at(1105, 505)) == (1.2, 1.2)
+  expect 1.2 < estuary.meters_at(1055, 535) < 3
+  expect (estuary.meters_at(1055, 545), estuary.meters_at(1145, 505)) == (3.0, 3.0)
+}
+
+test "a stroke that's off the map does nothing" {
+  var estuary = Estuary(List.filled(cell_count, 300_000))
+  estuary.dab(:dredge, 1000, -60, 1)
+  expect estuary.mud.barge == 0
+}
+
+test "the sea waits until the mud has been put somewhere, and then the dredger waits" {
+  var estuary = Estuary(List.filled(cell_count, 300_000))
+  estuary.dab(:dredge, 1005, 505, 0.1)
+  expect not estuary.let_sea_in()
+
+  estuary.dab(:dump, 2005, 505, 0.1)
+  expect estuary.meters_at(2055, 505) == 4.8
+  expect estuary.let_sea_in()
+
+  estuary.dab(:dredge, 2005, 505, 0.1)
+  expect estuary.meters_at(2055, 505) == 4.8
+}
+
+data Dab { tool: stroke.Tool, column: u8, row: u8, tenths: u8 }
+type Dabs = List<Dab> where it.size <= 12
+
+test "whatever is dug, the tide neither blows up nor loses water or mud" (dabs: Dabs) {
+  var estuary = Estuary(List.filled_by(cell_count, cell => if cell % grid.columns < 12 {
+    -100_000
+  } else {
+    100_000
+  }))
+
+  for dab in dabs {
+    estuary.dab(dab.tool, F64(dab.column) - 50, F64(dab.row) * 6 - 20, F64(dab.tenths) / 10)
+  }
+
+  estuary.reshape(Stroke {
+    tool: :dump,
+    from: vec2(3000.0, 700.0),
+    to: vec2(3000.0, 700.0),
+    radius: 300,
+    seconds: 9,
+  })
+
+  expect estuary.let_sea_in()
+  estuary.run(60)
+  expect estuary.mud.heights.sum(it => Int(it)) == 100_000 * 144 * (308 - 12)
+  expect estuary.water.offshore + estuary.water.depths.sum(it => Int(it)) == water.total_liters
+  for cell in 0..cell_count { expect grid.to_meters(estuary.level(cell)) < 6 }
+}

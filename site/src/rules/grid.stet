@@ -31,6 +31,13 @@ pub fn column_under(x: F64) -> Column { (x / cell_meters).to_int_clamped(0, colu
 
 pub fn row_under(y: F64) -> Row { (y / cell_meters).to_int_clamped(0, rows - 1) }
 
+// How far a place is from the line between two others, which may be the same.
+pub fn distance_to_line(place: Place, from: Place, to: Place) -> F64 {
+  span = to - from
+  along = ((place - from).dot(span) / max(span.length_squared(), 0.01)).clamp(0.0, 1.0)
+  (place - from - span * along).length()
+}
+
 pub fn to_meters(liters: i32) -> F64 { F64(liters) / F64(liters_per_meter) }
 
 pub fn to_liters(meters: F64) -> i32 {

@@ -51,9 +51,7 @@ fn valley(place: Place, section: Section, next: Section) -> F64 {
 }
 
 fn Feature.shape(self, place: Place, ground: F64) -> F64 {
-  span = @to - @from
-  along = ((place - @from).dot(span) / span.length_squared()).clamp(0.0, 1.0)
-  distance = (place - @from - span * along).length()
+  distance = grid.distance_to_line(place, @from, @to)
   if distance > @radius * 3 + 60 { return ground }
 
   beyond = distance - @radius * (1 + wobble(place, 80) * 0.35)
