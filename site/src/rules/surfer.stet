@@ -1,0 +1,76 @@
+// One surfer's tide. steering.stet proposes where to go, and this module decides whether the wave
+// there holds the surfer up.
+import vectors { Vec2, vec2 }
+import ./estuary { Estuary }
+import ./flow { step_seconds }
+import ./front
+import ./grid { Cell, Place, columns, rows }
+
+// A track gets a point each time that the surfer has gone this many meters.
+const track_spacing = 8.0
+
+// A rider's `footing` is the cell whose front holds the board up.
+pub type Stance = waiting | riding(footing: Cell) | fallen
+
+pub type Surfer {
+  pub readonly place: Place,
+  pub readonly velocity: Vec2<F64> = Vec2.zero(),
+  pub readonly stance: Stance = :waiting,
+  pub readonly track: List<Place> = [],
+}
+
+pub fn Surfer.new(place: Place) -> Surfer { Surfer { place } }
+
+pub fn Surfer.is_riding(self) -> Bool { @stance is :riding(_) }
+
+// How far upriver the ride has gone, in meters. Weaving from side to side adds nothing.
+pub fn Surfer.ride_meters(self) -> F64 {
+  (@track.last()?.x else 0.0) - (@track.first()?.x else 0.0)
+}
+
+// Nobody is up on dry land, or without a rideable front under the board.
+pub spec fn Surfer.is_fairly_up(self, estuary: Estuary) -> Bool {
+  :riding(footing) = @stance else return true
+  estuary.water.depths[grid.cell_under(@place)] >= front.least_depth
+    and under_board(@place).has(footing)
+    and front.at(estuary, footing).is_rideable()
+}
+
+pub fn Surfer.step(edit self, estuary: Estuary, velocity: Vec2<F64>) {
+  claim @is_fairly_up(estuary)
+
+  // A surfer who has a footing is always up, except that there's no second ride in a tide.
+  claim @is_riding() == (old @stance is not :fallen and footing_at(estuary, @place) is not none)
+  claim (@stance is :waiting) == (old @stance is :waiting and not @is_riding())
+
+  @velocity = velocity
+  @place += velocity * step_seconds
+  if @stance is :fallen { return }
+
+  match footing_at(estuary, @place) {
+    some(footing) => @stance = :riding(footing)
+    none if @is_riding() => @stance = :fallen
+    none => return
+  }
+
+  is_near_last = @track.last() is some(last) and (@place - last).length() < track_spacing
+  if @stance is :fallen or not is_near_last { @track.push(@place) }
+}
+
+fn footing_at(estuary: Estuary, place: Place) -> Cell? {
+  if estuary.water.depths[grid.cell_under(place)] < front.least_depth { return none }
+  under_board(place).first_where(cell => front.at(estuary, cell).is_rideable())
+}
+
+// The four cells whose centers surround a place.
+fn under_board(place: Place) -> [Cell; 4] {
+  half = grid.cell_meters / 2
+  (west, east) = (grid.column_under(place.x - half), grid.column_under(place.x + half))
+  (north, south) = (grid.row_under(place.y - half), grid.row_under(place.y + half))
+  [
+    grid.cell_at(west, north),
+    grid.cell_at(east, north),
+    grid.cell_at(west, south),
+    grid.cell_at(east, south),
+  ]
+}
