@@ -35,7 +35,7 @@ fn sabrina() -> Chart {
     features: [
       hollow((1700, 560), (1900, 640), 190, -1.6),
       hollow((2380, 850), (2560, 1120), 45, -0.9),
-      mound((430, 590), (600, 640), 26, 0.6),
+      mound((330, 480), (480, 560), 24, 0.6),
       mound((880, 850), (1000, 820), 34, 3.9),
     ],
   }

@@ -1,0 +1,45 @@
+import vectors { vec2 }
+import ./grid { Place }
+
+fn Game.run_tide(edit self) -> Entry {
+  @let_sea_in()
+  expect @estuary.phase is :flood
+  while @estuary.phase is not :low_water { @step() }
+  @entries.last() else panic("the tide wasn't logged")
+}
+
+fn Game.drag(edit self, tool: stroke.Tool, path: [Place], radius: F64, seconds: F64) {
+  for k in 1..path.size {
+    for _ in 0..10 {
+      @reshape(Stroke { tool, from: path[k - 1], to: path[k], radius, seconds: seconds / 10 })
+    }
+  }
+}
+
+test "each river has a wave for everyone as nature made it, which carries nobody to the end" {
+  set_time_limit(120s)
+  var game = Game(each(River.all))
+  entry = game.run_tide()
+  expect entry.tracks.all(track => track.size > 10)
+  expect entry.best_meters > 500 and entry.finishers == 0
+  expect game.tide_number() == 2 and game.crew.surfers.all(member => member.track.is_empty())
+}
+
+test "banking off the Great Pool carries surfers the whole way, and the old tracks remain" {
+  set_time_limit(120s)
+  var game = Game(:sabrina)
+  natural = game.run_tide()
+
+  borrow_pit = [vec2(1500.0, 1250.0), vec2(2600.0, 1350.0)]
+  game.drag(:dredge, borrow_pit, 60, 0.5)
+  game.drag(:dump, [vec2(1480.0, 520.0), vec2(1750.0, 540.0), vec2(2120.0, 670.0)], 40, 0.5)
+  game.drag(:dump, [vec2(1650.0, 765.0), vec2(2000.0, 850.0)], 40, 0.5)
+  game.drag(:dump, borrow_pit, 60, 2)
+  banked = game.run_tide()
+
+  expect banked.finishers >= 3 and banked.total_meters > natural.total_meters * 3 / 2
+  expect natural.moved_liters == 0 and banked.moved_liters > 100_000_000
+  expect game.entries == [natural, banked]
+  expect logbook.record(game.entries)?.number == 2
+  expect logbook.record([banked, Entry { ..banked, number: 3 }])?.number == 2
+}

@@ -1,0 +1,41 @@
+// What's remembered of each tide, to compare with the next.
+import ./crew { Crew }
+import ./grid { Place }
+
+// A rider who gets this far from the sea has ridden the whole river.
+pub const finish_x = 3100.0
+
+// `tracks` has one for each of the crew. `reach` is the furthest that anyone got from the sea, and
+// `total_meters` is all of their rides together.
+pub data Entry {
+  key number: Int,
+  tracks: List<List<Place>>,
+  reach: Place?,
+  best_surfer: Text,
+  best_meters: Int,
+  total_meters: Int,
+  finishers: Int,
+  moved_liters: Int,
+}
+
+pub fn Entry.new(number: Int, team: Crew, moved_liters: Int) -> Entry {
+  rides = team.surfers.map(member => member.ride_meters().round().to_int_clamped(0, 9999))
+  best_meters = rides.max() else 0
+  ends = team.surfers.filter_map(member => member.track.last())
+  Entry {
+    number,
+    tracks: team.surfers.map(member => member.track),
+    reach: ends.max_by(end => end.x),
+    best_surfer: if best_meters > 0 and rides.find(best_meters) is some(index) { crew.names[index] } else { "Nobody" },
+    best_meters,
+    total_meters: rides.sum(),
+    finishers: ends.count(end => end.x >= finish_x),
+    moved_liters,
+  }
+}
+
+// The tide on which the crew rode furthest in all. A later one has to beat it, and not just tie.
+pub fn record(entries: [Entry]) -> read Entry? {
+  most = try entries.map(entry => entry.total_meters).max()
+  entries.first_where(entry => entry.total_meters == most)
+}
