@@ -26,7 +26,11 @@ pub fn Entry.new(number: Int, team: Crew, moved_liters: Int) -> Entry {
     number,
     tracks: team.surfers.map(member => member.track),
     reach: ends.max_by(end => end.x),
-    best_surfer: if best_meters > 0 and rides.find(best_meters) is some(index) { crew.names[index] } else { "Nobody" },
+    best_surfer: if best_meters > 0 and rides.find(best_meters) is some(index) {
+      crew.names[index]
+    } else {
+      "Nobody"
+    },
     best_meters,
     total_meters: rides.sum(),
     finishers: ends.count(end => end.x >= finish_x),

@@ -3,7 +3,7 @@ import vectors { vec2 }
 import ./terrain { Chart, Feature, Section }
 
 pub table River | title: Str | advice: Str {
-  sabrina       | "Sabrina"  | "The wave spreads out and dies in the Great Pool. Bank it off."
+  sabrina       | "Sabrina"  | "The Great Pool fans the wave out and strands its riders. Bank it off."
   serpent       | "Serpent"  | "Tight bends throw the surfers off. Cut through the necks."
   braids        | "Braids"   | "Islands split the wave, and creeks bleed it. Give it one way to go."
 }
@@ -36,7 +36,7 @@ fn sabrina() -> Chart {
       hollow((1700, 560), (1900, 640), 190, -1.6),
       hollow((2380, 850), (2560, 1120), 45, -0.9),
       mound((330, 480), (480, 560), 24, 0.6),
-      mound((880, 850), (1000, 820), 34, 3.9),
+      mound((880, 850), (1000, 820), 34, 8),
     ],
   }
 }
@@ -84,11 +84,11 @@ fn braids() -> Chart {
       hollow((1250, 560), (1560, 230), 42, -1.0),
       hollow((1750, 860), (2080, 1200), 48, -1.0),
       hollow((2380, 620), (2700, 340), 40, -1.0),
-      mound((520, 560), (680, 610), 24, 0.6),
-      mound((1230, 770), (1440, 780), 52, 3.9),
-      mound((1600, 610), (1790, 600), 44, 3.9),
-      mound((1960, 740), (2130, 790), 46, 3.9),
-      mound((2330, 690), (2520, 740), 40, 3.9),
+      mound((300, 980), (440, 910), 24, 0.6),
+      mound((1230, 770), (1440, 780), 52, 8),
+      mound((1600, 610), (1790, 600), 44, 8),
+      mound((1960, 740), (2130, 790), 46, 8),
+      mound((2330, 690), (2520, 740), 40, 8),
     ],
   }
 }

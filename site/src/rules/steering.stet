@@ -5,7 +5,8 @@ import ./front
 import ./grid { Place }
 import ./surfer { Surfer }
 
-// This is in meters a second.
+// These are in meters a second.
+const fastest_pace = 11.0
 const fastest_carve = 4.5
 
 // How many meters along the wave a surfer looks, and how near another rider is too near.
@@ -47,9 +48,22 @@ pub fn ride(estuary: Estuary, rider: Surfer, others: [Place], whim: F64) -> Vec2
   better =
     prospect(estuary, rider.place, right, face) - prospect(estuary, rider.place, right * -1.0, face)
   urge = better * 2.2 + crowding(rider.place, others).dot(right) + whim * face.quality.powi(2)
-  carve = rider.velocity.dot(right) * 0.9 + urge.clamp(-1.0, 1.0) * fastest_carve * 0.1
+  sideways = rider.velocity.dot(right).clamp(-fastest_carve, fastest_carve)
+  carve = sideways * 0.9 + urge.clamp(-1.0, 1.0) * fastest_carve * 0.1
   catching_up = (face.pocket - rider.place).dot(face.forward) * 0.6
-  face.forward * (face.speed * 0.8 + catching_up) + right * carve
+  pace = (face.speed * 0.8 + catching_up).clamp(0.0, fastest_pace)
+  fend_off(estuary, rider.place, face.forward * pace + right * carve)
+}
+
+// Turns by the smallest angle that keeps the board off the bank, if any does.
+fn fend_off(estuary: Estuary, place: Place, velocity: Vec2<F64>) -> Vec2<F64> {
+  for angle in [0.0, 0.25, -0.25, 0.5, -0.5, 0.75, -0.75] {
+    turned = velocity.rotate(vec2(angle.cos(), angle.sin()))
+    ahead = turned.normalize_or_zero()
+    if [10.0, 28.0].all(meters => is_afloat(estuary, place + ahead * meters)) { return turned }
+  }
+
+  velocity
 }
 
 // How good the wave is to one side, less a penalty for each patch of land that's coming up there.

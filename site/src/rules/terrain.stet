@@ -21,7 +21,7 @@ pub fn Chart.heights(self) -> List<Height> {
     (place, column) = (grid.center(cell), cell % grid.columns)
     var height = valley(place, cuts[column], cuts[column + 1])
     for feature in @features { height = feature.shape(place, height) }
-    grid.to_liters(min(height, plain(place)))
+    grid.to_liters(min(with_marsh(height), plain(place)))
   })
 }
 
@@ -38,6 +38,9 @@ pub fn Chart.section_at(self, x: F64) -> Section {
 // The farmland, whose lowest meadows go under at high water.
 fn plain(place: Place) -> F64 { 3.35 + wobble(place, 260) * 0.75 + wobble(place, 70) * 0.2 }
 
+// Banks level off into salt marsh before they reach the fields.
+fn with_marsh(height: F64) -> F64 { min(height, 2.1 + (height - 2.1) * 0.22) }
+
 // The river's floor, and the flats that rise from it. They're broadest where the river is.
 fn valley(place: Place, section: Section, next: Section) -> F64 {
   slant = vec2(1.0, (next.y - section.y) / grid.cell_meters).length()
@@ -52,11 +55,14 @@ fn valley(place: Place, section: Section, next: Section) -> F64 {
 
 fn Feature.shape(self, place: Place, ground: F64) -> F64 {
   distance = grid.distance_to_line(place, @from, @to)
-  if distance > @radius * 3 + 60 { return ground }
+  if distance > @radius * 2 + 150 { return ground }
 
   beyond = distance - @radius * (1 + wobble(place, 80) * 0.35)
-  if @is_hollow { return min(ground, max(@height, beyond * 0.09)) }
-  max(ground, min(@height, min(@height, 0.0) - beyond * (0.025 + max(@height, 0.0) * 0.03)))
+  if @is_hollow {
+    return min(ground, if beyond > 0 { beyond * 0.07 } else { @height * (1 - (beyond / 25).exp()) })
+  }
+
+  max(ground, min(@height, min(@height, 0.0) - beyond * (0.025 + max(@height, 0.0) * 0.012)))
 }
 
 // Smooth noise from -1 to 1, whose bumps are `size` meters apart.

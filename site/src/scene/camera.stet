@@ -1,0 +1,53 @@
+// Which part of the map the window shows. In a tall window the map is turned, so that the river
+// runs up the screen.
+import shading { Camera2d }
+import vectors { Vec2, vec2 }
+import ../rules/grid { Place }
+
+const middle: Place = vec2(grid.width / 2, grid.height / 2)
+
+const chase_zoom = 3.2
+
+// `window` is in the page's pixels. At a `zoom` of 1.0, the whole map shows.
+pub type Camera { window: Vec2<F64> = vec2(1280.0, 800.0), center: Place = middle, zoom: F64 = 1.0 }
+
+pub fn Camera.new() -> Camera { Camera {} }
+
+pub fn Camera.resize(edit self, width: F64, height: F64) {
+  @window = vec2(max(width, 1.0), max(height, 1.0))
+}
+
+pub fn Camera.is_turned(self) -> Bool { @window.y > @window.x }
+
+// The window's size along the river and across it.
+fn Camera.frame(self) -> Vec2<F64> {
+  if @is_turned() { vec2(@window.y, @window.x) } else { @window }
+}
+
+pub fn Camera.meters_per_pixel(self) -> F64 {
+  max(grid.width / @frame().x, grid.height / @frame().y) / @zoom
+}
+
+pub fn Camera.view(self) -> Camera2d {
+  size = @frame() * @meters_per_pixel()
+  Camera2d { top_left: (@center - size / 2.0).to_f32(), size: size.to_f32() }
+}
+
+// Glides toward a close view of a place.
+pub fn Camera.chase(edit self, place: Place, seconds: F64) {
+  @glide(place + vec2(90.0, 0.0), chase_zoom, seconds)
+}
+
+// Glides toward the view of the whole map.
+pub fn Camera.pull_back(edit self, seconds: F64) { @glide(middle, 1.0, seconds) }
+
+fn Camera.glide(edit self, center: Place, zoom: F64, seconds: F64) {
+  @center = @center.mix(center, 1 - (seconds * -1.6).exp())
+  @zoom *= (zoom / @zoom).pow(1 - (seconds * -0.9).exp())
+  @stay_on_map()
+}
+
+fn Camera.stay_on_map(edit self) {
+  slack = (middle - @frame() * (@meters_per_pixel() / 2)).max(Vec2.zero())
+  @center = @center.max(middle - slack).min(middle + slack)
+}

@@ -1,0 +1,66 @@
+// Draws the game, from the ground up.
+import browser
+import graphics { Frame, RenderPass }
+import shading { Rgb, Vec2, black, exp, transparent, vec2 }
+import ../rules/game { Game }
+import ./camera { Camera }
+import ./land
+import ./light { Light }
+import ./survey { Survey, wandering }
+import ./wake { Wake }
+import ./waves
+
+// All that lives on the GPU. It can be made afresh at any time.
+pub type Scene { survey: Survey, wake: Wake, time: F64 = 0.0 }
+
+pub fn Scene.new() -> Scene { Scene { survey: Survey(), wake: Wake() } }
+
+// `seconds` of play have passed, and `river_seconds` for the water. `blend` is how far the picture
+// is from the game's last step but one to its last.
+pub fn Scene.update(edit self, game: Game, seconds: F64, river_seconds: F64, blend: F64) {
+  @time += seconds
+  @survey.update(game.estuary, F32(blend))
+  @wake.drift(@survey, F32(river_seconds))
+}
+
+pub fn Scene.draw(self, canvas: HTMLCanvasElement, camera: Camera) {
+  var frame = Frame.new(canvas)
+  is_turned = camera.is_turned()
+  (length, breadth) = if is_turned {
+    (frame.height, frame.width)
+  } else {
+    (frame.width, frame.height)
+  }
+
+  lighting = Light(F32(@time), camera.view().size.x / F32(length))
+  map = frame.render_to_texture(length, breadth, transparent, (edit pass) => {
+    pass.camera = camera.view()
+    @draw_map(edit pass, lighting)
+  })
+
+  frame.render_to_screen(black, (edit pass) => pass.fill(pixel => {
+    uv = if is_turned { vec2(1 - pixel.uv.y, pixel.uv.x) } else { pixel.uv }
+    vignette = 1.08 - (uv - 0.5).length_squared() * 0.6
+    (pixel.sample(map, uv).rgb() * vignette).map(develop)
+  }))
+}
+
+// Deepens the shadows, and rolls the highlights off.
+fn develop(amount: F32) -> F32 { (1 - exp(max(amount, 0.0001) * -1.9)).pow(1.4) }
+
+fn Scene.draw_map(self, edit pass: RenderPass, lighting: Light) {
+  pass.fill(pixel => landscape(pixel.position_2d(), @survey, @wake, lighting))
+}
+
+fn landscape(at: Vec2, survey: Survey, wake: Wake, lighting: Light) -> Rgb {
+  source = wandering(at)
+  (ground, body) = (survey.ground_at(source), survey.body_at(source))
+  bed = land.color(at, ground, lighting)
+  traces = wake.at(source)
+  dry = lighting.on(bed * (1 - traces.damp * 0.3), ground.slope * 3)
+    + lighting.sky * (traces.damp * 0.06)
+  if body.depth <= 0 { return dry }
+
+  wet = waves.color(at, bed, body, survey.surface_at(source), traces, lighting)
+  dry.mix(wet, shading.smoothstep(0, 0.06, body.depth))
+}
