@@ -35,7 +35,7 @@ task play {
     now = await Window.next_frame()
 
     // A hidden tab gets no frames, so the gap is limited.
-    seconds = min((now - last_frame) / 1000, 0.1)
+    seconds = min((now - last_frame) / 1000, 0.25)
     last_frame = now
     steps_due += seconds * steps_per_second
     while steps_due >= 1 {

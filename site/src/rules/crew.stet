@@ -6,25 +6,29 @@ import ./grid { Place }
 import ./steering
 import ./surfer { Surfer }
 
-pub const names: List<Text> = ["Mara", "Idris", "Yuki", "Tomas", "Nia", "Sol"]
+pub table Member | title: Str | color: u32 {
+  mara           | "Mara"     | 0xff5a4a
+  idris          | "Idris"    | 0xffd23c
+  yuki           | "Yuki"     | 0xff6ad5
+  tomas          | "Tomas"    | 0xa6f545
+  nia            | "Nia"      | 0xff9430
+  sol            | "Sol"      | 0xb58cff
+}
 
-// The first surfer waits this many meters from the sea, and each of the others a little further up.
-const lineup_x = 740.0
-const lineup_gap = 12.0
+// The surfers wait in two rows, of which the first is this many meters from the sea.
+const lineup_x = 760.0
+const lineup_gap = 30.0
 
 // Each tide has its own `seed`, so that nobody takes quite the same line twice.
 pub type Crew { pub readonly surfers: List<Surfer>, seed: Int }
 
+// They take turns at the places in the lineup. `surfers` is in the order of `Member.all`.
 pub fn Crew.new(estuary: Estuary, seed: Int) -> Crew {
-  surfers = List.filled_by(names.size, member => {
-    turn = (member + seed).floor_mod(names.size)
-    Surfer(
-      waiting_place(
-        estuary,
-        lineup_x + F64(turn * 5 % names.size) * lineup_gap,
-        (F64(turn) + 1.5) / F64(names.size + 2),
-      )
-    )
+  size = Member.all.size
+  surfers = List.filled_by(size, member => {
+    turn = (member + seed).floor_mod(size)
+    x = lineup_x + F64(turn % 2) * lineup_gap
+    Surfer(waiting_place(estuary, x, (F64(turn) + 1.5) / F64(size + 2)))
   })
 
   Crew { surfers, seed }

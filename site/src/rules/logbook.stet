@@ -27,7 +27,7 @@ pub fn Entry.new(number: Int, team: Crew, moved_liters: Int) -> Entry {
     tracks: team.surfers.map(member => member.track),
     reach: ends.max_by(end => end.x),
     best_surfer: if best_meters > 0 and rides.find(best_meters) is some(index) {
-      crew.names[index]
+      crew.Member.all[index].title
     } else {
       "Nobody"
     },

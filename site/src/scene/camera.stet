@@ -6,7 +6,7 @@ import ../rules/grid { Place }
 
 const middle: Place = vec2(grid.width / 2, grid.height / 2)
 
-const chase_zoom = 3.2
+const chase_zoom = 3.8
 
 // `window` is in the page's pixels. At a `zoom` of 1.0, the whole map shows.
 pub type Camera { window: Vec2<F64> = vec2(1280.0, 800.0), center: Place = middle, zoom: F64 = 1.0 }

@@ -2,16 +2,18 @@
 import shading { Rgb, Vec2, rgb, smoothstep, vec2 }
 
 // `sunward` points to the sun across the map, and is longer when that's low. `time` is in seconds
-// of play, and `pixel` is how many meters one of the canvas's pixels covers.
-pub data Light { sun: Rgb, sky: Rgb, sunward: Vec2, time: F32, pixel: F32 }
+// of play, and `pixel` is how many meters one of the canvas's pixels covers. `dot` is the same for
+// one of the page's, which is larger on a sharp screen.
+pub data Light { sun: Rgb, sky: Rgb, sunward: Vec2, time: F32, pixel: F32, dot: F32 }
 
-pub fn Light.new(time: F32, pixel: F32) -> Light {
+pub fn Light.new(time: F32, pixel: F32, dot: F32) -> Light {
   Light {
     sun: rgb(1.0, 0.86, 0.64),
     sky: rgb(0.3, 0.42, 0.56),
     sunward: vec2(-0.8, -0.7),
     time,
     pixel,
+    dot,
   }
 }
 

@@ -1,19 +1,33 @@
 // Draws the game, from the ground up.
 import browser
+import gpu
 import graphics { Frame, RenderPass }
 import shading { Rgb, Vec2, black, exp, transparent, vec2 }
 import ../rules/game { Game }
 import ./camera { Camera }
 import ./land
 import ./light { Light }
+import ./riders { Figure }
 import ./survey { Survey, wandering }
+import ./tracks { Segment }
 import ./wake { Wake }
 import ./waves
 
 // All that lives on the GPU. It can be made afresh at any time.
-pub type Scene { survey: Survey, wake: Wake, time: F64 = 0.0 }
+// `history_of` is the number of entries and the newest tide that `history` was made for.
+pub type Scene {
+  survey: Survey,
+  wake: Wake,
+  figures: List<Figure> = [],
+  fresh_tracks: List<Segment> = [],
+  history: gpu.Buffer<Segment>,
+  history_of: (Int, Int) = (0, 0),
+  time: F64 = 0.0,
+}
 
-pub fn Scene.new() -> Scene { Scene { survey: Survey(), wake: Wake() } }
+pub fn Scene.new() -> Scene {
+  Scene { survey: Survey(), wake: Wake(), history: gpu.Buffer.of(List<Segment>()) }
+}
 
 // `seconds` of play have passed, and `river_seconds` for the water. `blend` is how far the picture
 // is from the game's last step but one to its last.
@@ -21,6 +35,18 @@ pub fn Scene.update(edit self, game: Game, seconds: F64, river_seconds: F64, ble
   @time += seconds
   @survey.update(game.estuary, F32(blend))
   @wake.drift(@survey, F32(river_seconds))
+  @figures = riders.figures(game.crew, blend)
+  @update_tracks(game)
+}
+
+// At low water, the newest tracks are still those of the tide that has gone.
+fn Scene.update_tracks(edit self, game: Game) {
+  @fresh_tracks = tracks.segments(game.crew.surfers.map(surfer => surfer.track), 0)
+  newest = game.tide_number() - (if game.estuary.phase is :low_water { 1 } else { 0 })
+  if @history_of == (game.entries.size, newest) { return }
+
+  @history_of = (game.entries.size, newest)
+  @history = gpu.Buffer.of(tracks.history(game.entries, newest))
 }
 
 pub fn Scene.draw(self, canvas: HTMLCanvasElement, camera: Camera) {
@@ -32,7 +58,7 @@ pub fn Scene.draw(self, canvas: HTMLCanvasElement, camera: Camera) {
     (frame.width, frame.height)
   }
 
-  lighting = Light(F32(@time), camera.view().size.x / F32(length))
+  lighting = Light(F32(@time), camera.view().size.x / F32(length), F32(camera.meters_per_pixel()))
   map = frame.render_to_texture(length, breadth, transparent, (edit pass) => {
     pass.camera = camera.view()
     @draw_map(edit pass, lighting)
@@ -50,6 +76,9 @@ fn develop(amount: F32) -> F32 { (1 - exp(max(amount, 0.0001) * -1.9)).pow(1.4) 
 
 fn Scene.draw_map(self, edit pass: RenderPass, lighting: Light) {
   pass.fill(pixel => landscape(pixel.position_2d(), @survey, @wake, lighting))
+  tracks.draw(edit pass, @history, lighting)
+  tracks.draw(edit pass, gpu.Buffer.of(@fresh_tracks), lighting)
+  riders.draw(edit pass, gpu.Buffer.of(@figures), lighting)
 }
 
 fn landscape(at: Vec2, survey: Survey, wake: Wake, lighting: Light) -> Rgb {

@@ -30,14 +30,14 @@ pub fn Wake.drift(edit self, survey: Survey, seconds: F32) {
     upstream = before.sample((at - body.current * seconds) / map_size)
     has_passed = smoothstep(2, -6, surface.ahead)
     churn = smoothstep(0.7, 1.4, surface.breaking) * has_passed * (0.6 + noise(at / 16) * 0.4)
-    wash = smoothstep(0.7, 0.1, body.depth) * smoothstep(0.8, 3, body.current.length()) * 0.6
+    wash = smoothstep(0.7, 0.1, body.depth) * smoothstep(0.3, 2.5, body.current.x) * 0.55
     scour = smoothstep(1.2, 4, body.current.length()) * noise(at / vec2(70, 24)).powi(5) * 0.07
     crest = smoothstep(0.3, 0.6, surface.breaking) * smoothstep(14, -6, surface.ahead)
       * smoothstep(2, 1.4, body.level)
     rgba(
       max(upstream.r * exp(seconds / -26), max(churn, wash)),
       saturate(upstream.g * exp(seconds / -60) + scour * seconds),
-      max(here.b * exp(seconds / -14), crest),
+      max(here.b * exp(seconds / -30), crest),
       max(here.a - seconds / 260, smoothstep(0, 0.05, body.depth)),
     )
   })

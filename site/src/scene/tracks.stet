@@ -1,0 +1,71 @@
+// The lines that riders leave on the map. Those of earlier tides stay, and grow fainter.
+import gpu
+import graphics { RenderPass }
+import shading { Quad, Rgb, Vec2, abs, fract, smoothstep, white }
+import ../rules/crew { Member }
+import ../rules/grid { Place }
+import ../rules/logbook { Entry }
+import ./light { Light }
+import ./patterns
+import ./riders
+
+// The tracks of this many tides are shown, and the record's too.
+const tides_shown = 4
+
+// `age` is 0 for the newest tide on show, 1 for the one before it, and so on.
+pub data Segment { from: Vec2, to: Vec2, color: Rgb, age: F32, is_last: Bool }
+
+pub fn segments(tracks: [List<Place>], age: Int) -> List<Segment> {
+  var all = List<Segment>()
+  for index, track in tracks {
+    color = riders.color_of(Member.all[index])
+    for k in 1..track.size {
+      all.push(Segment {
+        from: track[k - 1].to_f32(),
+        to: track[k].to_f32(),
+        color,
+        age: F32(age),
+        is_last: k == track.size - 1,
+      })
+    }
+  }
+
+  all
+}
+
+pub fn history(entries: [Entry], newest: Int) -> List<Segment> {
+  record = logbook.record(entries)?.number
+  var all = List<Segment>()
+  for entry in entries {
+    age = newest - entry.number
+    if age < tides_shown or entry.number == record {
+      all.append(segments(entry.tracks, min(age, tides_shown - 1)))
+    }
+  }
+
+  all
+}
+
+// The newest tracks are solid, and older ones are dashed. Each ends in a ring.
+pub fn draw(edit pass: RenderPass, all: gpu.Buffer<Segment>, light: Light) {
+  pass.draw_quads(
+    all,
+    :alpha,
+    segment => Quad.stroke(segment.from, segment.to, light.dot * 6),
+    (pixel, segment) => {
+      at = pixel.position_2d()
+      line = light.cover(patterns.capsule(at, segment.from, segment.to, light.dot * 0.9))
+      dashes = if segment.age == 0 {
+        1
+      } else {
+        smoothstep(0.35, 0.25, abs(fract(at.x / 18) - 0.5))
+      }
+
+      ring = light.cover(abs((at - segment.to).length() - light.dot * 3.4) - light.dot)
+      cover = max(line * dashes, if segment.is_last { ring } else { 0 })
+      (segment.color.mix(white, min(segment.age * 0.15, 0.5)) * 1.3).with_alpha(
+        cover * 0.8 / (1 + segment.age * segment.age * 1.3)
+      )
+    },
+  )
+}

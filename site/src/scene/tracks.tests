@@ -1,0 +1,21 @@
+import vectors
+
+fn entry(number: Int, total_meters: Int) -> Entry {
+  track: List<Place> = [vectors.vec2(0.0, F64(number)), vectors.vec2(9.0, F64(number))]
+  Entry {
+    number,
+    tracks: [track],
+    reach: none,
+    best_surfer: "",
+    best_meters: 0,
+    total_meters,
+    finishers: 0,
+    moved_liters: 0,
+  }
+}
+
+test "the last four tides' tracks stay, and so do the record's" {
+  entries = List.filled_by(7, k => entry(k + 1, if k == 1 { 900 } else { 100 }))
+  expect history(entries, 7).map(segment => (segment.from.y, segment.age))
+    == [(2.0, 3.0), (4.0, 3.0), (5.0, 2.0), (6.0, 1.0), (7.0, 0.0)]
+}
