@@ -2,15 +2,19 @@
 import browser
 import gpu
 import graphics
-import ./rules/flow
-import ./rules/game { Game }
-import ./scene/camera { Camera }
+import ./page/controls
+import ./page/readout { Readout }
+import ./page/toolbar { Toolbar }
+import ./rules/estuary { Phase }
+import ./rules/mud
+import ./scene/cursor { Cursor }
 import ./scene/scene { Scene }
-
-const steps_per_second = 30.0
+import ./session { Session }
 
 var screen: HTMLCanvasElement? = none
 var has_gpu: Bool? = none
+var gpus_lost = 0
+var shown = Readout {}
 
 // A browser may take its GPU away, as after a long sleep, and then have none for a while.
 task find_gpu {
@@ -18,6 +22,7 @@ task find_gpu {
     @has_gpu = await gpu.start()
     if @has_gpu == true {
       await gpu.lost()
+      @gpus_lost += 1
       @has_gpu = none
     }
 
@@ -25,44 +30,76 @@ task find_gpu {
   }
 }
 
+// The session outlasts the GPU, so the player's work isn't lost with it.
 task play {
-  run while @has_gpu == true and @screen is some(canvas)
+  run while @screen is some(canvas)
 
-  var playing = Game(:sabrina), picture = Scene(), eye = Camera()
-  playing.let_sea_in()
-  var last_frame = await Window.next_frame(), steps_due = 0.0
+  var playing = Session(:sabrina)
   loop {
+    last_frame = await Window.next_frame()
+    if @has_gpu == true {
+      await play_until_gpu_is_lost(edit playing, canvas, last_frame)
+    }
+  }
+}
+
+fn play_until_gpu_is_lost(edit playing: Session, canvas: HTMLCanvasElement, start: F64) {
+  lost_before = @gpus_lost
+  var picture = Scene(), last_frame = start, seconds = 0.0
+  while @gpus_lost == lost_before {
+    show_frame(edit playing, edit picture, canvas, seconds)
     now = await Window.next_frame()
 
     // A hidden tab gets no frames, so the gap is limited.
     seconds = min((now - last_frame) / 1000, 0.25)
     last_frame = now
-    steps_due += seconds * steps_per_second
-    while steps_due >= 1 {
-      playing.step()
-      steps_due -= 1
-    }
-
-    graphics.resize_to_display(canvas, 2_600_000)
-    eye.resize(F64(canvas.client_width), F64(canvas.client_height))
-    if playing.crew.leader() is some(place) {
-      eye.chase(place, seconds)
-    } else {
-      eye.pull_back(seconds)
-    }
-
-    picture.update(playing, seconds, seconds * steps_per_second * flow.step_seconds, steps_due)
-    picture.draw(canvas, eye)
   }
 }
 
+fn show_frame(edit playing: Session, edit picture: Scene, canvas: HTMLCanvasElement, seconds: F64) {
+  graphics.resize_to_display(canvas, 2_600_000)
+  playing.resize(F64(canvas.client_width), F64(canvas.client_height))
+  for command in controls.take_commands() { playing.obey(command, controls.settings) }
+  river_seconds = playing.advance(seconds, controls.settings)
+
+  picture.update(playing.game, seconds, river_seconds, playing.steps_due)
+  picture.draw(canvas, playing.camera, ring(playing))
+  @shown = Readout.of(playing.game)
+}
+
+fn ring(playing: Session) -> Cursor? {
+  load = F32(playing.game.estuary.mud.barge) / F32(mud.barge_liters)
+  Cursor { at: (try playing.aim()).to_f32(), radius: F32(controls.settings.radius), load }
+}
+
+table phase_name(phase: Phase) -> Str {
+  :low_water => "low water"
+  :flood     => "flood"
+  :ebb       => "ebb"
+}
+
 view Page() {
-  <main>
+  <main class="dark">
     <canvas
       role="img"
-      aria-label="An estuary, seen from above"
+      aria-label="An estuary, seen from above. At low water, drag to dredge mud or to dump it."
       on.mount={@screen = element}
+      on.pointerdown={controls.press(event)}
+      on.pointermove={controls.move(event)}
+      on.pointerup={controls.lift()}
+      on.pointercancel={controls.lift()}
+      on.pointerleave={controls.send(:leave)}
+      on.contextmenu={event.prevent_default()}
     ></canvas>
-    if @has_gpu == false { <p>"This page needs WebGPU."</p> }
+    <div class="hud">
+      <header class="heading panel">
+        <h1>"Ride the Tidal Bore"</h1>
+        <span class="phase">"Tide {@shown.tide_number}, {phase_name(@shown.phase)}"</span>
+        <p role="status">
+          if @has_gpu == false { "This page needs WebGPU." } else { {@shown.status} }
+        </p>
+      </header>
+      if @has_gpu == true { <Toolbar readout={@shown}/> }
+    </div>
   </main>
 }

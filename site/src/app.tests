@@ -1,6 +1,9 @@
 import test_tabs { BrowserTab, TestColor, css, open_blank_tab, open_tab, wait }
+import vectors { vec2 }
 import ./rules/crew { Member }
+import ./rules/front
 import ./rules/game { Game }
+import ./rules/grid { Place }
 
 with test_tabs
 
@@ -31,14 +34,18 @@ fn color_at(tab: BrowserTab, x: F64, y: F64) -> TestColor {
   tab.color_at(css("canvas"), x / 4, y / 4 + 100)
 }
 
-// Looks along the middle of one row of the window.
-fn any_along(tab: BrowserTab, y: F64, is_wanted: fn(TestColor) -> Bool) -> Bool {
-  for x in 320..380 by 3 {
-    if is_wanted(tab.color_at(css("canvas"), F64(x), y)) { return true }
-  }
+fn point_at(tab: BrowserTab, x: F64, y: F64) { tab.point_at(css("canvas"), x / 4, y / 4 + 100) }
 
-  false
+fn drag(tab: BrowserTab, from_x: F64, to_x: F64, y: F64) {
+  tab.set_gpu_drawing(false)
+  point_at(tab, from_x, y)
+  tab.pointer_down()
+  point_at(tab, to_x, y)
+  tab.pointer_up()
+  wait(250ms)
 }
+
+fn status(tab: BrowserTab) -> Text { tab.texts(css(".heading p")).join("") }
 
 fn is_water(color: TestColor) -> Bool { color.b > color.r + 30 and color.g > color.r + 25 }
 fn is_green(color: TestColor) -> Bool { color.g > color.r and color.g > color.b + 25 }
@@ -57,6 +64,18 @@ fn difference(color: TestColor, hex: u32) -> Int {
     + (color.b - Int(hex & 255)).abs()
 }
 
+fn is_near(tab: BrowserTab, place: Place, member: Member) -> Bool {
+  [0.0, 4.0, -4.0, 8.0, -8.0].any(
+    dy => [0.0, -8.0].any(dx => is_colored(color_at(tab, place.x + dx, place.y + dy), member))
+  )
+}
+
+// Where the water is steepest along one row of the map.
+fn crest_x(game: Game, y: F64) -> F64 {
+  cells = List.filled_by(grid.columns, column => grid.cell_at(column, grid.row_under(y)))
+  grid.center(cells.max_by(cell => front.at(game.estuary, cell).drop_east) else 0).x
+}
+
 test "the sea, the river, a sandbank and the fields are where the chart puts them" {
   set_time_limit(120s)
   tab = open_river()
@@ -70,20 +89,83 @@ test "each surfer waits in the lineup, on a board of their own color" {
   set_time_limit(120s)
   tab = open_river()
   for index, surfer in Game(:sabrina).crew.surfers {
-    (x, y) = (surfer.place.x, surfer.place.y)
-    expect [(0.0, 8.0), (0.0, -8.0), (-8.0, 8.0), (-8.0, -8.0), (24.0, 0.0)].any(
-      ((dx, dy)) => is_colored(color_at(tab, x + dx, y + dy), Member.all[index])
-    )
+    expect is_near(tab, surfer.place, Member.all[index])
   }
 }
 
-test "the bore is a line of white water, which the camera follows" {
-  set_time_limit(240s)
+test "mud is dug from a field and dumped in the pool, and only then can the sea come in" {
+  set_time_limit(180s)
   tab = open_river()
-  expect not any_along(tab, 230, is_foam)
-  pass_time(tab, 21s)
+  drag(tab, 1300, 1600, 1000)
+  expect status(tab).starts_with("That mud has to go somewhere.")
+  expect tab.is_disabled("Let the sea in") and tab.texts(css(".barge")) != ["Barge: 0 m³"]
+
+  tab.click("Dump")
+  drag(tab, 1700, 1800, 520)
+  drag(tab, 2400, 2900, 200)
+  expect not tab.is_disabled("Let the sea in") and tab.texts(css(".barge")) == ["Barge: 0 m³"]
+
+  pass_time(tab, 4s)
   look(tab)
-  expect any_along(tab, 230, is_foam)
+  expect is_water(color_at(tab, 1450, 1000)) and is_green(color_at(tab, 1750, 520))
+
+  // The ring is 45 m from the pointer.
+  expect is_foam(color_at(tab, 2944, 200)) or is_foam(color_at(tab, 2940, 200))
+  expect not is_foam(color_at(tab, 2970, 200))
+}
+
+test "the bore, its riders and their tracks are drawn where the rules have them" {
+  set_time_limit(300s)
+  tab = open_river()
+  tab.set_gpu_drawing(false)
+  tab.click("Let the sea in")
+  tab.click("Follow")
+  wait(20s)
+  tab.click("Pause")
+  look(tab)
+  expect status(tab) == "6 surfers are riding the bore."
+
+  var twin = Game(:sabrina)
+  twin.let_sea_in()
+  for _ in 0..600 { twin.step() }
+  crest = crest_x(twin, 625)
+  expect [-16.0, -12.0, -8.0, -4.0, 0.0].any(dx => is_foam(color_at(tab, crest + dx, 625)))
+  expect is_water(color_at(tab, crest + 40, 625))
+  expect is_water(color_at(tab, 400, 520))  // This was a sandbank.
+  rider = twin.crew.surfers[Int(Member.sol)]
+  expect is_near(tab, rider.place + vec2(20.0, 0.0), :sol)
+  expect is_near(tab, rider.track[20], :sol)
+
+  tab.set_gpu_drawing(false)
+  tab.click("Pause")
+  tab.click("Hurry")
+  wait(17s)
+  look(tab)
+  expect tab.is_visible("Tide 2, low water")
+  expect is_near(tab, rider.track[20], :sol) and is_sand(color_at(tab, 400, 520))
+}
+
+test "the camera closes in on the riders" {
+  set_time_limit(180s)
+  tab = open_river()
+  tab.set_gpu_drawing(false)
+  tab.click("Let the sea in")
+  wait(21s)
+  look(tab)
+  expect List
+    .filled_by(20, k => F64(320 + k * 3))
+    .any(x => is_foam(tab.color_at(css("canvas"), x, 230)))
+}
+
+test "the player's work outlasts the GPU" {
+  set_time_limit(180s)
+  tab = open_river()
+  drag(tab, 1300, 1600, 1000)
+  pass_time(tab, 3s)
+  tab.lose_gpu()
+  pass_time(tab, 8s)
+  look(tab)
+  expect is_water(color_at(tab, 1450, 1000)) and tab.is_disabled("Let the sea in")
 }
 
 test "a browser with no GPU is told so" {

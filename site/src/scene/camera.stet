@@ -33,6 +33,15 @@ pub fn Camera.view(self) -> Camera2d {
   Camera2d { top_left: (@center - size / 2.0).to_f32(), size: size.to_f32() }
 }
 
+pub fn Camera.place_under(self, pixel: Vec2<F64>) -> Place {
+  @center + @to_map(pixel - @window / 2.0)
+}
+
+// A movement across the window, as one across the map.
+fn Camera.to_map(self, pixels: Vec2<F64>) -> Vec2<F64> {
+  (if @is_turned() { vec2(-pixels.y, pixels.x) } else { pixels }) * @meters_per_pixel()
+}
+
 // Glides toward a close view of a place.
 pub fn Camera.chase(edit self, place: Place, seconds: F64) {
   @glide(place + vec2(90.0, 0.0), chase_zoom, seconds)

@@ -5,6 +5,7 @@ import graphics { Frame, RenderPass }
 import shading { Rgb, Vec2, black, exp, transparent, vec2 }
 import ../rules/game { Game }
 import ./camera { Camera }
+import ./cursor { Cursor }
 import ./land
 import ./light { Light }
 import ./riders { Figure }
@@ -49,7 +50,7 @@ fn Scene.update_tracks(edit self, game: Game) {
   @history = gpu.Buffer.of(tracks.history(game.entries, newest))
 }
 
-pub fn Scene.draw(self, canvas: HTMLCanvasElement, camera: Camera) {
+pub fn Scene.draw(self, canvas: HTMLCanvasElement, camera: Camera, ring: Cursor?) {
   var frame = Frame.new(canvas)
   is_turned = camera.is_turned()
   (length, breadth) = if is_turned {
@@ -62,6 +63,7 @@ pub fn Scene.draw(self, canvas: HTMLCanvasElement, camera: Camera) {
   map = frame.render_to_texture(length, breadth, transparent, (edit pass) => {
     pass.camera = camera.view()
     @draw_map(edit pass, lighting)
+    if ring is some(shown) { cursor.draw(edit pass, shown, @survey, lighting) }
   })
 
   frame.render_to_screen(black, (edit pass) => pass.fill(pixel => {

@@ -1,0 +1,58 @@
+// The few facts about the game that the page shows in words and figures.
+import ../rules/estuary { Phase }
+import ../rules/game { Game }
+import ../rules/mud
+
+pub data Readout {
+  phase: Phase = :low_water,
+  tide_number: Int = 1,
+  barge_liters: Int = 0,
+  status: Text = "",
+}
+
+pub fn Readout.of(game: Game) -> Readout {
+  Readout {
+    phase: game.estuary.phase,
+    tide_number: game.tide_number(),
+    barge_liters: game.estuary.mud.barge,
+    status: if game.estuary.phase is :low_water { advice(game) } else { commentary(game) },
+  }
+}
+
+fn advice(game: Game) -> Text {
+  barge = game.estuary.mud.barge
+  if barge == mud.barge_liters {
+    return "The barge is full. Dump some mud where you want a bank."
+  }
+
+  if barge > 0 {
+    return "That mud has to go somewhere. Dump it all, and the sea can come in."
+  }
+
+  last = game.entries.last()
+    else return "Dredge a funnel for the tide, or let the sea in and see what it does."
+  if last.best_meters == 0 {
+    return "Nobody got a ride. A bore needs a wide mouth, and then a shallow, narrowing river."
+  }
+
+  if last.finishers == last.tracks.size { return "Everyone rode the whole river! Try another." }
+  if last.finishers > 0 {
+    return "{last.finishers} of {last.tracks.size} rode the whole river. Can you get them all there?"
+  }
+
+  "{last.best_surfer} rode {last.best_meters.with_commas()} m. {game.river.advice}"
+}
+
+fn commentary(game: Game) -> Text {
+  riding = game.crew.surfers.count(surfer => surfer.is_riding())
+  if riding > 0 {
+    return "{riding.with_noun("surfer is", "surfers are")} riding the bore."
+  }
+
+  if game.estuary.phase is :ebb { return "The tide is going out." }
+  if game.crew.surfers.any(surfer => surfer.stance is :fallen) {
+    return "The wave has gone on without them."
+  }
+
+  "The sea is coming in. Watch the front steepen."
+}

@@ -1,0 +1,128 @@
+// Turns what the player does, and the time that passes, into moves of the game and the camera.
+import vectors { Vec2 }
+import ./rules/flow
+import ./rules/game { Game }
+import ./rules/grid { Place }
+import ./rules/rivers { River }
+import ./rules/stroke { Stroke, Tool }
+import ./scene/camera { Camera }
+
+const steps_per_second = 30.0
+const hurried_pace = 4.0
+
+// However quickly a tool is dragged over a place, it does this many seconds of work there. That's
+// enough to cut a channel through a field, or to raise a bank from the river.
+const pass_seconds = 0.5
+
+// Until someone plays, the sea lets itself in after this many seconds of low water.
+const idle_seconds = 6.0
+
+// By this many of the river's seconds into the flood, the wave has passed the lineup.
+const last_takeoff = 260.0
+
+// A point is in the window's pixels. `attend` only says that someone is playing.
+pub type Command = point(Vec2<F64>) | press(Tool) | lift | leave | attend | let_sea_in
+
+pub data Settings {
+  radius: F64 = 45.0,
+  follows: Bool = true,
+  hurries: Bool = false,
+  is_paused: Bool = false,
+}
+
+// `from` is where the tool was when it last did some work.
+data Grip { tool: Tool, from: Place }
+
+// `steps_due` is the fraction of a step that has passed since the last one.
+pub type Session {
+  pub readonly game: Game,
+  pub readonly camera: Camera = Camera.new(),
+  pub readonly steps_due: F64 = 0.0,
+  pointer: Vec2<F64>? = none,
+  grip: Grip? = none,
+  unattended_for: F64? = 0.0,
+}
+
+pub fn Session.new(river: River) -> Session { Session { game: Game(river) } }
+
+pub fn Session.resize(edit self, width: F64, height: F64) { @camera.resize(width, height) }
+
+// Where the tool would work, if it could.
+pub fn Session.aim(self) -> Place? {
+  if @game.estuary.phase is :low_water { @camera.place_under(try @pointer) } else { none }
+}
+
+pub fn Session.obey(edit self, command: Command, settings: Settings) {
+  if command is not :point(_) | :leave { @unattended_for = none }
+  match command {
+    :point(pixel) => @pointer = pixel
+    :press(tool) => @grip = @aim().map(from => Grip { tool, from })
+    :lift => {
+      // A click may begin and end between two frames, and should still leave a mark.
+      @work(0.02, settings)
+      @grip = none
+    }
+    :leave => @pointer = none
+    :attend => {}
+    :let_sea_in => @game.let_sea_in()
+  }
+}
+
+// Returns how many of the river's seconds have passed.
+pub fn Session.advance(edit self, seconds: F64, settings: Settings) -> F64 {
+  @work(seconds, settings)
+  @wait_for_player(seconds)
+
+  steps = seconds * steps_per_second * @pace(settings)
+  @steps_due += steps
+  while @steps_due >= 1 {
+    @game.step()
+    @steps_due -= 1
+  }
+
+  @steer_camera(seconds, settings)
+  steps * flow.step_seconds
+}
+
+fn Session.work(edit self, seconds: F64, settings: Settings) {
+  (some(grip), some(to)) = (@grip, @aim()) else return
+  passes = min((to - grip.from).length() / (settings.radius * 1.4), 1.0)
+  effort = max(seconds, passes * pass_seconds)
+  @game.reshape(Stroke {
+    tool: grip.tool,
+    from: grip.from,
+    to,
+    radius: settings.radius,
+    seconds: effort,
+  })
+
+  @grip = Grip { tool: grip.tool, from: to }
+}
+
+fn Session.wait_for_player(edit self, seconds: F64) {
+  waited = @unattended_for else return
+  @unattended_for = if @game.estuary.phase is :low_water { waited + seconds } else { 0.0 }
+  if waited >= idle_seconds { @game.let_sea_in() }
+}
+
+// Once there's no ride left to watch, the rest of the tide goes by quickly.
+fn Session.pace(self, settings: Settings) -> F64 {
+  estuary = @game.estuary
+  if estuary.phase is :low_water { return 1.0 }
+  if settings.is_paused { return 0.0 }
+
+  is_coming = estuary.phase is :flood and estuary.seconds < last_takeoff
+  if settings.hurries or (@game.crew.leader() is none and not is_coming) {
+    hurried_pace
+  } else {
+    1.0
+  }
+}
+
+fn Session.steer_camera(edit self, seconds: F64, settings: Settings) {
+  if settings.follows and @game.crew.leader() is some(place) {
+    @camera.chase(place, seconds)
+  } else {
+    @camera.pull_back(seconds)
+  }
+}

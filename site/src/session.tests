@@ -1,0 +1,59 @@
+import vectors { vec2 }
+import ./rules/grid
+
+const usual = Settings {}
+
+// In this window, a pixel is two meters.
+fn start() -> Session {
+  var session = Session(:sabrina)
+  session.resize(1600, 720)
+  session
+}
+
+fn Session.play(edit self, seconds: Int, settings: Settings = usual) {
+  for _ in 0..seconds * 10 { _ = @advance(0.1, settings) }
+}
+
+fn Session.change_at(self, x: F64, y: F64) -> F64 {
+  cell = grid.cell_under(vec2(x, y))
+  grid.to_meters(@game.estuary.mud.heights[cell] - @game.estuary.mud.natural[cell])
+}
+
+fn Session.swipe(edit self, tool: Tool, from: Vec2<F64>, to: Vec2<F64>) {
+  for command in [Command.point(from), :press(tool), :point(to), :lift] { @obey(command, usual) }
+}
+
+test "a swipe that's over within a frame digs all along its path, and then stops" {
+  var session = start()
+  session.swipe(:dredge, vec2(1000.0, 100.0), vec2(1200.0, 100.0))
+  dug = session.change_at(2200, 200)
+  expect dug < -3.5 and session.change_at(2200, 300) == 0
+  load = session.game.estuary.mud.barge
+  session.play(1)
+  expect session.game.estuary.mud.barge == load
+}
+
+test "in a tall window the sea is at the bottom, and the tool still works under the pointer" {
+  var session = start()
+  session.resize(720, 1600)
+  session.swipe(:dredge, vec2(100.0, 300.0), vec2(100.0, 300.0))
+  expect session.change_at(2600, 200) < -0.2
+}
+
+test "the sea lets itself in for someone who's watching, and waits for someone who's playing" {
+  var watched = start(), played = start()
+  watched.obey(:point(vec2(5.0, 5.0)), usual)
+  played.swipe(:dump, vec2(5.0, 5.0), vec2(5.0, 5.0))
+  watched.play(7)
+  played.play(7)
+  expect watched.game.estuary.phase is :flood and played.game.estuary.phase is :low_water
+}
+
+test "a tide can be paused and hurried" {
+  var session = start()
+  session.obey(:let_sea_in, usual)
+  expect session.advance(1, usual) == 12
+  expect session.advance(1, Settings { is_paused: true }) == 0
+  expect session.advance(1, Settings { hurries: true }) == 48
+  expect session.game.estuary.seconds.round() == 60
+}
