@@ -44,3 +44,18 @@ canvas { position: fixed; inset: 0; width: 100%; height: 100%; touch-action: non
 .barge { width: 7.4rem; white-space: nowrap; }
 .bar { position: relative; height: 7px; border-radius: 4px; background: rgb(255 255 255 / 0.14); }
 .bar > div { height: 100%; border-radius: inherit; background: var(--mud); }
+
+.rides { grid-area: left; place-self: end start; width: min(100%, 17rem); margin: 0; list-style: none; font-size: 0.8rem; }
+.rides li { display: grid; grid-template-columns: 2.8rem 1fr 3.6rem; align-items: center; gap: 4px; margin: 0; color: var(--muted-foreground); }
+.rides .up { color: white; font-weight: 600; }
+.rides .meters { text-align: right; }
+.rides i { position: absolute; top: -2px; width: 2px; height: 11px; background: white; }
+
+.side-view { grid-area: right; place-self: end; width: min(100%, 19rem); }
+.side-view svg { display: block; width: 100%; border-radius: 0 0 6px 6px; }
+.side-view .water { fill: #2fa9ba; }
+.side-view .bed { fill: #8a6a45; }
+.side-view dl { display: grid; grid-template-columns: 6fr 5fr 5fr; gap: 0; margin: 6px 0 0; font-size: 0.72rem; white-space: nowrap; }
+.side-view dl > div { display: block; }
+.side-view dl > :last-child { text-align: right; }
+.side-view dd { margin: 0; }

@@ -4,6 +4,8 @@ import gpu
 import graphics
 import ./page/controls
 import ./page/readout { Readout }
+import ./page/rides { Rides }
+import ./page/side_view { SideView }
 import ./page/toolbar { Toolbar }
 import ./rules/estuary { Phase }
 import ./rules/mud
@@ -99,7 +101,11 @@ view Page() {
           if @has_gpu == false { "This page needs WebGPU." } else { {@shown.status} }
         </p>
       </header>
-      if @has_gpu == true { <Toolbar readout={@shown}/> }
+      if @has_gpu == true {
+        <Rides rides={@shown.rides}/>
+        <Toolbar readout={@shown}/>
+        <SideView along={@shown.soundings} tally={@shown.tally}/>
+      }
     </div>
   </main>
 }

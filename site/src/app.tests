@@ -4,6 +4,7 @@ import ./rules/crew { Member }
 import ./rules/front
 import ./rules/game { Game }
 import ./rules/grid { Place }
+import ./rules/tally { Tally }
 
 with test_tabs
 
@@ -68,6 +69,10 @@ fn is_near(tab: BrowserTab, place: Place, member: Member) -> Bool {
   [0.0, 4.0, -4.0, 8.0, -8.0].any(
     dy => [0.0, -8.0].any(dx => is_colored(color_at(tab, place.x + dx, place.y + dy), member))
   )
+}
+
+fn length_of(track: [Place]) -> Text {
+  "{(track[track.size - 1].x - track[0].x).round().to_int_clamped().with_commas()} m"
 }
 
 // Where the water is steepest along one row of the map.
@@ -135,6 +140,12 @@ test "the bore, its riders and their tracks are drawn where the rules have them"
   rider = twin.crew.surfers[Int(Member.sol)]
   expect is_near(tab, rider.place + vec2(20.0, 0.0), :sol)
   expect is_near(tab, rider.track[20], :sol)
+  expect tab.texts(css(".rides .meters"))
+    == twin.crew.surfers.map(surfer => length_of(surfer.track))
+  shares = Tally.of(twin.estuary)
+  (river, land) = (shares.river / 1000, shares.land / 1000)
+  expect tab.texts(css(".side-view dd"))
+    == [100_000_000 - river - land, river, land].map(volume => "{volume.with_commas()} m³")
 
   tab.set_gpu_drawing(false)
   tab.click("Pause")
@@ -143,6 +154,11 @@ test "the bore, its riders and their tracks are drawn where the rules have them"
   look(tab)
   expect tab.is_visible("Tide 2, low water")
   expect is_near(tab, rider.track[20], :sol) and is_sand(color_at(tab, 400, 520))
+
+  while twin.entries.is_empty() { twin.step() }
+  expect tab.texts(css(".rides .meters")) == twin.entries[0].tracks.map(track => length_of(track))
+  longest = twin.entries[0].tracks.max_by(track => track[track.size - 1].x - track[0].x) else []
+  expect status(tab).contains(" rode {length_of(longest)}. The Great Pool")
 }
 
 test "the camera closes in on the riders" {

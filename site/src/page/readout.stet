@@ -2,12 +2,18 @@
 import ../rules/estuary { Phase }
 import ../rules/game { Game }
 import ../rules/mud
+import ../rules/tally { Tally }
+import ./rides { Ride }
+import ./side_view { Sounding }
 
 pub data Readout {
   phase: Phase = :low_water,
   tide_number: Int = 1,
   barge_liters: Int = 0,
   status: Text = "",
+  rides: List<Ride> = [],
+  soundings: List<Sounding> = [],
+  tally: Tally = Tally {},
 }
 
 pub fn Readout.of(game: Game) -> Readout {
@@ -16,6 +22,9 @@ pub fn Readout.of(game: Game) -> Readout {
     tide_number: game.tide_number(),
     barge_liters: game.estuary.mud.barge,
     status: if game.estuary.phase is :low_water { advice(game) } else { commentary(game) },
+    rides: rides.latest(game),
+    soundings: side_view.soundings(game.estuary),
+    tally: Tally.of(game.estuary),
   }
 }
 

@@ -30,7 +30,9 @@ fn surf(ground: List<Height>, steps: Int) -> Crew {
 test "a shallow funnel makes a bore that carries everyone upriver" {
   set_time_limit(120s)
   team = surf(channel(1300, 300, 1.2), 700)
-  expect team.surfers.all(member => member.is_riding() and member.ride_meters() > 400)
+  expect team.surfers.all(
+    member => member.is_riding() and surfer.meters_upriver(member.track) > 400
+  )
   expect team.leader()?.x == team.surfers.map(member => member.place.x).max()
 }
 

@@ -24,6 +24,11 @@ pub fn Game.new(river: River) -> Game {
 // The tide that's running, or at low water the one to come.
 pub fn Game.tide_number(self) -> Int { @entries.size + 1 }
 
+// The tide that's running, or at low water the one that has gone.
+pub fn Game.newest_tide(self) -> Int {
+  if @estuary.phase is :low_water { @entries.size } else { @tide_number() }
+}
+
 pub fn Game.reshape(edit self, stroke: Stroke) {
   if @estuary.phase is not :low_water { return }
 

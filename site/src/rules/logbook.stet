@@ -1,6 +1,7 @@
 // What's remembered of each tide, to compare with the next.
 import ./crew { Crew }
 import ./grid { Place }
+import ./surfer
 
 // A rider who gets this far from the sea has ridden the whole river.
 pub const finish_x = 3100.0
@@ -19,7 +20,7 @@ pub data Entry {
 }
 
 pub fn Entry.new(number: Int, team: Crew, moved_liters: Int) -> Entry {
-  rides = team.surfers.map(member => member.ride_meters().round().to_int_clamped(0, 9999))
+  rides = team.surfers.map(member => surfer.meters_upriver(member.track))
   best_meters = rides.max() else 0
   ends = team.surfers.filter_map(member => member.track.last())
   Entry {

@@ -23,9 +23,9 @@ pub fn Surfer.new(place: Place) -> Surfer { Surfer { place } }
 
 pub fn Surfer.is_riding(self) -> Bool { @stance is :riding(_) }
 
-// How far upriver the ride has gone, in meters. Weaving from side to side adds nothing.
-pub fn Surfer.ride_meters(self) -> F64 {
-  (@track.last()?.x else 0.0) - (@track.first()?.x else 0.0)
+// The length of a ride. Weaving from side to side adds nothing.
+pub fn meters_upriver(track: [Place]) -> Int {
+  ((track.last()?.x else 0.0) - (track.first()?.x else 0.0)).round().to_int_clamped(0, 9999)
 }
 
 // Nobody is up on dry land, or without a rideable front under the board.

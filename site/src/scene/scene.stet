@@ -40,10 +40,10 @@ pub fn Scene.update(edit self, game: Game, seconds: F64, river_seconds: F64, ble
   @update_tracks(game)
 }
 
-// At low water, the newest tracks are still those of the tide that has gone.
+// Earlier tides have thousands of segments, so those stay on the GPU until they change.
 fn Scene.update_tracks(edit self, game: Game) {
   @fresh_tracks = tracks.segments(game.crew.surfers.map(surfer => surfer.track), 0)
-  newest = game.tide_number() - (if game.estuary.phase is :low_water { 1 } else { 0 })
+  newest = game.newest_tide()
   if @history_of == (game.entries.size, newest) { return }
 
   @history_of = (game.entries.size, newest)
