@@ -3,7 +3,7 @@
 
 :root { --radius: 10px; --mud: #e0a060; }
 html, body { height: 100%; overflow: hidden; background: #10303c; }
-canvas { position: fixed; inset: 0; width: 100%; height: 100%; touch-action: none; cursor: crosshair; }
+canvas { position: fixed; inset: 0; width: 100%; height: 100%; touch-action: none; cursor: crosshair; outline: none; }
 
 /* The panels float over the map, and the pointer reaches it through the gaps between them. */
 .hud {
@@ -59,3 +59,8 @@ canvas { position: fixed; inset: 0; width: 100%; height: 100%; touch-action: non
 .side-view dl > div { display: block; }
 .side-view dl > :last-child { text-align: right; }
 .side-view dd { margin: 0; }
+
+.menu { grid-area: menu; place-self: start end; display: flex; gap: 4px; padding: 8px; pointer-events: auto; }
+.menu select { width: auto; }
+.toolbar [aria-pressed=true] { color: var(--primary-text); }
+dialog { width: min(50rem, 94vw); max-width: none; pointer-events: auto; }

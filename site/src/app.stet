@@ -2,7 +2,10 @@
 import browser
 import gpu
 import graphics
+import widgets/tooltips { Tooltips }
 import ./page/controls
+import ./page/keys
+import ./page/menu { Menu }
 import ./page/readout { Readout }
 import ./page/rides { Rides }
 import ./page/side_view { SideView }
@@ -66,7 +69,7 @@ fn show_frame(edit playing: Session, edit picture: Scene, canvas: HTMLCanvasElem
 
   picture.update(playing.game, seconds, river_seconds, playing.steps_due)
   picture.draw(canvas, playing.camera, ring(playing))
-  @shown = Readout.of(playing.game)
+  @shown = Readout.of(playing)
 }
 
 fn ring(playing: Session) -> Cursor? {
@@ -81,8 +84,10 @@ table phase_name(phase: Phase) -> Str {
 }
 
 view Page() {
-  <main class="dark">
+  <main class="dark" on.keydown={keys.press(event)}>
     <canvas
+      id="map"
+      tabindex="-1"
       role="img"
       aria-label="An estuary, seen from above. At low water, drag to dredge mud or to dump it."
       on.mount={@screen = element}
@@ -102,10 +107,12 @@ view Page() {
         </p>
       </header>
       if @has_gpu == true {
+        <Menu readout={@shown}/>
         <Rides rides={@shown.rides}/>
         <Toolbar readout={@shown}/>
         <SideView along={@shown.soundings} tally={@shown.tally}/>
       }
     </div>
+    <Tooltips/>
   </main>
 }

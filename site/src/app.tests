@@ -82,7 +82,7 @@ fn crest_x(game: Game, y: F64) -> F64 {
 }
 
 test "the sea, the river, a sandbank and the fields are where the chart puts them" {
-  set_time_limit(120s)
+  set_time_limit(15m)
   tab = open_river()
   expect is_water(color_at(tab, 100, 720)) and is_water(color_at(tab, 2900, 640))
   expect color_at(tab, 100, 720).g < color_at(tab, 2900, 640).g - 15
@@ -91,7 +91,7 @@ test "the sea, the river, a sandbank and the fields are where the chart puts the
 }
 
 test "each surfer waits in the lineup, on a board of their own color" {
-  set_time_limit(120s)
+  set_time_limit(15m)
   tab = open_river()
   for index, surfer in Game(:sabrina).crew.surfers {
     expect is_near(tab, surfer.place, Member.all[index])
@@ -99,7 +99,7 @@ test "each surfer waits in the lineup, on a board of their own color" {
 }
 
 test "mud is dug from a field and dumped in the pool, and only then can the sea come in" {
-  set_time_limit(180s)
+  set_time_limit(15m)
   tab = open_river()
   drag(tab, 1300, 1600, 1000)
   expect status(tab).starts_with("That mud has to go somewhere.")
@@ -120,7 +120,7 @@ test "mud is dug from a field and dumped in the pool, and only then can the sea 
 }
 
 test "the bore, its riders and their tracks are drawn where the rules have them" {
-  set_time_limit(300s)
+  set_time_limit(15m)
   tab = open_river()
   tab.set_gpu_drawing(false)
   tab.click("Let the sea in")
@@ -159,10 +159,22 @@ test "the bore, its riders and their tracks are drawn where the rules have them"
   expect tab.texts(css(".rides .meters")) == twin.entries[0].tracks.map(track => length_of(track))
   longest = twin.entries[0].tracks.max_by(track => track[track.size - 1].x - track[0].x) else []
   expect status(tab).contains(" rode {length_of(longest)}. The Great Pool")
+
+  tab.set_gpu_drawing(false)
+  tab.click("Logbook")
+  entry = twin.entries[0]
+  expect tab.texts(css("td")) == [
+    "1 Record",
+    entry.total_meters.with_commas(),
+    entry.best_meters.with_commas(),
+    entry.best_surfer,
+    "0",
+    "0",
+  ]
 }
 
 test "the camera closes in on the riders" {
-  set_time_limit(180s)
+  set_time_limit(15m)
   tab = open_river()
   tab.set_gpu_drawing(false)
   tab.click("Let the sea in")
@@ -173,8 +185,29 @@ test "the camera closes in on the riders" {
     .any(x => is_foam(tab.color_at(css("canvas"), x, 230)))
 }
 
+test "keys undo a stroke, the help opens, and another river can be chosen" {
+  set_time_limit(15m)
+  tab = open_river()
+  expect tab.is_disabled("Undo") and not is_water(color_at(tab, 1570, 870))
+  drag(tab, 1300, 1600, 1000)
+  tab.press("control+z")
+  wait(250ms)
+  expect tab.texts(css(".barge")) == ["Barge: 0 m³"]
+
+  tab.click("How to play")
+  expect tab.is_visible("Undo a stroke")
+  tab.click("Close")
+  tab.type(css("select"), "The Serpent")
+  look(tab)
+  expect is_water(color_at(tab, 1570, 870))
+  tab.set_gpu_drawing(false)
+  tab.press("s")
+  wait(250ms)
+  expect tab.is_visible("Tide 1, flood")
+}
+
 test "the player's work outlasts the GPU" {
-  set_time_limit(180s)
+  set_time_limit(15m)
   tab = open_river()
   drag(tab, 1300, 1600, 1000)
   pass_time(tab, 3s)

@@ -1,8 +1,10 @@
 // Turns what the player does, and the time that passes, into moves of the game and the camera.
 import vectors { Vec2 }
+import extra/undo { History }
 import ./rules/flow
 import ./rules/game { Game }
 import ./rules/grid { Place }
+import ./rules/mud { Mud }
 import ./rules/rivers { River }
 import ./rules/stroke { Stroke, Tool }
 import ./scene/camera { Camera }
@@ -21,7 +23,16 @@ const idle_seconds = 6.0
 const last_takeoff = 260.0
 
 // A point is in the window's pixels. `attend` only says that someone is playing.
-pub type Command = point(Vec2<F64>) | press(Tool) | lift | leave | attend | let_sea_in
+pub type Command =
+  | point(Vec2<F64>)
+  | press(Tool)
+  | lift
+  | leave
+  | attend
+  | let_sea_in
+  | undo
+  | start_over
+  | visit(River)
 
 pub data Settings {
   radius: F64 = 45.0,
@@ -33,13 +44,16 @@ pub data Settings {
 // `from` is where the tool was when it last did some work.
 data Grip { tool: Tool, from: Place }
 
-// `steps_due` is the fraction of a step that has passed since the last one.
+// `steps_due` is the fraction of a step that has passed since the last one. `elsewhere` has the
+// games on the other rivers, which wait as they were left.
 pub type Session {
   pub readonly game: Game,
   pub readonly camera: Camera = Camera.new(),
   pub readonly steps_due: F64 = 0.0,
   pointer: Vec2<F64>? = none,
   grip: Grip? = none,
+  strokes: History<Mud> = History<Mud>.new(40),
+  elsewhere: Map<River, Game> = Map(),
   unattended_for: F64? = 0.0,
 }
 
@@ -56,7 +70,10 @@ pub fn Session.obey(edit self, command: Command, settings: Settings) {
   if command is not :point(_) | :leave { @unattended_for = none }
   match command {
     :point(pixel) => @pointer = pixel
-    :press(tool) => @grip = @aim().map(from => Grip { tool, from })
+    :press(tool) => if @aim() is some(from) {
+      @strokes.record(@game.estuary.mud)
+      @grip = Grip { tool, from }
+    }
     :lift => {
       // A click may begin and end between two frames, and should still leave a mark.
       @work(0.02, settings)
@@ -65,8 +82,30 @@ pub fn Session.obey(edit self, command: Command, settings: Settings) {
     :leave => @pointer = none
     :attend => {}
     :let_sea_in => @game.let_sea_in()
+    :undo => @undo()
+    :start_over => @start_over()
+    :visit(river) => @visit(river)
   }
 }
+
+fn Session.undo(edit self) {
+  var ground = @game.estuary.mud
+  if @game.estuary.phase is :low_water and @strokes.undo(edit ground) { @game.restore(ground) }
+}
+
+fn Session.start_over(edit self) {
+  @strokes.record(@game.estuary.mud)
+  @game.restore(Mud(@game.estuary.mud.natural))
+}
+
+fn Session.visit(edit self, river: River) {
+  @elsewhere[@game.river] = @game
+  @game = @elsewhere.swap_remove(river) else Game(river)
+  @strokes.clear()
+  @grip = none
+}
+
+pub fn Session.can_undo(self) -> Bool { @strokes.can_undo() }
 
 // Returns how many of the river's seconds have passed.
 pub fn Session.advance(edit self, seconds: F64, settings: Settings) -> F64 {

@@ -57,3 +57,30 @@ test "a tide can be paused and hurried" {
   expect session.advance(1, Settings { hurries: true }) == 48
   expect session.game.estuary.seconds.round() == 60
 }
+
+test "undo takes back one stroke at a time, barge and all, and can take back starting over" {
+  var session = start()
+  session.swipe(:dredge, vec2(1000.0, 100.0), vec2(1100.0, 100.0))
+  loaded = copy session.game.estuary.mud
+  session.swipe(:dump, vec2(1000.0, 600.0), vec2(1400.0, 600.0))
+  session.obey(:start_over, usual)
+  expect session.game.estuary.mud == start().game.estuary.mud
+
+  session.obey(:undo, usual)
+  expect session.game.estuary.mud.moved_liters() > 0
+  session.obey(:undo, usual)
+  expect session.game.estuary.mud == loaded
+  session.obey(:undo, usual)
+  expect session.game.estuary.mud.barge == 0 and not session.can_undo()
+}
+
+test "a river waits as it was left, and its mud can't be carried to another" {
+  var session = start()
+  session.swipe(:dredge, vec2(1000.0, 100.0), vec2(1100.0, 100.0))
+  loaded = copy session.game.estuary.mud
+  session.obey(:visit(:braids), usual)
+  session.game.restore(loaded)
+  expect session.game.river is :braids and session.game.estuary.mud.barge == 0
+  session.obey(:visit(:sabrina), usual)
+  expect session.game.estuary.mud == loaded
+}

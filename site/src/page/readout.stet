@@ -2,11 +2,15 @@
 import ../rules/estuary { Phase }
 import ../rules/game { Game }
 import ../rules/mud
+import ../rules/rivers { River }
 import ../rules/tally { Tally }
+import ../session { Session }
+import ./logbook_view { Line }
 import ./rides { Ride }
 import ./side_view { Sounding }
 
 pub data Readout {
+  river: River = :sabrina,
   phase: Phase = :low_water,
   tide_number: Int = 1,
   barge_liters: Int = 0,
@@ -14,10 +18,14 @@ pub data Readout {
   rides: List<Ride> = [],
   soundings: List<Sounding> = [],
   tally: Tally = Tally {},
+  logbook: List<Line> = [],
+  can_undo: Bool = false,
 }
 
-pub fn Readout.of(game: Game) -> Readout {
+pub fn Readout.of(session: Session) -> Readout {
+  game = session.game
   Readout {
+    river: game.river,
     phase: game.estuary.phase,
     tide_number: game.tide_number(),
     barge_liters: game.estuary.mud.barge,
@@ -25,6 +33,8 @@ pub fn Readout.of(game: Game) -> Readout {
     rides: rides.latest(game),
     soundings: side_view.soundings(game.estuary),
     tally: Tally.of(game.estuary),
+    logbook: logbook_view.lines(game.entries),
+    can_undo: session.can_undo(),
   }
 }
 

@@ -9,6 +9,7 @@ pub view Toolbar(readout: Readout) {
     if readout.phase is :low_water {
       <Tools/>
       <Barge liters={readout.barge_liters}/>
+      <Amends can_undo={readout.can_undo}/>
       <button class="primary" disabled={readout.barge_liters > 0} on.click={controls.let_sea_in()}>
         <Icon name={icons.waves}/>
         "Let the sea in"
@@ -47,6 +48,28 @@ view Barge(liters: Int) {
   <div class="gauge barge">
     <span>"Barge: {liters.ceil_div(1000).with_commas()} m³"</span>
     <div class="bar"><div style.width="{liters.ceil_div(mud.barge_liters / 100)}%"></div></div>
+  </div>
+}
+
+view Amends(can_undo: Bool) {
+  <div>
+    <button
+      class="ghost icon"
+      aria-label="Undo"
+      data-tip="Undo"
+      disabled={not can_undo}
+      on.click={controls.send(:undo)}
+    >
+      <Icon name={icons.undo_2}/>
+    </button>
+    <button
+      class="ghost icon"
+      aria-label="Put all the mud back"
+      data-tip="Put all the mud back"
+      on.click={controls.send(:start_over)}
+    >
+      <Icon name={icons.eraser}/>
+    </button>
   </div>
 }
 

@@ -48,6 +48,15 @@ pub fn Estuary.reshape(edit self, stroke: Stroke) {
   if @phase is :low_water { stroke.work(edit @mud) }
 }
 
+// Puts the mud back as it was at some earlier time. Another river's mud is refused.
+pub fn Estuary.restore(edit self, take earlier: Mud) {
+  claim identical(@water, old @water) and @phase == old @phase
+  claim @mud.natural == old @mud.natural
+  claim @phase is :low_water or identical(@mud, old @mud)
+
+  if @phase is :low_water and earlier.natural == @mud.natural { @mud = earlier }
+}
+
 pub fn Estuary.let_sea_in(edit self) -> Bool {
   claim result == (old @phase is :low_water and old @mud.barge == 0)
   claim if result { @phase is :flood } else { identical(self, old self) }

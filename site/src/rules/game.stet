@@ -2,6 +2,7 @@
 import ./crew { Crew }
 import ./estuary { Estuary }
 import ./logbook { Entry }
+import ./mud { Mud }
 import ./rivers { River }
 import ./stroke { Stroke }
 
@@ -35,6 +36,14 @@ pub fn Game.reshape(edit self, stroke: Stroke) {
   // The surfers line up again, in case they've just been buried.
   number = @tide_number()
   @estuary.reshape(stroke)
+  @crew = Crew(@estuary, number)
+}
+
+pub fn Game.restore(edit self, take earlier: Mud) {
+  if @estuary.phase is not :low_water { return }
+
+  number = @tide_number()
+  @estuary.restore(earlier)
   @crew = Crew(@estuary, number)
 }
 

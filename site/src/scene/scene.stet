@@ -4,6 +4,7 @@ import gpu
 import graphics { Frame, RenderPass }
 import shading { Rgb, Vec2, black, exp, transparent, vec2 }
 import ../rules/game { Game }
+import ../rules/rivers { River }
 import ./camera { Camera }
 import ./cursor { Cursor }
 import ./land
@@ -15,14 +16,14 @@ import ./wake { Wake }
 import ./waves
 
 // All that lives on the GPU. It can be made afresh at any time.
-// `history_of` is the number of entries and the newest tide that `history` was made for.
+// `history_of` is the river, the number of entries and the newest tide that `history` was made for.
 pub type Scene {
   survey: Survey,
   wake: Wake,
   figures: List<Figure> = [],
   fresh_tracks: List<Segment> = [],
   history: gpu.Buffer<Segment>,
-  history_of: (Int, Int) = (0, 0),
+  history_of: (River, Int, Int)? = none,
   time: F64 = 0.0,
 }
 
@@ -44,9 +45,10 @@ pub fn Scene.update(edit self, game: Game, seconds: F64, river_seconds: F64, ble
 fn Scene.update_tracks(edit self, game: Game) {
   @fresh_tracks = tracks.segments(game.crew.surfers.map(surfer => surfer.track), 0)
   newest = game.newest_tide()
-  if @history_of == (game.entries.size, newest) { return }
+  wanted = (game.river, game.entries.size, newest)
+  if @history_of == wanted { return }
 
-  @history_of = (game.entries.size, newest)
+  @history_of = wanted
   @history = gpu.Buffer.of(tracks.history(game.entries, newest))
 }
 

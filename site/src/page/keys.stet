@@ -1,0 +1,30 @@
+// The keyboard's shortcuts.
+import widgets/shortcuts { Command, Listener }
+import ./controls
+
+pub type Action = dredge | dump | undo | let_sea_in | pause | hurry | follow
+
+pub const commands: List<Command<Action>> = [
+  Command { id: Action.dredge, label: "Dredge", keys: "1" },
+  Command { id: Action.dump, label: "Dump", keys: "2" },
+  Command { id: Action.undo, label: "Undo a stroke", keys: "mod+z" },
+  Command { id: Action.let_sea_in, label: "Let the sea in", keys: "s" },
+  Command { id: Action.pause, label: "Pause", keys: "p" },
+  Command { id: Action.hurry, label: "Hurry", keys: "h" },
+  Command { id: Action.follow, label: "Follow the riders", keys: "f" },
+]
+
+var listener = Listener()
+
+pub fn press(event: KeyEvent) {
+  chosen = @listener.press(event, commands) else return
+  match chosen {
+    :dredge => controls.choose(:dredge)
+    :dump => controls.choose(:dump)
+    :undo => controls.send(:undo)
+    :let_sea_in => controls.let_sea_in()
+    :pause => controls.toggle_pause()
+    :hurry => controls.toggle_hurry()
+    :follow => controls.toggle_follow()
+  }
+}

@@ -1,0 +1,67 @@
+// The corner of the page that has the choice of river, the logbook and the help.
+import icons { Icon }
+import widgets/dialog { Dialog }
+import widgets/shortcuts
+import ../rules/rivers { River }
+import ./controls
+import ./keys
+import ./logbook_view { Logbook }
+import ./readout { Readout }
+
+type Sheet = logbook | help
+
+// While a select has the focus, it keeps the letter keys from the shortcuts.
+fn visit(river: River) {
+  controls.send(:visit(river))
+  Window.focus("map")
+}
+
+pub view Menu(readout: Readout) {
+  var open_sheet: Sheet? = none
+
+  fn open(sheet: Sheet) {
+    @open_sheet = sheet
+    controls.send(:attend)
+  }
+
+  <div class="menu panel">
+    <select aria-label="River" value={readout.river} on.change={visit(value)}>
+      for river in River.all {
+        <option value={river.name}>"The {river.title}"</option>
+      }
+    </select>
+    <button class="ghost icon" aria-label="Logbook" data-tip="Logbook" on.click={open(:logbook)}>
+      <Icon name={icons.book_open}/>
+    </button>
+    <button
+      class="ghost icon"
+      aria-label="How to play"
+      data-tip="How to play"
+      on.click={open(:help)}
+    >
+      <Icon name={icons.info}/>
+    </button>
+  </div>
+  if @open_sheet is some(sheet) {
+    title = if sheet is :help { "Making a bore" } else { "Tides on the {readout.river.title}" }
+    <Dialog aria-label={title} on.close={@open_sheet = none}>
+      <h2>{title}</h2>
+      if sheet is :help { <Help/> } else { <Logbook rows={readout.logbook}/> }
+      <footer><button on.click={@open_sheet = none}>"Close"</button></footer>
+    </Dialog>
+  }
+}
+
+view Help() {
+  <p>
+    "When a rising tide crowds into a shallow, narrowing river, its top catches up with its foot, "
+    "and it becomes one wave. Surfers stay up for as long as that's steep, white and moving "
+    "upriver. Try to carry all six to the finish."
+  </p>
+  <p>
+    "A smooth funnel feeds the wave. Pools, creeks, deep holes and sharp bends starve it. "
+    "Drag to cut a channel or raise a bank, and tap for a shoal. "
+    "Shift or the right button swaps tools."
+  </p>
+  <shortcuts.Sheet commands={keys.commands}/>
+}
