@@ -136,7 +136,7 @@ test "the bore, its riders and their tracks are drawn where the rules have them"
   crest = crest_x(twin, 625)
   expect [-16.0, -12.0, -8.0, -4.0, 0.0].any(dx => is_foam(color_at(tab, crest + dx, 625)))
   expect is_water(color_at(tab, crest + 40, 625))
-  expect is_water(color_at(tab, 400, 520))  // This was a sandbank.
+  expect is_water(color_at(tab, 385, 489))  // This was a sandbank.
   rider = twin.crew.surfers[Int(Member.sol)]
   expect is_near(tab, rider.place + vec2(20.0, 0.0), :sol)
   expect is_near(tab, rider.track[20], :sol)
@@ -153,7 +153,7 @@ test "the bore, its riders and their tracks are drawn where the rules have them"
   wait(17s)
   look(tab)
   expect tab.is_visible("Tide 2, low water")
-  expect is_near(tab, rider.track[20], :sol) and is_sand(color_at(tab, 400, 520))
+  expect is_near(tab, rider.track[20], :sol) and is_sand(color_at(tab, 385, 489))
 
   while twin.entries.is_empty() { twin.step() }
   expect tab.texts(css(".rides .meters")) == twin.entries[0].tracks.map(track => length_of(track))
@@ -188,7 +188,7 @@ test "the camera closes in on the riders" {
 test "keys undo a stroke, the help opens, and another river can be chosen" {
   set_time_limit(15m)
   tab = open_river()
-  expect tab.is_disabled("Undo") and not is_water(color_at(tab, 1570, 870))
+  expect tab.is_disabled("Undo") and not is_water(color_at(tab, 2640, 980))
   drag(tab, 1300, 1600, 1000)
   tab.press("control+z")
   wait(250ms)
@@ -199,7 +199,7 @@ test "keys undo a stroke, the help opens, and another river can be chosen" {
   tab.click("Close")
   tab.type(css("select"), "The Serpent")
   look(tab)
-  expect is_water(color_at(tab, 1570, 870))
+  expect is_water(color_at(tab, 2640, 980))
   tab.set_gpu_drawing(false)
   tab.press("s")
   wait(250ms)

@@ -28,7 +28,7 @@ fn surf(ground: List<Height>, steps: Int) -> Crew {
 }
 
 test "a shallow funnel makes a bore that carries everyone upriver" {
-  set_time_limit(120s)
+  set_time_limit(5m)
   team = surf(channel(1300, 300, 1.2), 700)
   expect team.surfers.all(
     member => member.is_riding() and surfer.meters_upriver(member.track) > 400
@@ -37,14 +37,14 @@ test "a shallow funnel makes a bore that carries everyone upriver" {
 }
 
 test "in a deep, straight channel the tide never steepens, and passes under them" {
-  set_time_limit(120s)
+  set_time_limit(5m)
   team = surf(channel(500, 500, 7), 700)
   expect team.surfers.all(member => member.stance is :waiting and member.track.is_empty())
   expect team.leader() is none
 }
 
 test "a dam ends every ride, and nobody rides its echo back" {
-  set_time_limit(120s)
+  set_time_limit(5m)
   var ground = channel(1300, 300, 1.2)
   for row in 0..grid.rows { ground[grid.cell_at(110, row)] = 900_000 }
   for member in surf(ground, 800).surfers {

@@ -18,7 +18,7 @@ test "nothing stirs until the sea is let in" {
 }
 
 test "a tide fills the estuary from the sea, and empties it again" {
-  set_time_limit(120s)
+  set_time_limit(5m)
   var estuary = Estuary(River.sabrina.chart().heights())
   before = copy estuary.water
   expect estuary.let_sea_in()

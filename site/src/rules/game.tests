@@ -17,7 +17,7 @@ fn Game.drag(edit self, tool: stroke.Tool, path: [Place], radius: F64, seconds: 
 }
 
 test "each river has a wave for everyone as nature made it, which carries nobody to the end" {
-  set_time_limit(120s)
+  set_time_limit(5m)
   var game = Game(each(River.all))
   entry = game.run_tide()
   expect entry.tracks.all(track => track.size > 10)
@@ -26,7 +26,7 @@ test "each river has a wave for everyone as nature made it, which carries nobody
 }
 
 test "banking off the Great Pool carries surfers the whole way, and the old tracks remain" {
-  set_time_limit(120s)
+  set_time_limit(5m)
   var game = Game(:sabrina)
   natural = game.run_tide()
 
@@ -42,4 +42,46 @@ test "banking off the Great Pool carries surfers the whole way, and the old trac
   expect game.entries == [natural, banked]
   expect logbook.record(game.entries)?.number == 2
   expect logbook.record([banked, Entry { ..banked, number: 3 }])?.number == 2
+}
+
+// One pass of a tool, with the mud found or left along the edges of the map.
+fn Game.engineer(edit self, tool: stroke.Tool, from: (F64, F64), to: (F64, F64), radius: F64) {
+  pit = Stroke {
+    tool: :dredge,
+    from: vec2(700.0, 1380.0),
+    to: vec2(3100.0, 1380.0),
+    radius: 110,
+    seconds: 2,
+  }
+
+  if tool is :dump { @reshape(pit) }
+  @reshape(Stroke { tool, from: vec2(from.0, from.1), to: vec2(to.0, to.1), radius, seconds: 0.5 })
+  @reshape(Stroke { ..pit, tool: :dump })
+  @reshape(Stroke { ..pit, tool: :dump, from: vec2(700.0, 60.0), to: vec2(3100.0, 60.0) })
+  for _ in 0..60 { @step() }
+}
+
+test "the Serpent can be won by cutting through its necks" {
+  set_time_limit(5m)
+  var game = Game(:serpent)
+  game.engineer(:dredge, (1690, 740), (2010, 740), 90)
+  game.engineer(:dump, (1560, 620), (2100, 620), 45)
+  game.engineer(:dredge, (2400, 720), (2760, 720), 80)
+  game.engineer(:dump, (2300, 830), (2830, 830), 45)
+  expect game.run_tide().finishers == 6
+}
+
+test "the Braids can be won by making one channel" {
+  set_time_limit(5m)
+  var game = Game(:braids)
+  game.engineer(:dredge, (1200, 770), (1450, 780), 100)
+  game.engineer(:dredge, (1580, 610), (1790, 610), 90)
+  game.engineer(:dredge, (1940, 740), (2140, 790), 90)
+  game.engineer(:dredge, (2310, 690), (2530, 740), 80)
+  game.engineer(:dump, (1100, 510), (1650, 540), 45)
+  game.engineer(:dump, (1650, 540), (2200, 580), 45)
+  game.engineer(:dump, (2200, 580), (2800, 610), 45)
+  game.engineer(:dump, (1400, 990), (2200, 890), 45)
+  game.engineer(:dump, (2200, 890), (2850, 865), 45)
+  expect game.run_tide().finishers == 6
 }

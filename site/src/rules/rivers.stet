@@ -33,10 +33,10 @@ fn sabrina() -> Chart {
       section(3210, 660, 120, 1.0),
     ],
     features: [
-      hollow((1700, 560), (1900, 640), 190, -1.6),
+      hollow((1890, 600), (1660, 540), 190, -1.6),
       hollow((2380, 850), (2560, 1120), 45, -0.9),
       mound((330, 480), (480, 560), 24, 0.6),
-      mound((880, 850), (1000, 820), 34, 8),
+      mound((1000, 830), (1110, 795), 30, 8),
     ],
   }
 }
@@ -49,18 +49,17 @@ fn serpent() -> Chart {
       section(500, 720, 600, 1.7),
       section(800, 670, 370, 1.3),
       section(1100, 680, 250, 1.1),
-      section(1350, 780, 190, 1.1),
-      section(1570, 830, 160, 1.0),
-      section(1790, 450, 140, 1.0),
-      section(2010, 900, 130, 1.0),
-      section(2230, 830, 120, 1.0),
-      section(2430, 620, 110, 1.0),
-      section(2630, 1030, 110, 1.0),
-      section(2840, 650, 100, 1.0),
-      section(3030, 620, 90, 1.0),
-      section(3210, 680, 90, 1.0),
+      section(1350, 750, 200, 1.1),
+      section(1600, 740, 170, 1.0),
+      section(1840, 420, 150, 1.0),
+      section(2080, 730, 140, 1.0),
+      section(2340, 730, 130, 1.0),
+      section(2570, 1040, 120, 1.0),
+      section(2800, 730, 115, 1.0),
+      section(3010, 700, 110, 1.0),
+      section(3210, 730, 110, 1.0),
     ],
-    features: [mound((380, 860), (560, 800), 30, 0.6), mound((700, 600), (820, 610), 16, 0.4)],
+    features: [mound((380, 860), (560, 800), 30, 0.6), mound((240, 400), (340, 470), 16, 0.4)],
   }
 }
 

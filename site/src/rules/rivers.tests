@@ -19,6 +19,6 @@ test "each river runs unbroken from the sea to its head, between dry banks" {
 
 test "the Sabrina has its island and its pool" {
   heights = River.sabrina.chart().heights()
-  expect grid.to_meters(heights[grid.cell_under(vec2(940.0, 835.0))]) > 2
+  expect grid.to_meters(heights[grid.cell_under(vec2(1055.0, 812.0))]) > 2
   expect grid.to_meters(heights[grid.cell_under(vec2(1800.0, 560.0))]).to_fixed(1) == "-1.6"
 }

@@ -60,7 +60,9 @@ fn fend_off(estuary: Estuary, place: Place, velocity: Vec2<F64>) -> Vec2<F64> {
   for angle in [0.0, 0.25, -0.25, 0.5, -0.5, 0.75, -0.75] {
     turned = velocity.rotate(vec2(angle.cos(), angle.sin()))
     ahead = turned.normalize_or_zero()
-    if [10.0, 28.0].all(meters => is_afloat(estuary, place + ahead * meters)) { return turned }
+    if [10.0, 28.0, 50.0].all(meters => is_afloat(estuary, place + ahead * meters)) {
+      return turned
+    }
   }
 
   velocity

@@ -16,23 +16,35 @@ pub data Feature { from: Place, to: Place, radius: F64, height: F64, is_hollow: 
 pub data Chart { sections: List<Section>, features: List<Feature> }
 
 pub fn Chart.heights(self) -> List<Height> {
-  cuts = List.filled_by(grid.columns + 1, column => @section_at(F64(column) * grid.cell_meters))
+  cuts = List.filled_by(grid.columns, column => @section_at(grid.center(column).x))
   List.filled_by(grid.cell_count, cell => {
-    (place, column) = (grid.center(cell), cell % grid.columns)
-    var height = valley(place, cuts[column], cuts[column + 1])
+    place = grid.center(cell)
+    var height = valley(place, nearest(cuts, place))
     for feature in @features { height = feature.shape(place, height) }
     grid.to_liters(min(with_marsh(height), plain(place)))
   })
 }
 
+// There's a cut for each column. Only those nearby can matter, as the banks are never wide.
+fn nearest(cuts: [Section], place: Place) -> Section {
+  nearby = cuts[grid.column_under(place.x - 200)..grid.column_under(place.x + 200) + 1]
+  nearby.min_by(cut => cut.distance_squared(place))
+    else panic("a place has at least its own column")
+}
+
+fn Section.distance_squared(self, place: Place) -> F64 {
+  (@x - place.x) * (@x - place.x) + (@y - place.y) * (@y - place.y)
+}
+
 // A Catmull-Rom spline through the sections.
-pub fn Chart.section_at(self, x: F64) -> Section {
+fn Chart.section_at(self, x: F64) -> Section {
   last = @sections.size - 1
   next = @sections.partition_point(section => section.x <= x).clamp(1, last)
   (a, b) = (@sections[max(next - 2, 0)], @sections[next - 1])
   (c, d) = (@sections[next], @sections[min(next + 1, last)])
   t = (x - b.x) / (c.x - b.x)
-  b + ((c - a) + ((a * 2.0 - b * 5.0 + c * 4.0 - d) + ((b - c) * 3.0 + d - a) * t) * t) * (t / 2)
+  bend = (a * 2.0 - b * 5.0 + c * 4.0 - d) + ((b - c) * 3.0 + d - a) * t
+  Section { ..b + (c - a + bend * t) * (t / 2), x }
 }
 
 // The farmland, whose lowest meadows go under at high water.
@@ -42,10 +54,9 @@ fn plain(place: Place) -> F64 { 3.35 + wobble(place, 260) * 0.75 + wobble(place,
 fn with_marsh(height: F64) -> F64 { min(height, 2.1 + (height - 2.1) * 0.22) }
 
 // The river's floor, and the flats that rise from it. They're broadest where the river is.
-fn valley(place: Place, section: Section, next: Section) -> F64 {
-  slant = vec2(1.0, (next.y - section.y) / grid.cell_meters).length()
+fn valley(place: Place, section: Section) -> F64 {
   ragged = wobble(place, 110) * min(section.width * 0.07, 26.0) + wobble(place, 37) * 4
-  from_middle = max((place.y - section.y).abs() / slant + ragged, 0.0)
+  from_middle = max(section.distance_squared(place).sqrt() + ragged, 0.0)
   ashore = from_middle - section.width / 2
   if ashore > 0 { return ashore / (7 + section.width * 0.06) }
 
@@ -54,10 +65,13 @@ fn valley(place: Place, section: Section, next: Section) -> F64 {
 }
 
 fn Feature.shape(self, place: Place, ground: F64) -> F64 {
-  distance = grid.distance_to_line(place, @from, @to)
-  if distance > @radius * 2 + 150 { return ground }
+  if grid.distance_to_line(place, @from, @to) > @radius * 2 + 190 { return ground }
 
-  beyond = distance - @radius * (1 + wobble(place, 80) * 0.35)
+  // The stroke wanders, and tapers toward its end.
+  bent = place + vec2(wobble(place + 900.0, 120), wobble(place, 130)) * 32.0
+  taper =
+    1.2 - 0.6 * ((place - @from).dot(@to - @from) / (@to - @from).length_squared()).clamp(0.0, 1.0)
+  beyond = grid.distance_to_line(bent, @from, @to) - @radius * (taper + wobble(place, 80) * 0.2)
   if @is_hollow {
     return min(ground, if beyond > 0 { beyond * 0.07 } else { @height * (1 - (beyond / 25).exp()) })
   }
