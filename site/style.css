@@ -25,7 +25,7 @@ canvas { position: fixed; inset: 0; width: 100%; height: 100%; touch-action: non
 }
 
 .heading { grid-area: heading; justify-self: start; max-width: 40rem; }
-.heading h1 { display: inline; margin-right: 0.7rem; font: italic 600 1.35rem Georgia, serif; }
+.heading h1 { display: inline-block; margin-right: 0.7rem; font: italic 600 1.35rem Georgia, serif; }
 .heading p { margin: 2px 0 0; }
 .phase { color: var(--primary-text); font-size: 0.85rem; white-space: nowrap; }
 
@@ -64,3 +64,23 @@ canvas { position: fixed; inset: 0; width: 100%; height: 100%; touch-action: non
 .menu select { width: auto; }
 .toolbar [aria-pressed=true] { color: var(--primary-text); }
 dialog { width: min(50rem, 94vw); max-width: none; pointer-events: auto; }
+
+/* In a smaller window, the figures move up out of the toolbar's way. */
+@media (max-width: 1240px) {
+  .hud { grid-template: "heading menu" auto ". ." 1fr "left right" auto "toolbar toolbar" auto / 1fr auto; }
+  .toolbar { justify-self: center; }
+  .side-view { width: 19rem; }
+}
+
+/* On a phone, the map needs the room, so only the rides' lengths are kept. */
+@media (max-width: 700px), (max-height: 600px) {
+  .hud { padding: 6px; gap: 6px; grid-template: "heading menu" auto ". ." 1fr "left left" auto "toolbar toolbar" auto / 1fr auto; }
+  .panel { padding: 6px 10px; }
+  .heading { align-self: start; font-size: 0.75rem; line-height: 1.3; }
+  .heading h1 { font-size: 1rem; }
+  .menu { flex-wrap: wrap; justify-content: end; gap: 0; max-width: max(9rem, 32vw); padding: 4px; }
+  .toolbar { gap: 6px 10px; }
+  .rides { display: flex; gap: 10px; justify-self: center; width: auto; padding: 3px 10px; font-size: 0.7rem; }
+  .rides li { display: grid; grid-template-columns: none; justify-items: center; gap: 0; min-width: 2.8rem; line-height: 1.2; }
+  .rides .bar, .side-view, .hud:has(.barge) .rides { display: none; }
+}

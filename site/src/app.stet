@@ -93,9 +93,10 @@ view Page() {
       on.mount={@screen = element}
       on.pointerdown={controls.press(event)}
       on.pointermove={controls.move(event)}
-      on.pointerup={controls.lift()}
-      on.pointercancel={controls.lift()}
+      on.pointerup={controls.lift(event)}
+      on.pointercancel={controls.lift(event)}
       on.pointerleave={controls.send(:leave)}
+      on.wheel={controls.turn_wheel(event)}
       on.contextmenu={event.prevent_default()}
     ></canvas>
     <div class="hud">

@@ -8,11 +8,11 @@ import ./rules/tally { Tally }
 
 with test_tabs
 
-// In this window, a pixel is four meters while the whole map shows.
-fn open_river() -> BrowserTab {
+// In the usual window, a pixel is four meters while the whole map shows.
+fn open_river(width: Int = 800, height: Int = 800) -> BrowserTab {
   tab = open_blank_tab()
   tab.add_gpu()
-  tab.resize(800, 560)
+  tab.resize(width, height)
   tab.set_frame_rate(4)
   tab.visit("/")
   look(tab)
@@ -32,10 +32,10 @@ fn pass_time(tab: BrowserTab, time: Duration) {
 
 // The color at a place on the map, in meters.
 fn color_at(tab: BrowserTab, x: F64, y: F64) -> TestColor {
-  tab.color_at(css("canvas"), x / 4, y / 4 + 100)
+  tab.color_at(css("canvas"), x / 4, y / 4 + 220)
 }
 
-fn point_at(tab: BrowserTab, x: F64, y: F64) { tab.point_at(css("canvas"), x / 4, y / 4 + 100) }
+fn point_at(tab: BrowserTab, x: F64, y: F64) { tab.point_at(css("canvas"), x / 4, y / 4 + 220) }
 
 fn drag(tab: BrowserTab, from_x: F64, to_x: F64, y: F64) {
   tab.set_gpu_drawing(false)
@@ -182,7 +182,7 @@ test "the camera closes in on the riders" {
   look(tab)
   expect List
     .filled_by(20, k => F64(320 + k * 3))
-    .any(x => is_foam(tab.color_at(css("canvas"), x, 230)))
+    .any(x => is_foam(tab.color_at(css("canvas"), x, 350)))
 }
 
 test "keys undo a stroke, the help opens, and another river can be chosen" {
@@ -215,6 +215,22 @@ test "the player's work outlasts the GPU" {
   pass_time(tab, 8s)
   look(tab)
   expect is_water(color_at(tab, 1450, 1000)) and tab.is_disabled("Let the sea in")
+}
+
+test "on a phone the river runs up the screen, and the wheel zooms" {
+  set_time_limit(15m)
+  tab = open_river(360, 800)
+  map = css("canvas")
+  expect is_water(tab.color_at(map, 180, 760)) and is_water(tab.color_at(map, 160, 75))
+  expect is_green(tab.color_at(map, 300, 300))
+  toolbar = tab.bounding_box(css(".toolbar"))
+  expect toolbar.x >= 0 and toolbar.x + toolbar.width <= 360
+
+  expect not is_water(tab.color_at(map, 20, 400))
+  tab.set_gpu_drawing(false)
+  for _ in 0..12 { tab.scroll_by(map, 0, -120) }
+  look(tab)
+  expect is_water(tab.color_at(map, 20, 400))
 }
 
 test "a browser with no GPU is told so" {

@@ -1,5 +1,6 @@
 // Turns what the player does, and the time that passes, into moves of the game and the camera.
 import vectors { Vec2 }
+import extra/gestures { Motion }
 import extra/undo { History }
 import ./rules/flow
 import ./rules/game { Game }
@@ -28,6 +29,7 @@ pub type Command =
   | press(Tool)
   | lift
   | leave
+  | drag(Motion)
   | attend
   | let_sea_in
   | undo
@@ -80,12 +82,19 @@ pub fn Session.obey(edit self, command: Command, settings: Settings) {
       @grip = none
     }
     :leave => @pointer = none
+    :drag(motion) => @drag(motion)
     :attend => {}
     :let_sea_in => @game.let_sea_in()
     :undo => @undo()
     :start_over => @start_over()
     :visit(river) => @visit(river)
   }
+}
+
+// A pinch begins with one finger, so the stroke that this began is taken back.
+fn Session.drag(edit self, motion: Motion) {
+  if motion.pointer_count > 1 and @grip.take() is not none { @undo() }
+  if @grip is none { @camera.move(motion) }
 }
 
 fn Session.undo(edit self) {
@@ -151,15 +160,11 @@ fn Session.pace(self, settings: Settings) -> F64 {
   if settings.is_paused { return 0.0 }
 
   is_coming = estuary.phase is :flood and estuary.seconds < last_takeoff
-  if settings.hurries or (@game.crew.leader() is none and not is_coming) {
-    hurried_pace
-  } else {
-    1.0
-  }
+  if settings.hurries or (@game.crew.pack() is none and not is_coming) { hurried_pace } else { 1.0 }
 }
 
 fn Session.steer_camera(edit self, seconds: F64, settings: Settings) {
-  if settings.follows and @game.crew.leader() is some(place) {
+  if settings.follows and @game.crew.pack() is some(place) {
     @camera.chase(place, seconds)
   } else {
     @camera.pull_back(seconds)

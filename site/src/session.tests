@@ -84,3 +84,20 @@ test "a river waits as it was left, and its mud can't be carried to another" {
   session.obey(:visit(:sabrina), usual)
   expect session.game.estuary.mud == loaded
 }
+
+test "a pinch zooms about the fingers, and digs nothing" {
+  var session = start()
+  session.obey(:point(vec2(1000.0, 200.0)), usual)
+  session.obey(:press(:dredge), usual)
+  session.play(1)
+  session.obey(:drag(Motion { x: 1000, y: 200, scale: 2, pointer_count: 2 }), usual)
+  session.play(1)
+  expect session.game.estuary.mud.barge == 0
+  expect session.camera.meters_per_pixel() == 1 and session.aim() == vec2(2000.0, 400.0)
+}
+
+test "the map can't be dragged out of sight" {
+  var session = start()
+  session.obey(:drag(Motion { x: 0, y: 0, dx: 9000, dy: 9000, scale: 2, pointer_count: 2 }), usual)
+  expect session.camera.place_under(vec2(0.0, 0.0)) == vec2(0.0, 0.0)
+}

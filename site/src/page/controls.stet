@@ -1,5 +1,6 @@
 // What the player has chosen and asked for. The game takes the commands at its next frame.
 import vectors { vec2 }
+import extra/gestures
 import ../rules/stroke { Tool }
 import ../session { Command, Settings }
 
@@ -31,13 +32,29 @@ pub fn let_sea_in() {
 
 // ## The pointer
 
-// The right button, or Shift, uses the tool that isn't chosen.
+var pointers = gestures.Pointers.new()
+
+// The right button, or Shift, uses the tool that isn't chosen. The middle one only pans.
 pub fn press(event: PointerEvent) {
+  @pointers.press(event)
+  if event.button == 1 or @pointers.count() > 1 { return }
+
   is_swapped = event.button == 2 or event.shift
-  move(event)
+  send(:point(vec2(event.x, event.y)))
   send(:press(if (@tool is :dredge) != is_swapped { :dredge } else { :dump }))
 }
 
-pub fn move(event: PointerEvent) { send(:point(vec2(event.x, event.y))) }
+pub fn move(event: PointerEvent) {
+  if @pointers.move(event) is some(motion) { send(:drag(motion)) }
+  if @pointers.count() <= 1 { send(:point(vec2(event.x, event.y))) }
+}
 
-pub fn lift() { send(:lift) }
+pub fn lift(event: PointerEvent) {
+  @pointers.lift(event)
+  send(:lift)
+}
+
+pub fn turn_wheel(event: PointerEvent) {
+  event.prevent_default()
+  send(:drag(gestures.wheel(event, always_zooms: true)))
+}

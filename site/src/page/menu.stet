@@ -61,7 +61,7 @@ view Help() {
   <p>
     "A smooth funnel feeds the wave. Pools, creeks, deep holes and sharp bends starve it. "
     "Drag to cut a channel or raise a bank, and tap for a shoal. "
-    "Shift or the right button swaps tools."
+    "Shift or the right button swaps tools. Scroll or pinch to zoom."
   </p>
   <shortcuts.Sheet commands={keys.commands}/>
 }

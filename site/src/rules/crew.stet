@@ -47,7 +47,7 @@ fn waiting_place(estuary: Estuary, x: F64, share: F64) -> Place {
 pub fn Crew.step(edit self, estuary: Estuary) {
   claim every member in @surfers { member.is_fairly_up(estuary) }
 
-  riders = @surfers.filter_map(member => if member.is_riding() { member.place } else { none })
+  riders = @riders()
   for index, edit member in @surfers {
     member.step(estuary, match member.stance {
       :waiting => vec2(0.0, 0.0)
@@ -64,9 +64,16 @@ fn whim(seed: Int, seconds: F64) -> F64 {
   (seconds * (0.14 + style * 0.1) + style * 40).sin() * 1.3
 }
 
-// The rider who's furthest upriver, if anyone is up.
-pub fn Crew.leader(self) -> Place? {
-  @surfers
-    .filter_map(member => if member.is_riding() { member.place } else { none })
-    .max_by(place => place.x)
+fn Crew.riders(self) -> List<Place> {
+  @surfers.filter_map(member => if member.is_riding() { member.place } else { none })
+}
+
+// The middle of the riders, if anyone is up.
+pub fn Crew.pack(self) -> Place? {
+  riders = @riders()
+  if riders.is_empty() { return none }
+
+  var sum = vec2(0.0, 0.0)
+  for place in riders { sum += place }
+  sum / F64(riders.size)
 }

@@ -33,14 +33,15 @@ test "a shallow funnel makes a bore that carries everyone upriver" {
   expect team.surfers.all(
     member => member.is_riding() and surfer.meters_upriver(member.track) > 400
   )
-  expect team.leader()?.x == team.surfers.map(member => member.place.x).max()
+  expect team.pack() is some(middle)
+    and team.surfers.all(member => (member.place - middle).length() < 170)
 }
 
 test "in a deep, straight channel the tide never steepens, and passes under them" {
   set_time_limit(5m)
   team = surf(channel(500, 500, 7), 700)
   expect team.surfers.all(member => member.stance is :waiting and member.track.is_empty())
-  expect team.leader() is none
+  expect team.pack() is none
 }
 
 test "a dam ends every ride, and nobody rides its echo back" {

@@ -2,14 +2,24 @@
 // runs up the screen.
 import shading { Camera2d }
 import vectors { Vec2, vec2 }
+import extra/gestures { Motion }
 import ../rules/grid { Place }
 
 const middle: Place = vec2(grid.width / 2, grid.height / 2)
 
-const chase_zoom = 3.8
+const closest_zoom = 8.0
+
+// A camera that's `held` stays where the player has put it.
+type Mode = overview | chasing | held
 
 // `window` is in the page's pixels. At a `zoom` of 1.0, the whole map shows.
-pub type Camera { window: Vec2<F64> = vec2(1280.0, 800.0), center: Place = middle, zoom: F64 = 1.0 }
+pub type Camera {
+  window: Vec2<F64> = vec2(1280.0, 800.0),
+  center: Place = middle,
+  zoom: F64 = 1.0,
+  chase_zoom: F64 = 3.8,
+  mode: Mode = :overview,
+}
 
 pub fn Camera.new() -> Camera { Camera {} }
 
@@ -42,13 +52,33 @@ fn Camera.to_map(self, pixels: Vec2<F64>) -> Vec2<F64> {
   (if @is_turned() { vec2(-pixels.y, pixels.x) } else { pixels }) * @meters_per_pixel()
 }
 
-// Glides toward a close view of a place.
-pub fn Camera.chase(edit self, place: Place, seconds: F64) {
-  @glide(place + vec2(90.0, 0.0), chase_zoom, seconds)
+// What was under the gesture stays under it. In a chase, only the zoom is the player's to choose.
+pub fn Camera.move(edit self, motion: Motion) {
+  if @mode is :chasing {
+    @chase_zoom = (@chase_zoom * motion.scale).clamp(1.0, closest_zoom)
+    return
+  }
+
+  grabbed = @place_under(vec2(motion.x - motion.dx, motion.y - motion.dy))
+  @zoom = (@zoom * motion.scale).clamp(1.0, closest_zoom)
+  @center += grabbed - @place_under(vec2(motion.x, motion.y))
+  @mode = :held
+  @stay_on_map()
 }
 
-// Glides toward the view of the whole map.
-pub fn Camera.pull_back(edit self, seconds: F64) { @glide(middle, 1.0, seconds) }
+// Glides toward a close view of a place.
+pub fn Camera.chase(edit self, place: Place, seconds: F64) {
+  @mode = :chasing
+  @glide(place + vec2(90.0, 0.0), @chase_zoom, seconds)
+}
+
+// Glides toward the view of the whole map, unless the player has chosen another.
+pub fn Camera.pull_back(edit self, seconds: F64) {
+  if @mode is :held { return }
+
+  @mode = :overview
+  @glide(middle, 1.0, seconds)
+}
 
 fn Camera.glide(edit self, center: Place, zoom: F64, seconds: F64) {
   @center = @center.mix(center, 1 - (seconds * -1.6).exp())
