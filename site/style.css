@@ -25,7 +25,7 @@ canvas { position: fixed; inset: 0; width: 100%; height: 100%; touch-action: non
 }
 
 .heading { grid-area: heading; justify-self: start; max-width: 40rem; }
-.heading h1 { display: inline-block; margin-right: 0.7rem; font: italic 600 1.35rem Georgia, serif; }
+.heading h1 { display: inline-block; margin: 0 0.7rem 0 0; font: italic 600 1.35rem Georgia, serif; }
 .heading p { margin: 2px 0 0; }
 .phase { color: var(--primary-text); font-size: 0.85rem; white-space: nowrap; }
 

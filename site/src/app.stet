@@ -50,7 +50,7 @@ task play {
 
 fn play_until_gpu_is_lost(edit playing: Session, canvas: HTMLCanvasElement, start: F64) {
   lost_before = @gpus_lost
-  var picture = Scene(), last_frame = start, seconds = 0.0
+  var picture = Scene(playing.game), last_frame = start, seconds = 0.0
   while @gpus_lost == lost_before {
     show_frame(edit playing, edit picture, canvas, seconds)
     now = await Window.next_frame()
@@ -67,6 +67,7 @@ fn show_frame(edit playing: Session, edit picture: Scene, canvas: HTMLCanvasElem
   for command in controls.take_commands() { playing.obey(command, controls.settings) }
   river_seconds = playing.advance(seconds, controls.settings)
 
+  if picture.river != playing.game.river { picture = Scene(playing.game) }
   picture.update(playing.game, seconds, river_seconds, playing.steps_due)
   picture.draw(canvas, playing.camera, ring(playing))
   @shown = Readout.of(playing)

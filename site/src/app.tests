@@ -5,6 +5,8 @@ import ./rules/front
 import ./rules/game { Game }
 import ./rules/grid { Place }
 import ./rules/tally { Tally }
+import ./scene/props { Kind }
+import ./scene/scenery
 
 with test_tabs
 
@@ -90,6 +92,23 @@ test "the sea, the river, a sandbank and the fields are where the chart puts the
   expect is_green(color_at(tab, 1450, 1000))
 }
 
+// The colors at this offset from a few of the props of one kind that are on the map.
+fn colors_of(tab: BrowserTab, kind: Kind, dx: F64, dy: F64) -> List<TestColor> {
+  all = scenery.scatter(Game(:sabrina).estuary.mud.natural)
+  chosen = all.filter(prop => prop.kind == kind and 0 < prop.at.y < 1400 and prop.at.x < 3000)
+  chosen[..5].map(prop => color_at(tab, F64(prop.at.x) + dx, F64(prop.at.y) + dy))
+}
+
+test "there are trees, red roofs, boats and a finish line" {
+  set_time_limit(15m)
+  tab = open_river()
+  expect colors_of(tab, :tree, 2, 2).count(color => color.g > color.r and color.g < 112) >= 4
+  expect colors_of(tab, :house, 0, 0).any(color => color.r > color.g + 50)
+  expect colors_of(tab, :boat, 12, 8).count(color => color.r > color.b) >= 4
+  squares = List.filled_by(5, k => color_at(tab, 3104, 640 + F64(k) * 4).r)
+  expect squares.any(red => red > 170) and squares.any(red => red < 70)
+}
+
 test "each surfer waits in the lineup, on a board of their own color" {
   set_time_limit(15m)
   tab = open_river()
@@ -160,9 +179,12 @@ test "the bore, its riders and their tracks are drawn where the rules have them"
   longest = twin.entries[0].tracks.max_by(track => track[track.size - 1].x - track[0].x) else []
   expect status(tab).contains(" rode {length_of(longest)}. The Great Pool")
 
+  entry = twin.entries[0]
+  flag = color_at(tab, (entry.reach?.x else 0.0) + 24, (entry.reach?.y else 0.0) - 88)
+  expect flag.r > 230 and flag.g < 110
+
   tab.set_gpu_drawing(false)
   tab.click("Logbook")
-  entry = twin.entries[0]
   expect tab.texts(css("td")) == [
     "1 Record",
     entry.total_meters.with_commas(),

@@ -4,31 +4,45 @@ import gpu
 import graphics { Frame, RenderPass }
 import shading { Rgb, Vec2, black, exp, transparent, vec2 }
 import ../rules/game { Game }
+import ../rules/logbook
 import ../rules/rivers { River }
 import ./camera { Camera }
 import ./cursor { Cursor }
 import ./land
+import ./landscape
 import ./light { Light }
+import ./props { Prop }
 import ./riders { Figure }
-import ./survey { Survey, wandering }
+import ./scenery
+import ./survey { Survey }
 import ./tracks { Segment }
 import ./wake { Wake }
 import ./waves
 
-// All that lives on the GPU. It can be made afresh at any time.
-// `history_of` is the river, the number of entries and the newest tide that `history` was made for.
+// All that lives on the GPU, for one river. It can be made afresh at any time.
+// `history_of` is the number of entries and the newest tide that `history` was made for.
 pub type Scene {
+  pub readonly river: River,
   survey: Survey,
   wake: Wake,
+  scenery: gpu.Buffer<Prop>,
+  flags: List<Prop> = [],
   figures: List<Figure> = [],
   fresh_tracks: List<Segment> = [],
   history: gpu.Buffer<Segment>,
-  history_of: (River, Int, Int)? = none,
+  history_of: (Int, Int)? = none,
   time: F64 = 0.0,
 }
 
-pub fn Scene.new() -> Scene {
-  Scene { survey: Survey(), wake: Wake(), history: gpu.Buffer.of(List<Segment>()) }
+pub fn Scene.new(game: Game) -> Scene {
+  ground = game.estuary.mud.natural
+  Scene {
+    river: game.river,
+    scenery: gpu.Buffer.of(scenery.scatter(ground)),
+    survey: Survey(),
+    wake: Wake(),
+    history: gpu.Buffer.of(List<Segment>()),
+  }
 }
 
 // `seconds` of play have passed, and `river_seconds` for the water. `blend` is how far the picture
@@ -45,11 +59,14 @@ pub fn Scene.update(edit self, game: Game, seconds: F64, river_seconds: F64, ble
 fn Scene.update_tracks(edit self, game: Game) {
   @fresh_tracks = tracks.segments(game.crew.surfers.map(surfer => surfer.track), 0)
   newest = game.newest_tide()
-  wanted = (game.river, game.entries.size, newest)
+  wanted = (game.entries.size, newest)
   if @history_of == wanted { return }
 
   @history_of = wanted
   @history = gpu.Buffer.of(tracks.history(game.entries, newest))
+  if game.entries.filter_map(entry => entry.reach).max_by(place => place.x) is some(furthest) {
+    @flags = [Prop { kind: :flag, at: furthest.to_f32(), variety: 0 }]
+  }
 }
 
 pub fn Scene.draw(self, canvas: HTMLCanvasElement, camera: Camera, ring: Cursor?) {
@@ -79,21 +96,10 @@ pub fn Scene.draw(self, canvas: HTMLCanvasElement, camera: Camera, ring: Cursor?
 fn develop(amount: F32) -> F32 { (1 - exp(max(amount, 0.0001) * -1.9)).pow(1.4) }
 
 fn Scene.draw_map(self, edit pass: RenderPass, lighting: Light) {
-  pass.fill(pixel => landscape(pixel.position_2d(), @survey, @wake, lighting))
+  pass.fill(pixel => landscape.color(pixel.position_2d(), @survey, @wake, lighting))
+  props.draw(edit pass, @scenery, @survey, lighting)
   tracks.draw(edit pass, @history, lighting)
   tracks.draw(edit pass, gpu.Buffer.of(@fresh_tracks), lighting)
+  props.draw(edit pass, gpu.Buffer.of(@flags), @survey, lighting)
   riders.draw(edit pass, gpu.Buffer.of(@figures), lighting)
-}
-
-fn landscape(at: Vec2, survey: Survey, wake: Wake, lighting: Light) -> Rgb {
-  source = wandering(at)
-  (ground, body) = (survey.ground_at(source), survey.body_at(source))
-  bed = land.color(at, ground, lighting)
-  traces = wake.at(source)
-  dry = lighting.on(bed * (1 - traces.damp * 0.3), ground.slope * 3)
-    + lighting.sky * (traces.damp * 0.06)
-  if body.depth <= 0 { return dry }
-
-  wet = waves.color(at, bed, body, survey.surface_at(source), traces, lighting)
-  dry.mix(wet, shading.smoothstep(0, 0.06, body.depth))
 }
