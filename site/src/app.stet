@@ -68,7 +68,14 @@ fn show_frame(edit playing: Session, edit picture: Scene, canvas: HTMLCanvasElem
   river_seconds = playing.advance(seconds, controls.settings)
 
   if picture.river != playing.game.river { picture = Scene(playing.game) }
-  picture.update(playing.game, seconds, river_seconds, playing.steps_due)
+
+  // A pause stops the birds and the spray too.
+  picture.update(
+    playing.game,
+    if river_seconds > 0 { seconds } else { 0.0 },
+    river_seconds,
+    playing.steps_due,
+  )
   picture.draw(canvas, playing.camera, ring(playing))
   @shown = Readout.of(playing)
 }

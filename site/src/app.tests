@@ -5,6 +5,7 @@ import ./rules/front
 import ./rules/game { Game }
 import ./rules/grid { Place }
 import ./rules/tally { Tally }
+import ./scene/birds
 import ./scene/props { Kind }
 import ./scene/scenery
 
@@ -107,6 +108,14 @@ test "there are trees, red roofs, boats and a finish line" {
   expect colors_of(tab, :boat, 12, 8).count(color => color.r > color.b) >= 4
   squares = List.filled_by(5, k => color_at(tab, 3104, 640 + F64(k) * 4).r)
   expect squares.any(red => red > 170) and squares.any(red => red < 70)
+}
+
+test "birds stand on the sands" {
+  set_time_limit(15m)
+  tab = open_river(1600, 720)
+  homes =
+    birds.settle(Game(:sabrina).estuary.mud.natural)[..12].map(bird => bird.home.to_f64() / 2.0)
+  expect homes.count(home => tab.color_at(css("canvas"), home.x, home.y).b > 175) >= 8
 }
 
 test "each surfer waits in the lineup, on a board of their own color" {

@@ -6,6 +6,7 @@ import shading { Rgb, Vec2, black, exp, transparent, vec2 }
 import ../rules/game { Game }
 import ../rules/logbook
 import ../rules/rivers { River }
+import ./birds { Bird }
 import ./camera { Camera }
 import ./cursor { Cursor }
 import ./land
@@ -14,6 +15,7 @@ import ./light { Light }
 import ./props { Prop }
 import ./riders { Figure }
 import ./scenery
+import ./spray { Drop }
 import ./survey { Survey }
 import ./tracks { Segment }
 import ./wake { Wake }
@@ -26,12 +28,15 @@ pub type Scene {
   survey: Survey,
   wake: Wake,
   scenery: gpu.Buffer<Prop>,
+  birds: gpu.Buffer<Bird>,
+  drops: gpu.Buffer<Drop>,
   flags: List<Prop> = [],
   figures: List<Figure> = [],
   fresh_tracks: List<Segment> = [],
   history: gpu.Buffer<Segment>,
   history_of: (Int, Int)? = none,
   time: F64 = 0.0,
+  frame: u16 = 0,
 }
 
 pub fn Scene.new(game: Game) -> Scene {
@@ -39,6 +44,8 @@ pub fn Scene.new(game: Game) -> Scene {
   Scene {
     river: game.river,
     scenery: gpu.Buffer.of(scenery.scatter(ground)),
+    birds: gpu.Buffer.of(birds.settle(ground)),
+    drops: spray.new(),
     survey: Survey(),
     wake: Wake(),
     history: gpu.Buffer.of(List<Segment>()),
@@ -49,8 +56,11 @@ pub fn Scene.new(game: Game) -> Scene {
 // is from the game's last step but one to its last.
 pub fn Scene.update(edit self, game: Game, seconds: F64, river_seconds: F64, blend: F64) {
   @time += seconds
+  @frame = @frame +% 1
   @survey.update(game.estuary, F32(blend))
   @wake.drift(@survey, F32(river_seconds))
+  birds.step(edit @birds, @survey, F32(seconds))
+  spray.step(edit @drops, @survey, F32(seconds), @frame)
   @figures = riders.figures(game.crew, blend)
   @update_tracks(game)
 }
@@ -101,5 +111,7 @@ fn Scene.draw_map(self, edit pass: RenderPass, lighting: Light) {
   tracks.draw(edit pass, @history, lighting)
   tracks.draw(edit pass, gpu.Buffer.of(@fresh_tracks), lighting)
   props.draw(edit pass, gpu.Buffer.of(@flags), @survey, lighting)
+  spray.draw(edit pass, @drops, lighting)
   riders.draw(edit pass, gpu.Buffer.of(@figures), lighting)
+  birds.draw(edit pass, @birds, lighting)
 }

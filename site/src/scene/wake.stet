@@ -3,13 +3,12 @@
 import graphics { Texture }
 import shading { Vec2, exp, noise, rgba, saturate, smoothstep, vec2 }
 import ../rules/grid
-import ./survey { Survey, map_size }
+import ./survey { Surface, Survey, map_size }
 
 const texels: Vec2 = vec2(F32(grid.columns * 2), F32(grid.rows * 2))
 
-// Each of these runs from 0.0 to 1.0. `swell` fades steadily once a front has passed, so it also
-// tells how long ago that was.
-pub data Traces { foam: F32, silt: F32, swell: F32, damp: F32 }
+// `age` is how many seconds ago the tide arrived, up to a limit. The others run from 0.0 to 1.0.
+pub data Traces { foam: F32, silt: F32, age: F32, damp: F32 }
 
 // Each frame's traces are made from the last one's, so the two textures take turns.
 pub type Wake { traces: Texture, spare: Texture }
@@ -32,12 +31,10 @@ pub fn Wake.drift(edit self, survey: Survey, seconds: F32) {
     churn = smoothstep(0.7, 1.4, surface.breaking) * has_passed * (0.6 + noise(at / 16) * 0.4)
     wash = smoothstep(0.7, 0.1, body.depth) * smoothstep(0.3, 2.5, body.current.x) * 0.55
     scour = smoothstep(1.2, 4, body.current.length()) * noise(at / vec2(70, 24)).powi(5) * 0.07
-    crest = smoothstep(0.3, 0.6, surface.breaking) * smoothstep(14, -6, surface.ahead)
-      * smoothstep(2, 1.4, body.level)
     rgba(
       max(upstream.r * exp(seconds / -26), max(churn, wash)),
       saturate(upstream.g * exp(seconds / -60) + scour * seconds),
-      max(here.b * exp(seconds / -30), crest),
+      next_age(here.b, body.level, surface, seconds),
       max(here.a - seconds / 260, smoothstep(0, 0.05, body.depth)),
     )
   })
@@ -45,7 +42,18 @@ pub fn Wake.drift(edit self, survey: Survey, seconds: F32) {
   swap(edit @traces, edit @spare)
 }
 
+// A front arrives partway through a frame. How far the water has risen since says roughly when.
+fn next_age(age: F32, level: F32, surface: Surface, seconds: F32) -> F32 {
+  risen = level - 0.3
+  if risen <= 0 { return 0 }
+  if age == 0 {
+    min(risen / (surface.slope.length() * 5 + 0.001), seconds)
+  } else {
+    min(age + seconds, 60)
+  }
+}
+
 pub fn Wake.at(self, at: Vec2) -> Traces {
   texel = @traces.sample(at / map_size)
-  Traces { foam: texel.r, silt: texel.g, swell: texel.b, damp: texel.a }
+  Traces { foam: texel.r, silt: texel.g, age: texel.b, damp: texel.a }
 }

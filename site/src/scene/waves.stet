@@ -75,8 +75,9 @@ fn lapping(at: Vec2, depth: F32, light: Light) -> F32 {
 
 // The train of smooth waves that follows a bore. They're shorter than the grid can hold.
 fn whelps(body: Body, traces: Traces) -> Vec2 {
-  body.current.normalize_or_zero()
-    * (sin(ln(traces.swell + 0.001) * 30) * smoothstep(0.25, 0.9, traces.swell) * 0.55)
+  strength =
+    smoothstep(0, 0.12, traces.foam) * smoothstep(1, 5, traces.age) * smoothstep(45, 8, traces.age)
+  body.current.normalize_or_zero() * (sin(traces.age * 1.15) * strength * 0.4)
 }
 
 // The slope of the wind's ripples.
