@@ -202,6 +202,16 @@ test "the bore, its riders and their tracks are drawn where the rules have them"
     "0",
     "0",
   ]
+
+  // The second tide comes at sunset, and the first one's tracks are now dashed.
+  tab.click("Close")
+  tab.click("Let the sea in")
+  wait(4s)
+  look(tab)
+  beach = color_at(tab, 1060, 585)
+  expect beach.r > beach.g + 35
+  dashes = rider.track[15..25].count(place => color_at(tab, place.x, place.y).r > 100)
+  expect 2 <= dashes <= 8
 }
 
 test "the camera closes in on the riders" {

@@ -63,10 +63,10 @@ fn Bird.color_at(self, at: Vec2, light: Light) -> Rgba {
   movement = @place(light.time + 0.05) - @place(light.time)
   heading =
     (movement + direction(@quirk * 60 + sin(light.time + @quirk * 20)) * 0.05).normalize_or_zero()
-  shadow = @outline(at + light.sunward * (1 + @flight * 11), heading, light)
+  shadow = @outline(at + light.sky.sunward * (1 + @flight * 11), heading, light)
   var color = transparent
   paint(edit color, black, light.cover(shadow) * 0.25)
-  paint(edit color, light.foam(), light.cover(@outline(at, heading, light)))
+  paint(edit color, light.on(shading.white), light.cover(@outline(at, heading, light)))
   color
 }
 

@@ -67,7 +67,7 @@ fn farms(at: Vec2, mottle: F32, light: Light) -> Rgb {
 // Bare mud where the player has dug or dumped, which is turfed once it's as high as a field.
 fn earthwork(at: Vec2, ground: Ground, light: Light) -> Rgb {
   clods = (clouds(at / 7) - 0.5) * light.detail(7)
-  clay = rgb(0.27, 0.17, 0.1).mix(rgb(0.47, 0.3, 0.16), smoothstep(0, 2.5, ground.height))
-  clay.mix(rgb(0.3, 0.38, 0.1), smoothstep(3.3, 3.9, ground.height + clods * 1.5))
+  clay = rgb(0.24, 0.17, 0.11).mix(rgb(0.4, 0.28, 0.16), smoothstep(0, 2.5, ground.height))
+  clay.mix(rgb(0.17, 0.27, 0.08), smoothstep(3.3, 3.9, ground.height + clods * 1.5))
     * (1 + clods * 0.5)
 }

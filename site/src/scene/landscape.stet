@@ -11,7 +11,8 @@ pub fn color(at: Vec2, survey: Survey, wake: Wake, light: Light) -> Rgb {
   source = wandering(at)
   (ground, body, traces) = (survey.ground_at(source), survey.body_at(source), wake.at(source))
   bed = land.color(at, ground, light)
-  dry = light.on(bed * (1 - traces.damp * 0.3), ground.slope * 3) + light.sky * (traces.damp * 0.04)
+  dry = light.on(bed * (1 - traces.damp * 0.3), ground.slope * 3)
+    + light.sky.ambient * (traces.damp * 0.04)
   if body.depth <= 0 { return dry }
 
   wet = waves.color(at, bed, body, survey.surface_at(source), traces, light)

@@ -56,7 +56,7 @@ fn Prop.tree(self, at: Vec2, light: Light) -> Rgba {
   paint(
     edit color,
     black,
-    smoothstep(radius + 2, radius - 3, (at + light.sunward * 6).length()) * 0.4,
+    smoothstep(radius + 2, radius - 3, (at + light.sky.sunward * 6).length()) * 0.4,
   )
   paint(
     edit color,
@@ -76,7 +76,12 @@ fn Prop.house(self, at: Vec2, light: Light) -> Rgba {
   paint(
     edit color,
     black,
-    smoothstep(1, -1, box((at + light.sunward * 3.5).rotate(facing), size)) * 0.5,
+    smoothstep(1, -1, box((at + light.sky.sunward * 3.5).rotate(facing), size)) * 0.5,
+  )
+  paint(
+    edit color,
+    rgb(1.6, 0.8, 0.22),
+    smoothstep(17, 0, (local - vec2(2, 6)).length()).powi(4) * 0.7 * light.sky.night,
   )
   paint(edit color, light.on(tiles, pitch), light.cover(box(local, size)))
   color

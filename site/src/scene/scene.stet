@@ -9,12 +9,14 @@ import ../rules/rivers { River }
 import ./birds { Bird }
 import ./camera { Camera }
 import ./cursor { Cursor }
+import ./film
 import ./land
 import ./landscape
 import ./light { Light }
 import ./props { Prop }
 import ./riders { Figure }
 import ./scenery
+import ./sky { Sky }
 import ./spray { Drop }
 import ./survey { Survey }
 import ./tracks { Segment }
@@ -35,6 +37,7 @@ pub type Scene {
   fresh_tracks: List<Segment> = [],
   history: gpu.Buffer<Segment>,
   history_of: (Int, Int)? = none,
+  sky: Sky = sky.day,
   time: F64 = 0.0,
   frame: u16 = 0,
 }
@@ -57,6 +60,7 @@ pub fn Scene.new(game: Game) -> Scene {
 pub fn Scene.update(edit self, game: Game, seconds: F64, river_seconds: F64, blend: F64) {
   @time += seconds
   @frame = @frame +% 1
+  @sky = @sky.mix(sky.at(game.estuary.phase, game.tide_number()), F32(seconds) * 0.7)
   @survey.update(game.estuary, F32(blend))
   @wake.drift(@survey, F32(river_seconds))
   birds.step(edit @birds, @survey, F32(seconds))
@@ -88,22 +92,25 @@ pub fn Scene.draw(self, canvas: HTMLCanvasElement, camera: Camera, ring: Cursor?
     (frame.width, frame.height)
   }
 
-  lighting = Light(F32(@time), camera.view().size.x / F32(length), F32(camera.meters_per_pixel()))
+  shown = camera.view()
+  lighting = Light {
+    sky: @sky,
+    time: F32(@time),
+    pixel: shown.size.x / F32(length),
+    dot: F32(camera.meters_per_pixel()),
+  }
+
   map = frame.render_to_texture(length, breadth, transparent, (edit pass) => {
-    pass.camera = camera.view()
+    pass.camera = shown
     @draw_map(edit pass, lighting)
-    if ring is some(shown) { cursor.draw(edit pass, shown, @survey, lighting) }
+    if ring is some(aimed) { cursor.draw(edit pass, aimed, @survey, lighting) }
   })
 
   frame.render_to_screen(black, (edit pass) => pass.fill(pixel => {
     uv = if is_turned { vec2(1 - pixel.uv.y, pixel.uv.x) } else { pixel.uv }
-    vignette = 1.08 - (uv - 0.5).length_squared() * 0.6
-    (pixel.sample(map, uv).rgb() * vignette).map(develop)
+    film.develop(pixel.sample(map, uv).rgb(), shown.top_left + uv * shown.size, uv, lighting)
   }))
 }
-
-// Deepens the shadows, and rolls the highlights off.
-fn develop(amount: F32) -> F32 { (1 - exp(max(amount, 0.0001) * -1.9)).pow(1.4) }
 
 fn Scene.draw_map(self, edit pass: RenderPass, lighting: Light) {
   pass.fill(pixel => landscape.color(pixel.position_2d(), @survey, @wake, lighting))

@@ -58,7 +58,7 @@ pub fn draw(edit pass: RenderPass, all: gpu.Buffer<Segment>, light: Light) {
       dashes = if segment.age == 0 {
         1
       } else {
-        smoothstep(0.35, 0.25, abs(fract(at.x / 18) - 0.5))
+        smoothstep(0.35, 0.25, abs(fract(at.x / 28) - 0.5))
       }
 
       ring = light.cover(abs((at - segment.to).length() - light.dot * 3.4) - light.dot)

@@ -24,7 +24,7 @@ pub fn color(
 
   // The face is dark at its foot, and the sun shines through it just below the crest.
   steepness = smoothstep(0.3, 1.2, surface.breaking)
-  glow = light.sun * rgb(0.08, 0.55, 0.38) * (smoothstep(9, -2, surface.ahead) * steepness)
+  glow = light.sky.sun * rgb(0.08, 0.55, 0.38) * (smoothstep(9, -2, surface.ahead) * steepness)
   white = max(
     max(roller(at, surface, light), lace(at, body, traces.foam, light)),
     lapping(at, body.depth, light),
@@ -94,8 +94,8 @@ fn noise_slope(at: Vec2) -> Vec2 {
 
 // Broad slopes mirror more or less of the sky, and the ripples on them glint.
 fn reflection(slope: Vec2, chop: Vec2, light: Light) -> Rgb {
-  sunward = light.sunward.normalize_or_zero()
+  sunward = light.sky.sunward.normalize_or_zero()
   sheen = saturate(-slope.dot(sunward))
-  light.sky * (0.04 + sheen * 0.3)
-    + light.sun * (smoothstep(0.12, 0.24, -chop.dot(sunward)) * (0.14 + sheen * 0.3))
+  (light.sky.ambient + light.sky.sun * 0.3) * (0.02 + sheen * 0.2)
+    + light.sky.sun * (smoothstep(0.12, 0.24, -chop.dot(sunward)) * (0.14 + sheen * 0.3))
 }
