@@ -77,7 +77,10 @@ fn show_frame(edit playing: Session, edit picture: Scene, canvas: HTMLCanvasElem
     playing.steps_due,
   )
   picture.draw(canvas, playing.camera, ring(playing))
-  @shown = Readout.of(playing)
+
+  // A tide leaves the barge empty, so dredging always comes next.
+  if playing.game.estuary.phase is :ebb and controls.tool is :dump { controls.choose(:dredge) }
+  @shown = Readout.of(playing, controls.tool)
 }
 
 fn ring(playing: Session) -> Cursor? {

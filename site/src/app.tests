@@ -138,6 +138,8 @@ test "mud is dug from a field and dumped in the pool, and only then can the sea 
   drag(tab, 2400, 2900, 200)
   expect not tab.is_disabled("Let the sea in") and tab.texts(css(".barge")) == ["Barge: 0 m³"]
 
+  expect status(tab).starts_with("The barge is empty.")
+
   pass_time(tab, 4s)
   look(tab)
   expect is_water(color_at(tab, 1450, 1000)) and is_green(color_at(tab, 1750, 520))

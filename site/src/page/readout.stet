@@ -3,6 +3,7 @@ import ../rules/estuary { Phase }
 import ../rules/game { Game }
 import ../rules/mud
 import ../rules/rivers { River }
+import ../rules/stroke { Tool }
 import ../rules/tally { Tally }
 import ../session { Session }
 import ./logbook_view { Line }
@@ -22,14 +23,14 @@ pub data Readout {
   can_undo: Bool = false,
 }
 
-pub fn Readout.of(session: Session) -> Readout {
+pub fn Readout.of(session: Session, tool: Tool) -> Readout {
   game = session.game
   Readout {
     river: game.river,
     phase: game.estuary.phase,
     tide_number: game.tide_number(),
     barge_liters: game.estuary.mud.barge,
-    status: if game.estuary.phase is :low_water { advice(game) } else { commentary(game) },
+    status: if game.estuary.phase is :low_water { advice(game, tool) } else { commentary(game) },
     rides: rides.latest(game),
     soundings: side_view.soundings(game.estuary),
     tally: Tally.of(game.estuary),
@@ -38,7 +39,7 @@ pub fn Readout.of(session: Session) -> Readout {
   }
 }
 
-fn advice(game: Game) -> Text {
+fn advice(game: Game, tool: Tool) -> Text {
   barge = game.estuary.mud.barge
   if barge == mud.barge_liters {
     return "The barge is full. Dump some mud where you want a bank."
@@ -46,6 +47,10 @@ fn advice(game: Game) -> Text {
 
   if barge > 0 {
     return "That mud has to go somewhere. Dump it all, and the sea can come in."
+  }
+
+  if tool is :dump {
+    return "The barge is empty. Dredge more mud, or let the sea in."
   }
 
   last = game.entries.last()

@@ -1,6 +1,7 @@
 // The river seen from the side, where the tide can be watched as it steepens into a step.
 import ../rules/estuary { Estuary }
-import ../rules/grid { Column }
+import ../rules/grid { Column, Row }
+import ../rules/mud { Height }
 import ../rules/tally { Tally }
 
 const columns_apart = 2
@@ -9,22 +10,44 @@ const columns_apart = 2
 pub data Sounding { bed: F64, level: F64 }
 
 pub fn soundings(estuary: Estuary) -> List<Sounding> {
-  List.filled_by(grid.columns / columns_apart, k => midstream(estuary, k * columns_apart))
+  var all = List<Sounding>(), row: Row = grid.rows / 2
+  for column in 0..grid.columns by columns_apart {
+    row = midstream(estuary, column, row)
+    cell = grid.cell_at(column, row)
+    all.push(Sounding {
+      bed: grid.to_meters(estuary.mud.heights[cell]),
+      level: grid.to_meters(estuary.level(cell)),
+    })
+  }
+
+  all
 }
 
-// The middle of the widest channel in a column, or the middle of the map if it has none.
-fn midstream(estuary: Estuary, column: Column) -> Sounding {
-  var run = 0, widest = 0, middle = grid.rows / 2
-  for row in 0..grid.rows {
-    run = if estuary.mud.heights[grid.cell_at(column, row)] < 0 { run + 1 } else { 0 }
-    if run > widest { (widest, middle) = (run, row - run / 2) }
+// The middle of a column's main channel, which is a wide one that's near the last column's.
+fn midstream(estuary: Estuary, column: Column, last: Row) -> Row {
+  var width = 0, best = last, best_score = -2 * grid.rows
+  for row in 0..=grid.rows {
+    if row < grid.rows and estuary.mud.heights[grid.cell_at(column, row)] < 0 {
+      width += 1
+    } else if width > 0 {
+      middle = row - 1 - width / 2
+      score = width - 2 * (middle - last).abs()
+      if score > best_score { (best, best_score) = (middle, score) }
+      width = 0
+    }
   }
 
-  cell = grid.cell_at(column, middle)
-  Sounding {
-    bed: grid.to_meters(estuary.mud.heights[cell]),
-    level: grid.to_meters(estuary.level(cell)),
-  }
+  best
+}
+
+test "the side view keeps to the river, and not to a wider pool that has been banked off" {
+  ground: List<Height> = List.filled_by(grid.cell_count, cell => match cell / grid.columns {
+    70..=80 => grid.to_liters(-1)
+    20..=50 => grid.to_liters(-2)
+    else => grid.to_liters(3)
+  })
+
+  expect soundings(Estuary(ground)) == List.filled(160, Sounding { bed: -1, level: 0 })
 }
 
 // The corners of a shape that's filled from these heights down, in a picture of 318 by 72.

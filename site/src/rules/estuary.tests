@@ -43,8 +43,8 @@ fn Estuary.dab(edit self, tool: stroke.Tool, x: F64, y: F64, seconds: F64) {
 test "a stroke digs along its line, and no further than its radius" {
   var estuary = Estuary(List.filled(cell_count, 300_000))
   estuary.dab(:dredge, 1005, 505, 0.1)
-  expect (estuary.meters_at(1005, 505), estuary.meters_at(1105, 505)) == (1.2, 1.2)
-  expect 1.2 < estuary.meters_at(1055, 535) < 3
+  expect (estuary.meters_at(1005, 505), estuary.meters_at(1105, 505)) == (1.9, 1.9)
+  expect 1.9 < estuary.meters_at(1055, 535) < 3
   expect (estuary.meters_at(1055, 545), estuary.meters_at(1145, 505)) == (3.0, 3.0)
 }
 
@@ -56,7 +56,7 @@ test "a stroke that's off the map does nothing" {
 
 test "the sea waits until the mud has been put somewhere, and then the dredger waits" {
   var estuary = Estuary(List.filled(cell_count, 300_000))
-  estuary.dab(:dredge, 1005, 505, 0.1)
+  estuary.dab(:dredge, 1005, 505, 0.16)
   expect not estuary.let_sea_in()
 
   estuary.dab(:dump, 2005, 505, 0.1)

@@ -2,11 +2,12 @@
 import ./grid { Cell, Place }
 import ./mud { Mud }
 
-// These are the meters of mud that a tool moves in a second of play. Work under water is slower,
-// which makes it easy to stop at a shallow channel or a shoal.
-pub table Tool | dry_rate: F64 | wet_rate: F64 {
-  dredge       | 18.0          | 3.5
-  dump         | 18.0          | 6.0
+// A tool moves so many meters of mud in a second of play, and changes its rate as the ground passes
+// a certain height. So dredging all but stops at a depth that suits a bore, and dumping goes slowly
+// enough under water to stop at a shoal.
+pub table Tool | first_rate: F64 | turning_height: F64 | later_rate: F64 {
+  dredge       | 11.0            | -1.0                | 0.4
+  dump         | 6.0             | 0.0                 | 18.0
 }
 
 pub data Stroke { tool: Tool, from: Place, to: Place, radius: F64, seconds: F64 }
@@ -32,16 +33,12 @@ fn Stroke.work_cell(self, edit mud: Mud, cell: Cell) {
   }
 }
 
-// The rate changes as the ground passes low water, so one long stroke does what many short ones do.
+// The rate may change partway, so that one long stroke does what many short ones do.
 fn Tool.meters_moved(self, height: F64, seconds: F64) -> F64 {
-  (to_waterline, first_rate, later_rate) = match self {
-    :dredge => (max(height, 0.0), @dry_rate, @wet_rate)
-    :dump => (max(-height, 0.0), @wet_rate, @dry_rate)
-  }
-
-  first_seconds = min(seconds, to_waterline / first_rate)
-  first_seconds * first_rate + (seconds - first_seconds) * later_rate
+  to_turn = if self is :dredge { height - @turning_height } else { @turning_height - height }
+  first_seconds = min(seconds, max(to_turn, 0.0) / @first_rate)
+  first_seconds * @first_rate + (seconds - first_seconds) * @later_rate
 }
 
-expect Tool.dredge.meters_moved(4.5, 0.75) == 4.5 + 1.75
+expect Tool.dredge.meters_moved(4.5, 3.0) == 5.5 + 1.0
 expect Tool.dump.meters_moved(-1.5, 0.5) == 1.5 + 4.5
