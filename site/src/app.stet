@@ -44,6 +44,9 @@ task play {
     last_frame = await Window.next_frame()
     if @has_gpu == true {
       await play_until_gpu_is_lost(edit playing, canvas, last_frame)
+    } else {
+      // Strokes that were made on a blank canvas shouldn't land when the picture comes back.
+      _ = controls.take_commands()
     }
   }
 }

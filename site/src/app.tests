@@ -1,3 +1,4 @@
+import shading
 import test_tabs { BrowserTab, TestColor, css, open_blank_tab, open_tab, wait }
 import vectors { vec2 }
 import ./rules/crew { Member }
@@ -110,12 +111,19 @@ test "there are trees, red roofs, boats and a finish line" {
   expect squares.any(red => red > 170) and squares.any(red => red < 70)
 }
 
-test "birds stand on the sands" {
+test "birds stand on the sands, and sheep in the fields" {
   set_time_limit(15m)
   tab = open_river(1600, 720)
   homes =
     birds.settle(Game(:sabrina).estuary.mud.natural)[..12].map(bird => bird.home.to_f64() / 2.0)
   expect homes.count(home => tab.color_at(css("canvas"), home.x, home.y).b > 175) >= 8
+
+  // A sheep grazes four meters from its place, which is two pixels here.
+  flock = scenery.scatter(Game(:sabrina).estuary.mud.natural).filter(prop => prop.kind is :sheep)
+  grazing = flock[..6].map(
+    sheep => ((sheep.at + shading.direction(sheep.variety * -40).perpendicular() * 4) / 2).to_f64()
+  )
+  expect grazing.count(at => tab.color_at(css("canvas"), at.x, at.y).b > 140) >= 4
 }
 
 test "each surfer waits in the lineup, on a board of their own color" {
@@ -255,9 +263,12 @@ test "the player's work outlasts the GPU" {
   drag(tab, 1300, 1600, 1000)
   pass_time(tab, 3s)
   tab.lose_gpu()
+  wait(500ms)
+  drag(tab, 2600, 2900, 300)
   pass_time(tab, 8s)
   look(tab)
   expect is_water(color_at(tab, 1450, 1000)) and tab.is_disabled("Let the sea in")
+  expect not is_water(color_at(tab, 2750, 300))
 }
 
 test "on a phone the river runs up the screen, and the wheel zooms" {

@@ -84,7 +84,10 @@ pub fn Session.obey(edit self, command: Command, settings: Settings) {
     :leave => @pointer = none
     :drag(motion) => @drag(motion)
     :attend => {}
-    :let_sea_in => @game.let_sea_in()
+    :let_sea_in => {
+      @grip = none
+      @game.let_sea_in()
+    }
     :undo => @undo()
     :start_over => @start_over()
     :visit(river) => @visit(river)

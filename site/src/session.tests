@@ -101,3 +101,13 @@ test "the map can't be dragged out of sight" {
   session.obey(:drag(Motion { x: 0, y: 0, dx: 9000, dy: 9000, scale: 2, pointer_count: 2 }), usual)
   expect session.camera.place_under(vec2(0.0, 0.0)) == vec2(0.0, 0.0)
 }
+
+test "letting the sea in ends a stroke, so that the pointer can pan" {
+  var session = start()
+  for command in [Command.point(vec2(800.0, 100.0)), :press(:dump), :let_sea_in] {
+    session.obey(command, usual)
+  }
+
+  session.obey(:drag(Motion { x: 800, y: 100, scale: 2 }), usual)
+  expect session.camera.meters_per_pixel() == 1
+}

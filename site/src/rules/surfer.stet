@@ -1,10 +1,10 @@
 // One surfer's tide. steering.stet proposes where to go, and this module decides whether the wave
 // there holds the surfer up.
-import vectors { Vec2, vec2 }
+import vectors { Vec2 }
 import ./estuary { Estuary }
 import ./flow { step_seconds }
 import ./front
-import ./grid { Cell, Place, columns, rows }
+import ./grid { Cell, Place }
 
 // A track gets a point each time that the surfer has gone this many meters.
 const track_spacing = 8.0

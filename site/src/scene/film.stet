@@ -1,5 +1,5 @@
 // The last pass, which turns the light that leaves the map into the colors on the screen.
-import shading { Rgb, Vec2, exp, gray, noise, smoothstep, vec2 }
+import shading { Rgb, Vec2, exp, noise, smoothstep, vec2 }
 import ./light { Light }
 import ./survey { beyond_rim }
 

@@ -1,5 +1,5 @@
 // The light that everything in the scene shares.
-import shading { Rgb, Vec2, rgb, smoothstep, vec2 }
+import shading { Rgb, Vec2, rgb, smoothstep }
 import ./sky { Sky }
 
 // `time` is in seconds of play. `pixel` is how many meters one of the canvas's pixels covers, and

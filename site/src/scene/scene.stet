@@ -2,7 +2,7 @@
 import browser
 import gpu
 import graphics { Frame, RenderPass }
-import shading { Rgb, Vec2, black, exp, transparent, vec2 }
+import shading { black, transparent, vec2 }
 import ../rules/game { Game }
 import ../rules/logbook
 import ../rules/rivers { River }
@@ -10,7 +10,6 @@ import ./birds { Bird }
 import ./camera { Camera }
 import ./cursor { Cursor }
 import ./film
-import ./land
 import ./landscape
 import ./light { Light }
 import ./props { Prop }
@@ -21,7 +20,6 @@ import ./spray { Drop }
 import ./survey { Survey }
 import ./tracks { Segment }
 import ./wake { Wake }
-import ./waves
 
 // All that lives on the GPU, for one river. It can be made afresh at any time.
 // `history_of` is the number of entries and the newest tide that `history` was made for.

@@ -1,5 +1,5 @@
 // How the water looks.
-import shading { Rgb, Vec2, abs, exp, fract, ln, mix, noise, rgb, saturate, sin, smoothstep, vec2 }
+import shading { Rgb, Vec2, abs, exp, fract, mix, noise, rgb, saturate, sin, smoothstep, vec2 }
 import ./light { Light }
 import ./patterns { clouds }
 import ./survey { Body, Surface }
