@@ -73,12 +73,15 @@ pub proof fn only_a_wave_is_rideable(estuary: Estuary, cell: Cell) {
   claim estuary.water.depths[cell] >= 30_000
   claim estuary.water.depths[cell] > estuary.earlier_depths[cell]
 
-  // In open water, the surface is higher on the seaward side, and falls by 70 cm across the cell.
-  claim if [cell - 1, cell + 1, cell - columns, cell + columns].all(
-    near => estuary.water.depths[near] >= 30_000
-  ) {
-    east = estuary.level(cell - 1) - estuary.level(cell + 1)
-    south = estuary.level(cell - columns) - estuary.level(cell + columns)
-    east > 0 and east * east + south * south >= 70_000 * 70_000
-  }
+  // The surface is higher on the seaward side, and falls by 70 cm across the cell.
+  spec east = above(estuary, cell - 1, cell) - above(estuary, cell + 1, cell)
+  spec south = above(estuary, cell - columns, cell) - above(estuary, cell + columns, cell)
+  claim east > 0 and east * east + south * south >= 70_000 * 70_000
+}
+
+// How far a neighbor's water stands above a cell's. Shallows and banks count for nothing.
+spec fn above(estuary: Estuary, neighbor: Int, cell: Cell) -> Int {
+  (depths, heights) = (estuary.water.depths, estuary.mud.heights)
+  if not (0 <= neighbor < grid.cell_count) or depths[neighbor] < 30_000 { return 0 }
+  heights[neighbor] + depths[neighbor] - heights[cell] - depths[cell]
 }

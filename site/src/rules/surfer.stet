@@ -1,6 +1,6 @@
 // One surfer's tide. steering.stet proposes where to go, and this module decides whether the wave
 // there holds the surfer up.
-import vectors { Vec2 }
+import vectors { Vec2, vec2 }
 import ./estuary { Estuary }
 import ./flow { step_seconds }
 import ./front
@@ -74,3 +74,5 @@ fn under_board(place: Place) -> [Cell; 4] {
     grid.cell_at(east, south),
   ]
 }
+
+expect under_board(vec2(12.0, 18.0)) == [320, 321, 640, 641]
