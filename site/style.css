@@ -63,7 +63,7 @@ canvas { position: fixed; inset: 0; width: 100%; height: 100%; touch-action: non
 .menu { grid-area: menu; place-self: start end; display: flex; gap: 4px; padding: 8px; pointer-events: auto; }
 .menu select { width: auto; }
 .toolbar [aria-pressed=true] { color: var(--primary-text); }
-dialog { width: min(50rem, 94vw); max-width: none; pointer-events: auto; }
+dialog { width: min(54rem, 94vw); max-width: none; pointer-events: auto; }
 
 /* In a smaller window, the figures move up out of the toolbar's way. */
 @media (max-width: 1240px) {
@@ -84,3 +84,4 @@ dialog { width: min(50rem, 94vw); max-width: none; pointer-events: auto; }
   .rides li { display: grid; grid-template-columns: none; justify-items: center; gap: 0; min-width: 2.8rem; line-height: 1.2; }
   .rides .bar, .side-view, .hud:has(.barge) .rides { display: none; }
 }
+td .badge { margin-left: 0.5rem; }

@@ -33,7 +33,7 @@ pub view Logbook(rows: List<Line>) {
     column("tide", "Tide", width: 120),
     column("total", "All rides (m)", numeric: true),
     column("longest", "Longest (m)", numeric: true),
-    column("surfer", "By", width: 90),
+    column("surfer", "By", width: 130),
     column("finishers", "Finishers", width: 110, numeric: true),
     column("mud", "Mud moved (m³)", numeric: true),
   ]
