@@ -1,5 +1,5 @@
 import shading
-import test_tabs { BrowserTab, TestColor, css, open_blank_tab, open_tab, wait }
+import test_tabs { BrowserTab, TestColor, becomes_true, css, open_blank_tab, open_tab, wait }
 import vectors { vec2 }
 import ./rules/crew { Member }
 import ./rules/front
@@ -14,12 +14,18 @@ with test_tabs
 
 // In the usual window, a pixel is four meters while the whole map shows.
 fn open_river(width: Int = 800, height: Int = 800) -> BrowserTab {
+  tab = open_unseen(width, height)
+  look(tab)
+  tab
+}
+
+fn open_unseen(width: Int = 800, height: Int = 800) -> BrowserTab {
   tab = open_blank_tab()
   tab.add_gpu()
   tab.resize(width, height)
   tab.set_frame_rate(4)
+  tab.set_gpu_drawing(false)
   tab.visit("/")
-  look(tab)
   tab
 }
 
@@ -51,6 +57,7 @@ fn drag(tab: BrowserTab, from_x: F64, to_x: F64, y: F64) {
 }
 
 fn status(tab: BrowserTab) -> Text { tab.texts(css(".heading p")).join("") }
+fn phase(tab: BrowserTab) -> Text { tab.texts(css(".phase")).join("") }
 
 fn is_water(color: TestColor) -> Bool { color.b > color.r + 30 and color.g > color.r + 25 }
 fn is_green(color: TestColor) -> Bool { color.g > color.r and color.g > color.b + 25 }
@@ -291,4 +298,35 @@ test "a browser with no GPU is told so" {
   tab = open_tab("/")
   wait(100ms)
   expect tab.is_visible("This page needs WebGPU.")
+}
+
+// ## Who lets the sea in
+
+test "the sea waits for someone who has only set the reach" {
+  set_time_limit(15m)
+  tab = open_unseen()
+  wait(2s)
+  tab.type("Reach", "80")
+  wait(10s)
+  expect phase(tab) == "Tide 1, low water"
+}
+
+test "the sea lets itself in on someone who's watching, until they hurry a tide" {
+  set_time_limit(15m)
+  tab = open_unseen()
+  wait(1s)
+  point_at(tab, 1300, 1000)
+  point_at(tab, 2600, 300)
+  tab.hover("Dump")
+  tab.resize(900, 700)
+  wait(7s)
+  expect phase(tab) == "Tide 1, flood"
+
+  tab.click("Hurry")
+  expect becomes_true(1m, () => phase(tab) == "Tide 2, low water")
+  wait(10s)
+  expect phase(tab) == "Tide 2, low water"
+
+  tab.click("Logbook")
+  expect tab.texts(css("td")) == ["1 Record", "7,348", "1,266", "Tomas", "0", "0"]
 }
