@@ -1,6 +1,7 @@
 import shading
 import test_tabs { BrowserTab, TestColor, becomes_true, css, open_blank_tab, open_tab, wait }
 import vectors { vec2 }
+import ./page/keys
 import ./rules/crew { Member }
 import ./rules/front
 import ./rules/game { Game }
@@ -329,4 +330,98 @@ test "the sea lets itself in on someone who's watching, until they hurry a tide"
 
   tab.click("Logbook")
   expect tab.texts(css("td")) == ["1 Record", "7,348", "1,266", "Tomas", "0", "0"]
+}
+
+// Whether a tide starts by itself after this has been done to a fresh page.
+fn does_sea_intrude(touch: fn(BrowserTab)) -> Bool {
+  tab = open_unseen()
+  wait(500ms)
+  touch(tab)
+  wait(500ms)
+  as_left = phase(tab)
+  wait(6.5s)
+  has_changed = phase(tab) != as_left
+  tab.close()
+  has_changed
+}
+
+// The controls are found on the page, so that a new one is tried too.
+test "no tide starts by itself after a click on any control" {
+  set_time_limit(15m)
+  sample = open_unseen()
+  wait(500ms)
+  boxes = sample.bounding_boxes(css(":is(button, input, select):enabled"))
+  sample.close()
+  expect boxes.size >= 8
+
+  ignored = boxes.filter(box => does_sea_intrude(tab => {
+    tab.point_at(css("body"), box.x + box.width / 2, box.y + box.height / 2)
+    tab.pointer_down()
+    tab.pointer_up()
+  }))
+
+  expect ignored == []
+}
+
+test "no tide starts by itself after any shortcut key" {
+  set_time_limit(15m)
+  ignored = keys.commands.filter(
+    command => does_sea_intrude(tab => tab.press(command.keys.replace("mod", "control")))
+  )
+  expect ignored.map(command => command.label) == []
+}
+
+type Touch =
+  | hold_map
+  | zoom_map
+  | key_on_button
+  | key_on_slider
+  | key_on_menu
+  | change_river
+  | key_without_gpu
+
+test "no tide starts by itself after the other ways of touching the page" {
+  set_time_limit(15m)
+  ignored = Touch.all.filter(touch => does_sea_intrude(tab => match touch {
+    :hold_map => tab.finger_down(css("canvas"), 5, 400)
+    :zoom_map => tab.scroll_by(css("canvas"), 0, -120)
+    :key_on_button => tab.press_in("Dump", "enter")
+    :key_on_slider => tab.press_in("Reach", "right")
+    :key_on_menu => tab.press_in(css("select"), "space")
+    :change_river => tab.type(css("select"), "The Braids")
+    :key_without_gpu => {
+      tab.lose_gpu(missing_for: 1s)
+      wait(500ms)
+      tab.press("2")
+      expect becomes_true(5s, () => tab.is_visible("Dump"))
+    }
+  }))
+
+  expect ignored == []
+}
+
+fn expect_last_tide(touch: fn(BrowserTab)) {
+  tab = open_unseen()
+  wait(8s)
+  expect phase(tab) == "Tide 1, flood"
+  touch(tab)
+  expect becomes_true(90s, () => phase(tab) == "Tide 2, low water")
+  wait(10s)
+  expect phase(tab) == "Tide 2, low water"
+}
+
+test "a tide runs to its end after Follow or Pause, and no tide starts by itself" {
+  set_time_limit(15m)
+  (button, times) = each(("Follow", 1), ("Pause", 2))
+  expect_last_tide(tab => {
+    for _ in 0..times { tab.click(button) }
+  })
+}
+
+test "a tide runs to its end after its keys, and no tide starts by itself" {
+  set_time_limit(20m)
+  (letter, times) = each(("h", 1), ("f", 1), ("p", 2))
+  expect_last_tide(tab => {
+    for _ in 0..times { tab.press(letter) }
+  })
 }
