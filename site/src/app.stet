@@ -46,7 +46,7 @@ task play {
       await play_until_gpu_is_lost(edit playing, canvas, last_frame)
     } else {
       // Strokes that were made on a blank canvas shouldn't land when the picture comes back.
-      _ = controls.take_commands()
+      for command in controls.take_commands() { playing.notice(command) }
     }
   }
 }
@@ -98,7 +98,8 @@ table phase_name(phase: Phase) -> Str {
 }
 
 view Page() {
-  <main class="dark" on.keydown={keys.press(event)}>
+  // Presses, clicks and inputs bubble up, so a control needn't say for itself that it was touched.
+  <main class="dark" on.keydown={keys.press(event)} on.pointerdown={controls.send(:attend)}>
     <canvas
       id="map"
       tabindex="-1"
@@ -113,7 +114,12 @@ view Page() {
       on.wheel={controls.turn_wheel(event)}
       on.contextmenu={event.prevent_default()}
     ></canvas>
-    <div class="hud">
+    <div
+      class="hud"
+      role="presentation"
+      on.click={controls.send(:attend)}
+      on.input={controls.send(:attend)}
+    >
       <header class="heading panel">
         <h1>"Ride the Tidal Bore"</h1>
         <span class="phase">"Tide {@shown.tide_number}, {phase_name(@shown.phase)}"</span>

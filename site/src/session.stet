@@ -68,8 +68,18 @@ pub fn Session.aim(self) -> Place? {
   if @game.estuary.phase is :low_water { @camera.place_under(try @pointer) } else { none }
 }
 
-pub fn Session.obey(edit self, command: Command, settings: Settings) {
+// Anything but a passing pointer shows that someone is playing, even if it can't be obeyed.
+pub fn Session.notice(edit self, command: Command) {
   if command is not :point(_) | :leave { @unattended_for = none }
+}
+
+spec fn Session.is_attended(self) -> Bool { @unattended_for is none }
+
+pub fn Session.obey(edit self, command: Command, settings: Settings) {
+  claim @is_attended() == (old @is_attended() or command is not :point(_) | :leave)
+  claim command is :let_sea_in | :visit(_) or @game.estuary.phase == old @game.estuary.phase
+
+  @notice(command)
   match command {
     :point(pixel) => @pointer = pixel
     :press(tool) => if @aim() is some(from) {
@@ -121,6 +131,12 @@ pub fn Session.can_undo(self) -> Bool { @strokes.can_undo() }
 
 // Returns how many of the river's seconds have passed.
 pub fn Session.advance(edit self, seconds: F64, settings: Settings) -> F64 {
+  // Once someone has played, time alone never brings a tide.
+  claim @is_attended() == old @is_attended()
+  claim if @is_attended() and old @game.estuary.phase is :low_water {
+    @game.estuary.phase is :low_water
+  }
+
   @work(seconds, settings)
   @wait_for_player(seconds)
 

@@ -12,10 +12,7 @@ pub fn send(command: Command) { @commands.push(command) }
 
 pub fn take_commands() -> List<Command> { replace(edit @commands, []) }
 
-pub fn choose(chosen: Tool) {
-  @tool = chosen
-  send(:attend)
-}
+pub fn choose(chosen: Tool) { @tool = chosen }
 
 pub fn set_radius(meters: F64) { @settings.radius = meters.clamp(25.0, 110.0) }
 

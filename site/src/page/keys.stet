@@ -18,6 +18,7 @@ var listener = Listener()
 
 pub fn press(event: KeyEvent) {
   chosen = @listener.press(event, commands) else return
+  controls.send(:attend)
   match chosen {
     :dredge => controls.choose(:dredge)
     :dump => controls.choose(:dump)

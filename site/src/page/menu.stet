@@ -19,25 +19,31 @@ fn visit(river: River) {
 pub view Menu(readout: Readout) {
   var open_sheet: Sheet? = none
 
-  fn open(sheet: Sheet) {
-    @open_sheet = sheet
-    controls.send(:attend)
-  }
-
   <div class="menu panel">
-    <select aria-label="River" value={readout.river} on.change={visit(value)}>
+    // A key can open the list with no click or input for the page to hear. Tab only passes through.
+    <select
+      aria-label="River"
+      value={readout.river}
+      on.keydown={if event.key != "Tab" { controls.send(:attend) }}
+      on.change={visit(value)}
+    >
       for river in River.all {
         <option value={river.name}>"The {river.title}"</option>
       }
     </select>
-    <button class="ghost icon" aria-label="Logbook" data-tip="Logbook" on.click={open(:logbook)}>
+    <button
+      class="ghost icon"
+      aria-label="Logbook"
+      data-tip="Logbook"
+      on.click={@open_sheet = :logbook}
+    >
       <Icon name={icons.book_open}/>
     </button>
     <button
       class="ghost icon"
       aria-label="How to play"
       data-tip="How to play"
-      on.click={open(:help)}
+      on.click={@open_sheet = :help}
     >
       <Icon name={icons.info}/>
     </button>
