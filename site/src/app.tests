@@ -425,3 +425,64 @@ test "a tide runs to its end after its keys, and no tide starts by itself" {
     for _ in 0..times { tab.press(letter) }
   })
 }
+
+// ## Undo
+
+fn barge(tab: BrowserTab) -> Text { tab.texts(css(".barge")).join("") }
+
+fn undo(tab: BrowserTab) {
+  tab.click("Undo")
+  wait(250ms)
+}
+
+test "Undo passes over a stroke that was made with an empty barge" {
+  set_time_limit(15m)
+  tab = open_unseen()
+  wait(500ms)
+  drag(tab, 1300, 1600, 1000)
+  loaded = barge(tab)
+  tab.click("Dump")
+  drag(tab, 2000, 2900, 200)
+  expect barge(tab) == "Barge: 0 m³" and barge(tab) != loaded
+  drag(tab, 1700, 1800, 520)
+
+  undo(tab)
+  expect barge(tab) == loaded
+  undo(tab)
+  expect barge(tab) == "Barge: 0 m³" and tab.is_disabled("Undo")
+}
+
+test "Undo stays off until some mud has moved" {
+  set_time_limit(15m)
+  tab = open_unseen()
+  wait(500ms)
+  tab.click("Put all the mud back")
+  wait(250ms)
+  expect tab.is_disabled("Undo")
+  tab.click("Dump")
+  drag(tab, 1700, 1800, 520)
+  expect tab.is_disabled("Undo")
+}
+
+test "Undo takes back just the bank after two fingers have pinched" {
+  set_time_limit(15m)
+  tab = open_unseen()
+  wait(500ms)
+  drag(tab, 1300, 1600, 1000)
+  loaded = barge(tab)
+  tab.click("Dump")
+  drag(tab, 2000, 2900, 200)
+
+  map = css("canvas")
+  tab.finger_down(map, 380, 400)
+  wait(250ms)
+  tab.finger_down(map, 420, 400, finger: 2)
+  tab.finger_move(map, 480, 400, finger: 2)
+  tab.finger_up(finger: 2)
+  tab.finger_up()
+  wait(250ms)
+  expect barge(tab) == "Barge: 0 m³" and barge(tab) != loaded
+
+  undo(tab)
+  expect barge(tab) == loaded
+}
