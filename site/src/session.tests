@@ -111,3 +111,110 @@ test "letting the sea in ends a stroke, so that the pointer can pan" {
   session.obey(:drag(Motion { x: 800, y: 100, scale: 2 }), usual)
   expect session.camera.meters_per_pixel() == 1
 }
+
+// ## Undo, whatever the player does
+
+fn Session.ground(self) -> Mud { @game.estuary.mud }
+
+fn total_liters(mud: Mud) -> Int { mud.barge + mud.heights.sum(height => Int(height)) }
+
+// No tool reaches the map from `outside`.
+table Spot | x: F64 | y: F64 {
+  field    | 1000.0 | 100.0
+  river    | 1450.0 | 320.0
+  outside  | 800.0  | -200.0
+}
+
+fn Spot.pixel(self) -> Vec2<F64> { vec2(@x, @y) }
+
+// The fingers keep their distance, so that each spot stays where it is.
+const two_fingers = Command.drag(Motion { x: 800, y: 360, pointer_count: 2 })
+
+type Gesture = tap(Tool, Spot) | pinch(Tool, Spot) | start_over | undo
+
+fn Session.make(edit self, gesture: Gesture) {
+  match gesture {
+    :tap(tool, spot) => @swipe(tool, spot.pixel(), spot.pixel())
+    :pinch(tool, spot) => {
+      for command in [Command.point(spot.pixel()), :press(tool)] { @obey(command, usual) }
+      _ = @advance(0.01, usual)
+      for command in [two_fingers, :lift, :lift] { @obey(command, usual) }
+    }
+    :start_over => @obey(:start_over, usual)
+    :undo => @obey(:undo, usual)
+  }
+}
+
+test "undo retraces the last forty changes to the mud, and nothing else" (
+  gestures: List<Gesture>,
+  is_history_full: Bool,
+) {
+  set_time_limit(5m)
+  var session = start(), earlier = List<Mud>()
+  opening = List.filled(if is_history_full { 40 } else { 0 }, Gesture.tap(:dredge, :field))
+  for gesture in opening + gestures + List.filled(41, Gesture.undo) {
+    before = session.ground()
+    session.make(gesture)
+    match gesture {
+      :pinch(_, _) => expect session.ground() == before
+      :undo => {
+        wanted = earlier.pop() else before
+        expect session.ground() == wanted
+      }
+      else => if session.ground() != before { earlier.push(before) }
+    }
+
+    if earlier.size > 40 { _ = earlier.remove(0) }
+    expect session.can_undo() == not earlier.is_empty()
+  }
+}
+
+// These can come in any order, as when a key is pressed in the middle of a stroke.
+type Event = point(Spot) | press(Tool) | lift | frame | pinch | undo | start_over | let_sea_in
+
+fn Session.hear(edit self, event: Event) {
+  command: Command = match event {
+    :point(spot) => :point(spot.pixel())
+    :press(tool) => :press(tool)
+    :lift => :lift
+    :pinch => two_fingers
+    :undo => :undo
+    :start_over => :start_over
+    :let_sea_in => :let_sea_in
+    :frame => {
+      _ = @advance(0.01, usual)
+      return
+    }
+  }
+
+  @obey(command, usual)
+}
+
+fn expect_honest_undo(events: [Event]) {
+  var session = start()
+  session.hear(:point(:field))
+  for event in events { session.hear(event) }
+
+  while session.can_undo() {
+    before = session.ground()
+    session.hear(:undo)
+    expect session.ground() != before and total_liters(session.ground()) == total_liters(before)
+  }
+
+  mud = session.ground()
+  expect mud.heights == mud.natural or session.game.estuary.phase is :flood
+}
+
+test "each undo that's offered changes the mud and loses none, back to the untouched river" (
+  events: List<Event>,
+) {
+  set_time_limit(5m)
+
+  // More events than this could make more changes than undo remembers.
+  for batch in events.chunks(40) { expect_honest_undo(batch) }
+}
+
+test "undo is right whatever cuts into a stroke" {
+  interruption = each(Event.undo, :start_over, :let_sea_in, :press(:dump), :pinch)
+  expect_honest_undo([:press(:dredge), :frame, interruption, :frame, :lift])
+}
