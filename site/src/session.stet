@@ -43,8 +43,9 @@ pub data Settings {
   is_paused: Bool = false,
 }
 
-// `from` is where the tool was when it last did some work.
-data Grip { tool: Tool, from: Place }
+// `from` is where the tool was when it last did some work, and `before` is the mud as the stroke
+// found it.
+data Grip { tool: Tool, from: Place, before: Mud }
 
 // `steps_due` is the fraction of a step that has passed since the last one. `elsewhere` has the
 // games on the other rivers, which wait as they were left.
@@ -83,19 +84,19 @@ pub fn Session.obey(edit self, command: Command, settings: Settings) {
   match command {
     :point(pixel) => @pointer = pixel
     :press(tool) => if @aim() is some(from) {
-      @strokes.record(@game.estuary.mud)
-      @grip = Grip { tool, from }
+      @end_stroke()
+      @grip = Grip { tool, from, before: @game.estuary.mud }
     }
     :lift => {
       // A click may begin and end between two frames, and should still leave a mark.
       @work(0.02, settings)
-      @grip = none
+      @end_stroke()
     }
     :leave => @pointer = none
     :drag(motion) => @drag(motion)
     :attend => {}
     :let_sea_in => {
-      @grip = none
+      @end_stroke()
       @game.let_sea_in()
     }
     :undo => @undo()
@@ -104,20 +105,34 @@ pub fn Session.obey(edit self, command: Command, settings: Settings) {
   }
 }
 
+fn Session.end_stroke(edit self) {
+  if @grip.take() is some(grip) { @remember(grip.before) }
+}
+
+// Only a change to the mud is a step to undo.
+fn Session.remember(edit self, take before: Mud) {
+  if before != @game.estuary.mud { @strokes.record(before) }
+}
+
 // A pinch begins with one finger, so the stroke that this began is taken back.
 fn Session.drag(edit self, motion: Motion) {
-  if motion.pointer_count > 1 and @grip.take() is not none { @undo() }
+  if motion.pointer_count > 1 and @grip.take() is some(grip) { @game.restore(grip.before) }
   if @grip is none { @camera.move(motion) }
 }
 
 fn Session.undo(edit self) {
+  if not @can_undo() { return }
+
+  @end_stroke()
   var ground = @game.estuary.mud
-  if @game.estuary.phase is :low_water and @strokes.undo(edit ground) { @game.restore(ground) }
+  if @strokes.undo(edit ground) { @game.restore(ground) }
 }
 
 fn Session.start_over(edit self) {
-  @strokes.record(@game.estuary.mud)
-  @game.restore(Mud(@game.estuary.mud.natural))
+  @end_stroke()
+  before = @game.estuary.mud
+  @game.restore(Mud(before.natural))
+  @remember(before)
 }
 
 fn Session.visit(edit self, river: River) {
@@ -127,7 +142,11 @@ fn Session.visit(edit self, river: River) {
   @grip = none
 }
 
-pub fn Session.can_undo(self) -> Bool { @strokes.can_undo() }
+pub fn Session.can_undo(self) -> Bool {
+  if @game.estuary.phase is not :low_water { return false }
+
+  @strokes.can_undo() or (@grip is some(grip) and grip.before != @game.estuary.mud)
+}
 
 // Returns how many of the river's seconds have passed.
 pub fn Session.advance(edit self, seconds: F64, settings: Settings) -> F64 {
@@ -152,7 +171,8 @@ pub fn Session.advance(edit self, seconds: F64, settings: Settings) -> F64 {
 }
 
 fn Session.work(edit self, seconds: F64, settings: Settings) {
-  (some(grip), some(to)) = (@grip, @aim()) else return
+  to = @aim() else return
+  edit grip = @grip else return
   passes = min((to - grip.from).length() / (settings.radius * 1.4), 1.0)
   effort = max(seconds, passes * pass_seconds)
   @game.reshape(Stroke {
@@ -163,7 +183,7 @@ fn Session.work(edit self, seconds: F64, settings: Settings) {
     seconds: effort,
   })
 
-  @grip = Grip { tool: grip.tool, from: to }
+  grip.from = to
 }
 
 fn Session.wait_for_player(edit self, seconds: F64) {
