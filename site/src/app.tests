@@ -279,6 +279,23 @@ test "the player's work outlasts the GPU" {
   expect not is_water(color_at(tab, 2750, 300))
 }
 
+test "a stroke that's let go while the GPU is away doesn't dig on afterward" {
+  set_time_limit(15m)
+  tab = open_unseen()
+  wait(500ms)
+  point_at(tab, 1300, 1000)
+  tab.pointer_down()
+  wait(250ms)
+  tab.lose_gpu(missing_for: 1s)
+  wait(500ms)
+  tab.pointer_up()
+  wait(3s)
+  loaded = barge(tab)
+  point_at(tab, 2600, 300)
+  wait(500ms)
+  expect barge(tab) == loaded and tab.is_enabled("Undo")
+}
+
 test "on a phone the river runs up the screen, and the wheel zooms" {
   set_time_limit(15m)
   tab = open_river(360, 800)
