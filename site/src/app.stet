@@ -46,7 +46,7 @@ task play {
       await play_until_gpu_is_lost(edit playing, canvas, last_frame)
     } else {
       // Strokes that were made on a blank canvas shouldn't land when the picture comes back.
-      for command in controls.take_commands() { playing.notice(command) }
+      for command in controls.take_commands() { playing.miss(command) }
     }
   }
 }

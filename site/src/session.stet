@@ -69,12 +69,23 @@ pub fn Session.aim(self) -> Place? {
   if @game.estuary.phase is :low_water { @camera.place_under(try @pointer) } else { none }
 }
 
-// Anything but a passing pointer shows that someone is playing, even if it can't be obeyed.
-pub fn Session.notice(edit self, command: Command) {
+// Anything but a passing pointer shows that someone is playing.
+fn Session.notice(edit self, command: Command) {
   if command is not :point(_) | :leave { @unattended_for = none }
 }
 
 spec fn Session.is_attended(self) -> Bool { @unattended_for is none }
+
+// A command that comes while there's no picture isn't obeyed, but may still show that someone is
+// playing.
+pub fn Session.miss(edit self, command: Command) {
+  claim @is_attended() == (old @is_attended() or command is not :point(_) | :leave)
+
+  // It may have been the end of a stroke, so no tool is left working.
+  claim identical(@game, old @game) and @grip is none
+
+  @notice(command)
+}
 
 pub fn Session.obey(edit self, command: Command, settings: Settings) {
   claim @is_attended() == (old @is_attended() or command is not :point(_) | :leave)
