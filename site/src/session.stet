@@ -85,6 +85,7 @@ pub fn Session.miss(edit self, command: Command) {
   claim identical(@game, old @game) and @grip is none
 
   @notice(command)
+  @end_stroke()
 }
 
 pub fn Session.obey(edit self, command: Command, settings: Settings) {
