@@ -1,13 +1,17 @@
 import shading
-import test_tabs { BrowserTab, TestColor, becomes_true, css, open_blank_tab, open_tab, wait }
-import vectors { vec2 }
+import test_tabs {
+  BoundingBox, BrowserTab, TestColor, becomes_true, css, open_blank_tab, open_tab, wait,
+}
+import vectors { Vec2, vec2 }
 import ./page/keys
 import ./rules/crew { Member }
 import ./rules/front
 import ./rules/game { Game }
 import ./rules/grid { Place }
+import ./rules/logbook
 import ./rules/tally { Tally }
 import ./scene/birds
+import ./scene/camera { Camera }
 import ./scene/props { Kind }
 import ./scene/scenery
 
@@ -502,4 +506,86 @@ test "Undo takes back just the bank after two fingers have pinched" {
 
   undo(tab)
   expect barge(tab) == loaded
+}
+
+// ## The panels and the map
+
+// Where a place should be in the window while the whole map shows.
+fn pixel_of(tab: BrowserTab, place: Place) -> Vec2<F64> {
+  window = tab.bounding_box(css("canvas"))
+  var twin = Camera()
+  twin.resize(window.width, window.height)
+  seen = twin.view()
+  share = (place - seen.top_left.to_f64()) / seen.size.to_f64()
+  (if twin.is_turned() { vec2(share.y, 1 - share.x) } else { share })
+    * vec2(window.width, window.height)
+}
+
+// The middle of each cell of water that the finish line crosses.
+fn finish_line(game: Game) -> List<Place> {
+  List
+    .filled_by(grid.rows, row => vec2(logbook.finish_x, grid.center(grid.cell_at(0, row)).y))
+    .filter(place => game.estuary.water.depths[grid.cell_under(place)] > 0)
+}
+
+fn colors_around(tab: BrowserTab, pixel: Vec2<F64>, reach: Int) -> List<TestColor> {
+  side = 2 * reach + 1
+  List.filled_by(
+    side * side,
+    k => tab.color_at(
+      css("canvas"),
+      pixel.x + F64(k % side - reach),
+      pixel.y + F64(k / side - reach),
+    ),
+  )
+}
+
+// The surfers change places after each tide, so any of their colors will do.
+fn expect_course_is_drawn(tab: BrowserTab, game: Game) {
+  look(tab)
+  line = finish_line(game)
+  squares = colors_around(tab, pixel_of(tab, line[line.size / 2]), 1)
+  expect squares.any(color => color.r > 170) and squares.any(color => color.r < 70)
+  for surfer in game.crew.surfers {
+    colors = colors_around(tab, pixel_of(tab, surfer.place), 3)
+    expect colors.any(color => Member.all.any(member => difference(color, member.color) < 100))
+  }
+
+  tab.set_gpu_drawing(false)
+}
+
+// Whether a panel or the window's edge hides any of the finish line, or of a waiting surfer's
+// board.
+fn is_course_hidden(tab: BrowserTab, game: Game) -> Bool {
+  (window, panels) = (tab.bounding_box(css("canvas")), tab.bounding_boxes(css(".panel")))
+  marks = finish_line(game).map(place => (place, 3.0))
+    + game.crew.surfers.map(surfer => (surfer.place, 9.0))
+  marks.any(((place, reach)) => {
+    at = pixel_of(tab, place)
+    box = BoundingBox { x: at.x - reach, y: at.y - reach, width: 2 * reach, height: 2 * reach }
+    is_inside = reach <= at.x <= window.width - reach and reach <= at.y <= window.height - reach
+    not is_inside or panels.any(panel => panel.overlaps(box))
+  })
+}
+
+test "a phone shows the finish line, and a finger digs where it's put" {
+  set_time_limit(15m)
+  (width, height) = each((390, 800), (360, 640), (800, 390))
+  tab = open_unseen(width, height)
+  wait(500ms)
+  expect_course_is_drawn(tab, Game(:sabrina))
+  expect not is_course_hidden(tab, Game(:sabrina))
+
+  // The heading changes as the barge fills, and the map mustn't slide under the finger.
+  field = pixel_of(tab, vec2(2800.0, 300.0))
+  expect not colors_around(tab, field, 2).any(is_water)
+  tab.finger_down(css("canvas"), field.x, field.y)
+  wait(1s)
+  tab.finger_up()
+  wait(3s)
+  look(tab)
+  expect colors_around(tab, field, 2).all(is_water)
+  for offset in [vec2(12.0, 0.0), vec2(-12.0, 0.0), vec2(0.0, 12.0), vec2(0.0, -12.0)] {
+    expect not colors_around(tab, field + offset, 1).any(is_water)
+  }
 }
