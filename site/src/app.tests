@@ -9,6 +9,7 @@ import ./rules/front
 import ./rules/game { Game }
 import ./rules/grid { Place }
 import ./rules/logbook
+import ./rules/rivers { River }
 import ./rules/tally { Tally }
 import ./scene/birds
 import ./scene/camera { Camera }
@@ -588,4 +589,45 @@ test "a phone shows the finish line, and a finger digs where it's put" {
   for offset in [vec2(12.0, 0.0), vec2(-12.0, 0.0), vec2(0.0, 12.0), vec2(0.0, -12.0)] {
     expect not colors_around(tab, field + offset, 1).any(is_water)
   }
+}
+
+// These are phones and tablets, and windows on each side of where the panels are rearranged.
+const screens: List<(Int, Int)> = [
+  (320, 568), (360, 640), (390, 800), (430, 930), (601, 700), (701, 760), (768, 1024), (1250, 1400),
+]
+
+// Tries each screen both ways up.
+fn windows_that_hide_course(tab: BrowserTab, game: Game) -> List<(Int, Int)> {
+  (screens + screens.map(((width, height)) => (height, width))).filter(((width, height)) => {
+    tab.resize(width, height)
+    wait(250ms)
+    is_course_hidden(tab, game)
+  })
+}
+
+test "no panel hides the finish or the lineup, in any window and at any stage of a tide" {
+  set_time_limit(20m)
+  river = each(River.all)
+  (tab, untouched) = (open_unseen(), Game(river))
+  wait(500ms)
+  tab.type(css("select"), "The {river.title}")
+  wait(250ms)
+  expect windows_that_hide_course(tab, untouched) == []
+
+  tab.resize(800, 800)
+  drag(tab, 2800, 2900, 200)
+  expect status(tab).starts_with("That mud has to go somewhere.")
+  expect windows_that_hide_course(tab, untouched) == []
+
+  undo(tab)
+  tab.click("Let the sea in")
+  wait(250ms)
+  expect phase(tab) == "Tide 1, flood" and windows_that_hide_course(tab, untouched) == []
+
+  tab.click("Hurry")
+  expect becomes_true(1m, () => phase(tab) == "Tide 2, low water")
+  expect status(tab).ends_with(river.advice) and windows_that_hide_course(tab, untouched) == []
+
+  tab.resize(360, 640)
+  expect_course_is_drawn(tab, untouched)
 }
