@@ -12,11 +12,14 @@ canvas { position: fixed; inset: 0; width: 100%; height: 100%; touch-action: non
   padding: 14px;
   display: grid;
   gap: 10px;
-  grid-template: "heading heading menu" auto ". . ." 1fr "left toolbar right" auto / 1fr auto 1fr;
+  grid-template: "heading heading menu" minmax(5.5rem, auto) "clearing clearing clearing" 1fr "left toolbar right" auto / 1fr auto 1fr;
   pointer-events: none;
   user-select: none;
   font-variant-numeric: tabular-nums;
 }
+/* The camera fits the river to this gap. The row above has room for the heading's longest
+   message, so the map stays put as that changes. */
+.clearing { grid-area: clearing; }
 .panel {
   padding: 10px 14px;
   border-radius: 14px;
@@ -24,7 +27,7 @@ canvas { position: fixed; inset: 0; width: 100%; height: 100%; touch-action: non
   box-shadow: 0 4px 18px rgb(0 0 0 / 0.25), inset 0 0 0 1px rgb(255 255 255 / 0.08);
 }
 
-.heading { grid-area: heading; justify-self: start; max-width: 40rem; }
+.heading { grid-area: heading; place-self: start; max-width: 40rem; }
 .heading h1 { display: inline-block; margin: 0 0.7rem 0 0; font: italic 600 1.35rem Georgia, serif; }
 .heading p { margin: 2px 0 0; }
 .phase { color: var(--primary-text); font-size: 0.85rem; white-space: nowrap; }
@@ -67,16 +70,16 @@ dialog { width: min(54rem, 94vw); max-width: none; pointer-events: auto; }
 
 /* In a smaller window, the figures move up out of the toolbar's way. */
 @media (max-width: 1240px) {
-  .hud { grid-template: "heading menu" auto ". ." 1fr "left right" auto "toolbar toolbar" auto / 1fr auto; }
+  .hud { grid-template: "heading menu" minmax(5.5rem, auto) "clearing clearing" 1fr "left right" auto "toolbar toolbar" auto / 1fr auto; }
   .toolbar { justify-self: center; }
   .side-view { width: 19rem; }
 }
 
 /* On a phone, the map needs the room, so only the rides' lengths are kept. */
 @media (max-width: 700px), (max-height: 600px) {
-  .hud { padding: 6px; gap: 6px; grid-template: "heading menu" auto ". ." 1fr "left left" auto "toolbar toolbar" auto / 1fr auto; }
+  .hud { padding: 6px; gap: 6px; grid-template: "heading menu" minmax(min(7.25rem, 25vh), auto) "clearing clearing" 1fr "left left" auto "toolbar toolbar" auto / 1fr auto; }
   .panel { padding: 6px 10px; }
-  .heading { align-self: start; font-size: 0.75rem; line-height: 1.3; }
+  .heading { font-size: 0.75rem; line-height: 1.3; }
   .heading h1 { font-size: 1rem; }
   .menu { flex-wrap: wrap; justify-content: end; gap: 0; max-width: max(9rem, 32vw); padding: 4px; }
   .toolbar { gap: 6px 10px; }

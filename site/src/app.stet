@@ -2,6 +2,7 @@
 import browser
 import gpu
 import graphics
+import page
 import widgets/tooltips { Tooltips }
 import ./page/controls
 import ./page/keys
@@ -67,6 +68,7 @@ fn play_until_gpu_is_lost(edit playing: Session, canvas: HTMLCanvasElement, star
 fn show_frame(edit playing: Session, edit picture: Scene, canvas: HTMLCanvasElement, seconds: F64) {
   graphics.resize_to_display(canvas, 2_600_000)
   playing.resize(F64(canvas.client_width), F64(canvas.client_height))
+  if page.rect(".clearing") is some(gap) { playing.fit_between(gap.y, gap.y + gap.height) }
   for command in controls.take_commands() { playing.obey(command, controls.settings) }
   river_seconds = playing.advance(seconds, controls.settings)
 
@@ -127,6 +129,7 @@ view Page() {
           if @has_gpu == false { "This page needs WebGPU." } else { {@shown.status} }
         </p>
       </header>
+      <div class="clearing"></div>
       if @has_gpu == true {
         <Menu readout={@shown}/>
         <Rides rides={@shown.rides}/>

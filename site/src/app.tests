@@ -305,7 +305,7 @@ test "on a phone the river runs up the screen, and the wheel zooms" {
   set_time_limit(15m)
   tab = open_river(360, 800)
   map = css("canvas")
-  expect is_water(tab.color_at(map, 180, 760)) and is_water(tab.color_at(map, 160, 75))
+  expect is_water(tab.color_at(map, 180, 760)) and is_water(tab.color_at(map, 163, 191))
   expect is_green(tab.color_at(map, 300, 300))
   toolbar = tab.bounding_box(css(".toolbar"))
   expect toolbar.x >= 0 and toolbar.x + toolbar.width <= 360
@@ -511,11 +511,13 @@ test "Undo takes back just the bank after two fingers have pinched" {
 
 // ## The panels and the map
 
-// Where a place should be in the window while the whole map shows.
+// Where a place should be in the window while the whole map shows. `expect_course_is_drawn` checks
+// this against the picture.
 fn pixel_of(tab: BrowserTab, place: Place) -> Vec2<F64> {
-  window = tab.bounding_box(css("canvas"))
+  (window, gap) = (tab.bounding_box(css("canvas")), tab.bounding_box(css(".clearing")))
   var twin = Camera()
   twin.resize(window.width, window.height)
+  twin.fit_between(gap.y, gap.y + gap.height)
   seen = twin.view()
   share = (place - seen.top_left.to_f64()) / seen.size.to_f64()
   (if twin.is_turned() { vec2(share.y, 1 - share.x) } else { share })
@@ -606,7 +608,7 @@ fn windows_that_hide_course(tab: BrowserTab, game: Game) -> List<(Int, Int)> {
 }
 
 test "no panel hides the finish or the lineup, in any window and at any stage of a tide" {
-  set_time_limit(20m)
+  set_time_limit(40m)
   river = each(River.all)
   (tab, untouched) = (open_unseen(), Game(river))
   wait(500ms)

@@ -64,6 +64,11 @@ pub fn Session.new(river: River) -> Session { Session { game: Game(river) } }
 
 pub fn Session.resize(edit self, width: F64, height: F64) { @camera.resize(width, height) }
 
+// The map holds still under a stroke.
+pub fn Session.fit_between(edit self, top: F64, bottom: F64) {
+  if @grip is none { @camera.fit_between(top, bottom) }
+}
+
 // Where the tool would work, if it could.
 pub fn Session.aim(self) -> Place? {
   if @game.estuary.phase is :low_water { @camera.place_under(try @pointer) } else { none }

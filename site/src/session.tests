@@ -218,3 +218,60 @@ test "undo is right whatever cuts into a stroke" {
   interruption = each(Event.undo, :start_over, :let_sea_in, :press(:dump), :pinch)
   expect_honest_undo([:press(:dredge), :frame, interruption, :frame, :lift])
 }
+
+// ## The map and the panels
+
+fn on_phone(top: F64, bottom: F64) -> Session {
+  var session = start()
+  session.resize(390, 800)
+  session.fit_between(top, bottom)
+  session
+}
+
+fn Session.meters_upriver_at(self, y: F64) -> F64 { @camera.place_under(vec2(0.0, y)).x }
+
+test "zooming out always brings the finish and the lineup clear of the panels" (
+  top: u8,
+  below: u8,
+  drags: List<(i16, i16, u8)>,
+) {
+  set_time_limit(5m)
+  bottom = 800 - F64(below)
+  var session = on_phone(F64(top), bottom)
+  for (dx, dy, zoom) in drags {
+    session.obey(
+      :drag(Motion { x: 100, y: 300, dx: F64(dx), dy: F64(dy), scale: F64(zoom) / 32 + 0.5 }),
+      usual,
+    )
+  }
+
+  session.obey(:drag(Motion { x: 300, y: 700, scale: 0.01 }), usual)
+  expect session.meters_upriver_at(F64(top)) > 3199 and session.meters_upriver_at(800) < 1
+  expect session.meters_upriver_at(bottom - 9) < 840
+}
+
+test "a map that the player has moved is fitted again when the phone is turned" {
+  var session = on_phone(160, 700)
+  session.obey(:drag(Motion { x: 100, y: 300, dy: 50 }), usual)
+  session.resize(800, 390)
+  session.fit_between(60, 330)
+  expect session.camera.place_under(vec2(800.0, 195.0)) == vec2(3200.0, 720.0)
+  session.resize(390, 800)
+  session.fit_between(160, 700)
+  expect session.meters_upriver_at(160) == 3200
+}
+
+test "the map makes way for a taller heading only after a stroke, and doesn't bob back" {
+  var session = on_phone(160, 700)
+  for command in [Command.point(vec2(100.0, 300.0)), :press(:dredge)] {
+    session.obey(command, usual)
+  }
+
+  session.fit_between(300, 700)
+  expect session.meters_upriver_at(160) == 3200
+
+  session.obey(:lift, usual)
+  session.fit_between(300, 700)
+  session.fit_between(160, 700)
+  expect session.meters_upriver_at(300).round() == 3200
+}

@@ -16,7 +16,7 @@ pub table Member | title: Str | color: u32 {
 }
 
 // The surfers wait in two rows, of which the first is this many meters from the sea.
-const lineup_x = 840.0
+pub const lineup_x = 840.0
 const lineup_gap = 30.0
 
 // Each tide has its own `seed`, so that nobody takes quite the same line twice.

@@ -1,21 +1,26 @@
 // Which part of the map the window shows. In a tall window the map is turned, so that the river
-// runs up the screen.
+// runs up the screen, and is fitted so that no panel hides the finish line or the waiting surfers.
 import shading { Camera2d }
 import vectors { Vec2, vec2 }
 import extra/gestures { Motion }
+import ../rules/crew
 import ../rules/grid { Place }
 
-const middle: Place = vec2(grid.width / 2, grid.height / 2)
-
 const closest_zoom = 8.0
+
+// A waiting surfer's board needs this many pixels behind its middle.
+const board_room = 12.0
 
 // A camera that's `held` stays where the player has put it.
 type Mode = overview | chasing | held
 
-// `window` is in the page's pixels. At a `zoom` of 1.0, the whole map shows.
+// `window` is in the page's pixels. At a `zoom` of 1.0, the whole map shows. Panels cover
+// `head_cover` pixels at the window's upstream end, and `sea_cover` at the other.
 pub type Camera {
   window: Vec2<F64> = vec2(1280.0, 800.0),
-  center: Place = middle,
+  head_cover: F64 = 0.0,
+  sea_cover: F64 = 0.0,
+  center: Place = vec2(grid.width / 2, grid.height / 2),
   zoom: F64 = 1.0,
   chase_zoom: F64 = 3.8,
   mode: Mode = :overview,
@@ -24,7 +29,19 @@ pub type Camera {
 pub fn Camera.new() -> Camera { Camera {} }
 
 pub fn Camera.resize(edit self, width: F64, height: F64) {
-  @window = vec2(max(width, 1.0), max(height, 1.0))
+  size = vec2(max(width, 1.0), max(height, 1.0))
+  if size != @window { (@window, @head_cover, @sea_cover) = (size, 0.0, 0.0) }
+}
+
+// The window is free of panels from `top` down to `bottom`. Room that has been made for them is
+// kept until the window is resized, so that the map doesn't bob as they grow and shrink.
+pub fn Camera.fit_between(edit self, top: F64, bottom: F64) {
+  if @is_turned() {
+    @head_cover = max(@head_cover, top)
+    @sea_cover = max(@sea_cover, @window.y - bottom)
+  }
+
+  @stay_on_map()
 }
 
 pub fn Camera.is_turned(self) -> Bool { @window.y > @window.x }
@@ -34,8 +51,12 @@ fn Camera.frame(self) -> Vec2<F64> {
   if @is_turned() { vec2(@window.y, @window.x) } else { @window }
 }
 
+// The sea may lie under panels, but only as far as the lineup.
 pub fn Camera.meters_per_pixel(self) -> F64 {
-  max(grid.width / @frame().x, grid.height / @frame().y) / @zoom
+  to_sea = max(@frame().x - @head_cover, 1.0)
+  to_lineup = max(to_sea - @sea_cover - board_room, 1.0)
+  along = max(grid.width / to_sea, (grid.width - crew.lineup_x) / to_lineup)
+  max(along, grid.height / @frame().y) / @zoom
 }
 
 pub fn Camera.view(self) -> Camera2d {
@@ -77,7 +98,8 @@ pub fn Camera.pull_back(edit self, seconds: F64) {
   if @mode is :held { return }
 
   @mode = :overview
-  @glide(middle, 1.0, seconds)
+  (corner, far_corner) = @bounds()
+  @glide((corner + far_corner) / 2.0, 1.0, seconds)
 }
 
 fn Camera.glide(edit self, center: Place, zoom: F64, seconds: F64) {
@@ -86,7 +108,15 @@ fn Camera.glide(edit self, center: Place, zoom: F64, seconds: F64) {
   @stay_on_map()
 }
 
+// The corners of the map, and of the room that the panels need beyond its ends.
+fn Camera.bounds(self) -> (Place, Place) {
+  west = min(crew.lineup_x - (@sea_cover + board_room) * @meters_per_pixel(), 0.0)
+  (vec2(west, 0.0), vec2(grid.width + @head_cover * @meters_per_pixel(), grid.height))
+}
+
 fn Camera.stay_on_map(edit self) {
-  slack = (middle - @frame() * (@meters_per_pixel() / 2)).max(Vec2.zero())
+  (corner, far_corner) = @bounds()
+  middle = (corner + far_corner) / 2.0
+  slack = (middle - corner - @frame() * (@meters_per_pixel() / 2)).max(Vec2.zero())
   @center = @center.max(middle - slack).min(middle + slack)
 }
