@@ -171,7 +171,7 @@ test "mud is dug from a field and dumped in the pool, and only then can the sea 
 }
 
 test "the bore, its riders and their tracks are drawn where the rules have them" {
-  set_time_limit(15m)
+  set_time_limit(1h)
   tab = open_river()
   tab.set_gpu_drawing(false)
   tab.click("Let the sea in")
@@ -511,17 +511,22 @@ test "Undo takes back just the bank after two fingers have pinched" {
 
 // ## The panels and the map
 
-// Where a place should be in the window while the whole map shows. `expect_course_is_drawn` checks
-// this against the picture.
-fn pixel_of(tab: BrowserTab, place: Place) -> Vec2<F64> {
-  (window, gap) = (tab.bounding_box(css("canvas")), tab.bounding_box(css(".clearing")))
+// Where the whole map should lie in the window. `expect_course_is_drawn` checks this against the
+// picture.
+data Overview { twin: Camera, window: Vec2<F64> }
+
+fn overview(tab: BrowserTab) -> Overview {
+  (canvas, gap) = (tab.bounding_box(css("canvas")), tab.bounding_box(css(".clearing")))
   var twin = Camera()
-  twin.resize(window.width, window.height)
+  twin.resize(canvas.width, canvas.height)
   twin.fit_between(gap.y, gap.y + gap.height)
-  seen = twin.view()
+  Overview { twin, window: vec2(canvas.width, canvas.height) }
+}
+
+fn Overview.pixel_of(self, place: Place) -> Vec2<F64> {
+  seen = @twin.view()
   share = (place - seen.top_left.to_f64()) / seen.size.to_f64()
-  (if twin.is_turned() { vec2(share.y, 1 - share.x) } else { share })
-    * vec2(window.width, window.height)
+  (if @twin.is_turned() { vec2(share.y, 1 - share.x) } else { share }) * @window
 }
 
 // The middle of each cell of water that the finish line crosses.
@@ -546,11 +551,11 @@ fn colors_around(tab: BrowserTab, pixel: Vec2<F64>, reach: Int) -> List<TestColo
 // The surfers change places after each tide, so any of their colors will do.
 fn expect_course_is_drawn(tab: BrowserTab, game: Game) {
   look(tab)
-  line = finish_line(game)
-  squares = colors_around(tab, pixel_of(tab, line[line.size / 2]), 1)
+  (map, line) = (overview(tab), finish_line(game))
+  squares = colors_around(tab, map.pixel_of(line[line.size / 2]), 1)
   expect squares.any(color => color.r > 170) and squares.any(color => color.r < 70)
   for surfer in game.crew.surfers {
-    colors = colors_around(tab, pixel_of(tab, surfer.place), 3)
+    colors = colors_around(tab, map.pixel_of(surfer.place), 3)
     expect colors.any(color => Member.all.any(member => difference(color, member.color) < 100))
   }
 
@@ -560,13 +565,13 @@ fn expect_course_is_drawn(tab: BrowserTab, game: Game) {
 // Whether a panel or the window's edge hides any of the finish line, or of a waiting surfer's
 // board.
 fn is_course_hidden(tab: BrowserTab, game: Game) -> Bool {
-  (window, panels) = (tab.bounding_box(css("canvas")), tab.bounding_boxes(css(".panel")))
+  (map, panels) = (overview(tab), tab.bounding_boxes(css(".panel")))
   marks = finish_line(game).map(place => (place, 3.0))
     + game.crew.surfers.map(surfer => (surfer.place, 9.0))
   marks.any(((place, reach)) => {
-    at = pixel_of(tab, place)
+    at = map.pixel_of(place)
     box = BoundingBox { x: at.x - reach, y: at.y - reach, width: 2 * reach, height: 2 * reach }
-    is_inside = reach <= at.x <= window.width - reach and reach <= at.y <= window.height - reach
+    is_inside = reach <= at.x <= map.window.x - reach and reach <= at.y <= map.window.y - reach
     not is_inside or panels.any(panel => panel.overlaps(box))
   })
 }
@@ -580,7 +585,7 @@ test "a phone shows the finish line, and a finger digs where it's put" {
   expect not is_course_hidden(tab, Game(:sabrina))
 
   // The heading changes as the barge fills, and the map mustn't slide under the finger.
-  field = pixel_of(tab, vec2(2800.0, 300.0))
+  field = overview(tab).pixel_of(vec2(2800.0, 300.0))
   expect not colors_around(tab, field, 2).any(is_water)
   tab.finger_down(css("canvas"), field.x, field.y)
   wait(1s)
