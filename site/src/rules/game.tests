@@ -61,6 +61,18 @@ fn Game.engineer(edit self, tool: stroke.Tool, from: (F64, F64), to: (F64, F64),
   for _ in 0..60 { @step() }
 }
 
+test "the Sabrina can be won by banking off its pool and its creek" {
+  set_time_limit(5m)
+  var game = Game(:sabrina)
+  game.engineer(:dump, (1480, 520), (1750, 540), 40)
+  game.engineer(:dump, (1750, 540), (2120, 670), 40)
+  game.engineer(:dump, (1650, 765), (2000, 850), 40)
+
+  // Without this bank, one rider turns up the creek.
+  game.engineer(:dump, (2280, 925), (2520, 880), 40)
+  expect game.run_tide().finishers == 6
+}
+
 test "the Serpent can be won by cutting through its necks" {
   set_time_limit(5m)
   var game = Game(:serpent)
