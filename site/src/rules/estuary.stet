@@ -73,6 +73,18 @@ pub fn Estuary.step(edit self) {
   claim identical(@mud, old @mud)
   claim @earlier_depths == old @water.depths
 
+  // In a flood, the sea only meets the map at its western edge.
+  claim before Water.trade_with_sea(_, cell, _) {
+    old @phase is not :flood or cell % grid.columns == 0
+  }
+
+  // So the flood has to make its way overland, and can't turn up in the middle of dry ground.
+  claim every cell: Cell {
+    if old @phase is :flood and cell % grid.columns > 1 and (old @water).is_far_from(cell) {
+      @water.depths[cell] == 0
+    }
+  }
+
   @earlier_depths = @water.depths
   @seconds += flow.step_seconds
   (sea_level, seeping) = (@sea_level(), @seeping())

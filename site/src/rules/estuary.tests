@@ -36,6 +36,23 @@ test "a tide fills the estuary from the sea, and empties it again" {
     == water.total_liters
 }
 
+// The basin touches the other three edges, and each of its rows ends just before the sea's next.
+test "a flood doesn't reach a basin that's walled off from the western edge" {
+  var estuary = Estuary(List.filled_by(cell_count, cell => match cell % grid.columns {
+    0..=9 | 11..=19 | 310..=319 => -100_000
+    10 => 900_000
+    else => 50_000
+  }))
+
+  before = copy estuary.water
+  expect estuary.let_sea_in()
+  estuary.run(100)
+  expect estuary.meters_at(95, 720) > 2
+  for cell, depth in estuary.water.depths {
+    if cell % grid.columns >= 10 { expect depth == before.depths[cell] }
+  }
+}
+
 fn Estuary.dab(edit self, tool: stroke.Tool, x: F64, y: F64, seconds: F64) {
   @reshape(Stroke { tool, from: vec2(x, y), to: vec2(x + 100, y), radius: 40, seconds })
 }

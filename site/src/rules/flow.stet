@@ -18,12 +18,21 @@ const film = 0.005
 
 // The edges that face one way. Each has the number of the cell before it, and leads to the cell
 // that's `stride` further on. `crossed` is the meters of depth that went over it in the last step.
-// The edges at the map's rim never move, so they're walls.
 pub type Edges {
   stride: Int where 1 <= it <= columns,
   pub readonly speeds: List<F32> = List.filled(cell_count, 0),
   next_speeds: List<F32> = List.filled(cell_count, 0),
   crossed: List<F32> = List.filled(cell_count, 0),
+}
+  claim @speeds.size == cell_count and @next_speeds.size == cell_count
+  claim @stride == 1 or @stride == columns
+  // The edges at the map's rim never move, so they're walls.
+  claim every edge: Cell {
+    is_inside(edge, @stride) or @speeds[edge] == 0 and @next_speeds[edge] == 0
+  }
+
+spec fn is_inside(edge: Int, stride: Int) -> Bool {
+  if stride == 1 { edge % columns < columns - 1 } else { edge < cell_count - columns }
 }
 
 pub type Flow {
@@ -35,6 +44,9 @@ pub fn Flow.new() -> Flow { Flow {} }
 
 pub fn Flow.step(edit self, edit water: Water, ground: [Height]) {
   claim water.offshore == old water.offshore
+  claim every cell: Cell {
+    if (old water).is_far_from(cell) { water.depths[cell] == 0 }
+  }
 
   @east.accelerate(@south, water, ground)
   @south.accelerate(@east, water, ground)
@@ -62,6 +74,13 @@ fn Edges.extent(self) -> (Int, Int) {
 }
 
 fn Edges.accelerate(edit self, sideways: Edges, water: Water, ground: [Height]) {
+  claim @stride == old @stride
+  claim every edge: Cell {
+    if is_inside(edge, @stride) and water.depths[edge] == 0 and water.depths[edge + @stride] == 0 {
+      @speeds[edge] == 0
+    }
+  }
+
   (across, down) = @extent()
   for row in 0..down {
     for edge in row * columns..row * columns + across {
@@ -111,6 +130,11 @@ fn Edges.mixed_speed(self, edge: Cell, sideways: Edges, depth: F64) -> F64 {
 // Only the water that stands above the higher of two cells' floors can cross between them.
 fn Edges.carry(edit self, edit water: Water, ground: [Height]) {
   claim water.offshore == old water.offshore
+  claim every cell: Cell {
+    if @speeds[cell] == 0 and (cell < @stride or @speeds[cell - @stride] == 0) {
+      water.depths[cell] == (old water).depths[cell]
+    }
+  }
 
   for edge, speed in @speeds {
     if speed == 0 {

@@ -20,6 +20,11 @@ pub type Place = Vec2<F64>
 
 pub fn cell_at(column: Column, row: Row) -> Cell { row * columns + column }
 
+// Whether two cells share a side. The end of one row isn't beside the start of the next.
+pub spec fn are_neighbors(a: Int, b: Int) -> Bool {
+  (a % columns - b % columns).abs() + (a / columns - b / columns).abs() == 1
+}
+
 pub fn center(cell: Cell) -> Place {
   vec2(F64(cell % columns) + 0.5, F64(cell / columns) + 0.5) * cell_meters
 }

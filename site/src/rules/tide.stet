@@ -2,7 +2,7 @@
 // Times are the river's own seconds since the sea was let in.
 import math { pi }
 import ./flow
-import ./grid { to_liters, to_meters }
+import ./grid { Cell, to_liters, to_meters }
 import ./mud { Height }
 import ./water { Water }
 
@@ -19,6 +19,10 @@ fn eased(progress: F64) -> F64 { (1 - (progress.clamp(0.0, 1.0) * pi).cos()) / 2
 // Water crosses the map's western edge at the speed of a wave, so that echoes from the estuary go
 // out to sea and don't bounce back in.
 pub fn meet_sea(edit water: Water, ground: [Height], sea_level: F64) {
+  claim every cell: Cell {
+    cell % grid.columns == 0 or water.depths[cell] == (old water).depths[cell]
+  }
+
   for row in 0..grid.rows {
     cell = grid.cell_at(0, row)
     depth = to_meters(water.depths[cell])

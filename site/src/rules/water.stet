@@ -19,9 +19,17 @@ pub fn Water.new() -> Water {
   Water { depths: List.filled(cell_count, 0), offshore: total_liters }
 }
 
-// Moves water from one cell to another, and returns how much there was to move.
+// Whether a cell is dry, and so are all of its neighbors.
+pub spec fn Water.is_far_from(self, cell: Cell) -> Bool {
+  every other: Cell {
+    if other == cell or grid.are_neighbors(cell, other) { @depths[other] == 0 }
+  }
+}
+
+// Moves water from a cell to its neighbor, and returns how much there was to move.
 pub fn Water.pour(edit self, from: Cell, to: Cell, liters: i32) -> Depth {
   require from != to and liters >= 0
+  proved require grid.are_neighbors(from, to)
   claim never panics
   claim result == min(liters, min(old @depths[from], fullest - old @depths[to]))
   claim @depths[from] == old @depths[from] - result and @depths[to] == old @depths[to] + result
