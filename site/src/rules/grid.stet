@@ -29,8 +29,22 @@ pub fn center(cell: Cell) -> Place {
   vec2(F64(cell % columns) + 0.5, F64(cell / columns) + 0.5) * cell_meters
 }
 
+pub spec fn is_on_map(place: Place) -> Bool { 0 <= place.x <= width and 0 <= place.y <= height }
+
+// Whether a cell's center is within this many meters of a place, both along the map and across it.
+pub spec fn is_within(meters: F64, cell: Cell, place: Place) -> Bool {
+  gap(cell % columns, place.x) <= meters and gap(cell / columns, place.y) <= meters
+}
+
+// How far it is from the middle of a column to an x, or from the middle of a row to a y.
+pub spec fn gap(line: Column, meters: F64) -> F64 { (F64(line) * 10 + 5 - meters).abs() }
+
 // A place that's off the map gets the nearest cell.
-pub fn cell_under(place: Place) -> Cell { cell_at(column_under(place.x), row_under(place.y)) }
+pub fn cell_under(place: Place) -> Cell {
+  claim if is_on_map(place) { is_within(5.001, result, place) }
+
+  cell_at(column_under(place.x), row_under(place.y))
+}
 
 pub fn column_under(x: F64) -> Column { (x / cell_meters).to_int_clamped(0, columns - 1) }
 

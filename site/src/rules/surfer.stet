@@ -64,9 +64,17 @@ fn footing_at(estuary: Estuary, place: Place) -> Cell? {
 
 // The four cells whose centers surround a place.
 fn under_board(place: Place) -> [Cell; 4] {
-  half = grid.cell_meters / 2
-  (west, east) = (grid.column_under(place.x - half), grid.column_under(place.x + half))
-  (north, south) = (grid.row_under(place.y - half), grid.row_under(place.y + half))
+  // They're all near the board, and no cell that's nearer is left out. The slack is for rounding.
+  claim if grid.is_on_map(place) {
+    every cell in result { grid.is_within(10.001, cell, place) }
+  }
+
+  claim every cell: Cell {
+    if grid.is_on_map(place) and grid.is_within(9.999, cell, place) { result.has(cell) }
+  }
+
+  (west, east) = either_side(place.x, grid.columns)
+  (north, south) = either_side(place.y, grid.rows)
   [
     grid.cell_at(west, north),
     grid.cell_at(east, north),
@@ -75,4 +83,34 @@ fn under_board(place: Place) -> [Cell; 4] {
   ]
 }
 
+// Of this many columns or rows, the two whose middles surround a point. Both are found from one
+// division, since two could round apart and skip the one between them.
+fn either_side(meters: F64, count: Int) -> (Int, Int) {
+  require 1 <= count <= grid.columns
+  claim 0 <= result.0 <= result.1 < count
+  claim if 0 <= meters <= F64(count) * 10 {
+    grid.gap(result.0, meters) <= 10.001 and grid.gap(result.1, meters) <= 10.001
+  }
+
+  claim every line: grid.Column {
+    if line < count and grid.gap(line, meters) <= 9.999 { line == result.0 or line == result.1 }
+  }
+
+  next = ((meters + grid.cell_meters / 2) / grid.cell_meters).to_int_clamped(0, count)
+  prove every line: grid.Column {
+    if line < count and grid.gap(line, meters) <= 9.999 { line <= next <= line + 1 }
+  } by {
+    if line < count and grid.gap(line, meters) <= 9.999 {
+      prove F64(line) + 0.00005 <= (meters + 5) / 10 <= F64(line) + 1.99995
+      prove line <= next
+      prove next <= line + 1
+    }
+  }
+
+  (max(next - 1, 0), min(next, count - 1))
+}
+
 expect under_board(vec2(12.0, 18.0)) == [320, 321, 640, 641]
+expect under_board(vec2(14.999999999999998, 14.999999999999998)).has(321)
+expect under_board(vec2(0.0, 0.0)) == [0, 0, 0, 0]
+expect under_board(vec2(3200.0, 1431.0)) == [45_759, 45_759, 46_079, 46_079]
