@@ -21,6 +21,7 @@ const lineup_gap = 30.0
 
 // Each tide has its own `seed`, so that nobody takes quite the same line twice.
 pub type Crew { pub readonly surfers: List<Surfer>, seed: Int }
+  claim @surfers.size == Member.all.size
 
 // They take turns at the places in the lineup. `surfers` is in the order of `Member.all`.
 pub fn Crew.new(estuary: Estuary, seed: Int) -> Crew {
@@ -46,6 +47,7 @@ fn waiting_place(estuary: Estuary, x: F64, share: F64) -> Place {
 
 pub fn Crew.step(edit self, estuary: Estuary) {
   claim every member in @surfers { member.is_fairly_up(estuary) }
+  claim every index, member in @surfers { member.is_a_step_from((old @surfers)[index]) }
 
   riders = @riders()
   for index, edit member in @surfers {

@@ -20,7 +20,10 @@ fn surf(ground: List<Height>, steps: Int) -> Crew {
     for member in team.surfers {
       if not member.is_riding() { continue }
       behind = river.level(grid.cell_under(member.place - vec2(20.0, 0.0)))
-      expect grid.to_meters(behind) > 0.5 and member.velocity.length() < 15
+      expect grid.to_meters(behind) > 0.5
+
+      // A move that was refused would leave a rider standing still.
+      expect 0 < member.velocity.length() < 12 or member.track.size == 1
     }
   }
 

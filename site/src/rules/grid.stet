@@ -26,10 +26,12 @@ pub spec fn are_neighbors(a: Int, b: Int) -> Bool {
 }
 
 pub fn center(cell: Cell) -> Place {
+  claim is_on_map(result)
+
   vec2(F64(cell % columns) + 0.5, F64(cell / columns) + 0.5) * cell_meters
 }
 
-pub spec fn is_on_map(place: Place) -> Bool { 0 <= place.x <= width and 0 <= place.y <= height }
+pub fn is_on_map(place: Place) -> Bool { 0 <= place.x <= width and 0 <= place.y <= height }
 
 // Whether a cell's center is within this many meters of a place, both along the map and across it.
 pub spec fn is_within(meters: F64, cell: Cell, place: Place) -> Bool {

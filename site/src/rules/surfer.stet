@@ -9,6 +9,9 @@ import ./grid { Cell, Place }
 // A track gets a point each time that the surfer has gone this many meters.
 const track_spacing = 8.0
 
+// Nobody goes more than this many meters in a step, which is 12.5 meters a second.
+const longest_step = 5.0
+
 // A rider's `footing` is the cell whose front holds the board up.
 pub type Stance = waiting | riding(footing: Cell) | fallen
 
@@ -18,8 +21,14 @@ pub type Surfer {
   pub readonly stance: Stance = :waiting,
   pub readonly track: List<Place> = [],
 }
+  claim grid.is_on_map(@place)
+  claim (@stance is :waiting) == @track.is_empty()
 
-pub fn Surfer.new(place: Place) -> Surfer { Surfer { place } }
+pub fn Surfer.new(place: Place) -> Surfer {
+  proved require grid.is_on_map(place)
+
+  Surfer { place }
+}
 
 pub fn Surfer.is_riding(self) -> Bool { @stance is :riding(_) }
 
@@ -33,18 +42,42 @@ pub spec fn Surfer.is_fairly_up(self, estuary: Estuary) -> Bool {
   :riding(footing) = @stance else return true
   estuary.water.depths[grid.cell_under(@place)] >= front.least_depth
     and under_board(@place).has(footing)
+    and grid.is_within(10.001, footing, @place)
     and front.at(estuary, footing).is_rideable()
 }
 
+// In one step, a surfer goes no more than five meters, and never gets up after a fall. A track
+// only ever gains the place where its rider is.
+pub spec fn Surfer.is_a_step_from(self, before: Surfer) -> Bool {
+  (@place - before.place).length_squared() <= 25
+    and (before.stance is not :fallen or @stance is :fallen)
+    and (identical(@track, before.track)
+      or before.stance is not :fallen and identical(@track, before.track + [@place]))
+}
+
+// A move that's too long, or that would leave the map, is refused.
 pub fn Surfer.step(edit self, estuary: Estuary, velocity: Vec2<F64>) {
-  claim @is_fairly_up(estuary)
+  claim @is_fairly_up(estuary) and @is_a_step_from(old self)
+
+  // Any other move is made.
+  spec wanted = old @place + velocity * 0.4
+  claim if grid.is_on_map(wanted) and (wanted - old @place).length_squared() <= 25 {
+    identical(@place, wanted)
+  } else {
+    identical(@place, old @place)
+  }
 
   // A surfer who has a footing is always up, except that there's no second ride in a tide.
   claim @is_riding() == (old @stance is not :fallen and footing_at(estuary, @place) is not none)
   claim (@stance is :waiting) == (old @stance is :waiting and not @is_riding())
 
-  @velocity = velocity
-  @place += velocity * step_seconds
+  to = @place + velocity * step_seconds
+  if grid.is_on_map(to) and (to - @place).length_squared() <= longest_step * longest_step {
+    (@place, @velocity) = (to, velocity)
+  } else {
+    @velocity = Vec2.zero()
+  }
+
   if @stance is :fallen { return }
 
   match footing_at(estuary, @place) {
