@@ -10,7 +10,7 @@ pub const least_depth = 30_000
 // The surface has to drop 70 cm across two cells, which is a slope of about 1 in 29.
 pub const least_drop = 70_000
 
-// A front has to move east by at least one cell in this many steps.
+// A front has to move east by more than one cell in this many steps, which is 1.25 meters a second.
 const slowest_steps = 20
 
 type Change = i32 where -4_000_000 <= it <= 4_000_000
@@ -40,6 +40,8 @@ fn surface(estuary: Estuary, neighbor: Cell, cell: Cell) -> i32 {
 }
 
 pub fn Front.is_rideable(self) -> Bool {
+  claim result == is_a_wave(@depth, @rise, @drop_east, @drop_south)
+
   @depth >= least_depth and @is_steep() and @is_moving_upstream()
 }
 
@@ -77,6 +79,35 @@ pub proof fn only_a_wave_is_rideable(estuary: Estuary, cell: Cell) {
   spec east = above(estuary, cell - 1, cell) - above(estuary, cell + 1, cell)
   spec south = above(estuary, cell - columns, cell) - above(estuary, cell + columns, cell)
   claim east > 0 and east * east + south * south >= 70_000 * 70_000
+}
+
+// This is the whole rule, both ways, so no front that meets it drops a rider.
+pub proof fn every_such_wave_is_rideable(estuary: Estuary, cell: Cell) {
+  spec depth = estuary.water.depths[cell]
+  spec rise = depth - estuary.earlier_depths[cell]
+  spec east = above(estuary, cell - 1, cell) - above(estuary, cell + 1, cell)
+  spec south = above(estuary, cell - columns, cell) - above(estuary, cell + columns, cell)
+  spec is_at_rim = cell % 320 is 0 | 319 or cell / 320 is 0 | 143
+  claim at(estuary, cell).is_rideable() == (not is_at_rim and is_a_wave(depth, rise, east, south))
+
+  here = at(estuary, cell)
+  if is_at_rim {
+    prove here.rise == 0
+  } else {
+    prove here.drop_east == east
+    prove here.drop_south == south
+    prove here.rise == rise and here.depth == depth
+  }
+}
+
+// A slope that falls by `drop` in 20 m, and rises by `rise` in 0.4 s, is going downhill at
+// 50 * rise / drop meters a second. A share of east / drop is eastward, and has to beat 1.25.
+spec fn is_a_wave(depth: Int, rise: Int, east: Int, south: Int) -> Bool {
+  drop_squared = east * east + south * south
+  depth >= 30_000
+    and drop_squared >= 70_000 * 70_000
+    and rise > 0
+    and 100 * 50 * rise * east > 125 * drop_squared
 }
 
 // How far a neighbor's water stands above a cell's. Shallows and banks count for nothing.

@@ -15,6 +15,17 @@ test "an echo, a standing wave, a wave that runs across and a wave's back are no
   expect not Front { ..bore, drop_east: -90_000, rise: -9_000 }.is_rideable()
 }
 
+test "a front has to move east at more than 1.25 meters a second" {
+  creeping = Front { ..bore, rise: 2_250 }
+  expect creeping.speed() == 1.25 and not creeping.is_rideable()
+  expect Front { ..creeping, rise: 2_251 }.is_rideable()
+
+  // Only three fifths of this one's speed is eastward.
+  slanting = Front { ..bore, drop_east: 54_000, drop_south: 72_000, rise: 3_750 }
+  expect slanting.speed() > 2 and not slanting.is_rideable()
+  expect Front { ..slanting, rise: 3_751 }.is_rideable()
+}
+
 test "a cliff beside still water is no front at all" {
   pond = Estuary(List.filled_by(grid.cell_count, cell => if cell % columns < 5 {
     400_000

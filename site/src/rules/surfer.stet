@@ -91,6 +91,10 @@ pub fn Surfer.step(edit self, estuary: Estuary, velocity: Vec2<F64>) {
 }
 
 fn footing_at(estuary: Estuary, place: Place) -> Cell? {
+  claim (result is not none)
+    == (estuary.water.depths[grid.cell_under(place)] >= 30_000
+      and any cell in under_board(place) { front.at(estuary, cell).is_rideable() })
+
   if estuary.water.depths[grid.cell_under(place)] < front.least_depth { return none }
   under_board(place).first_where(cell => front.at(estuary, cell).is_rideable())
 }
