@@ -16,6 +16,29 @@ pub type Game {
   claim every member in @crew.surfers {
     @estuary.phase is not :low_water or member.stance is :waiting
   }
+  claim @estuary.mud.natural == @river.chart().heights()
+  claim every index, entry in @entries { entry.number == index + 1 }
+  claim every method { @continues(old self) }
+  // Only time moves the water or logs a tide, and nothing else moves a surfer while one runs.
+  claim every method except [step] {
+    identical(@estuary.water, old @estuary.water)
+      and identical(@entries, old @entries)
+      and (old @estuary.phase is :low_water or identical(self, old self))
+  }
+
+// It's the same river, and no logged tide has changed. A tide that was running has been logged, or
+// else it's still running over the same ground.
+pub spec fn Game.continues(self, earlier: Game) -> Bool {
+  is_same_tide = earlier.estuary.phase is not :low_water and @entries.size == earlier.entries.size
+  @river == earlier.river
+    and @entries.size >= earlier.entries.size
+    and identical(@entries[..earlier.entries.size], earlier.entries)
+    and if is_same_tide {
+      @estuary.phase is not :low_water and identical(@estuary.mud, earlier.estuary.mud)
+    } else {
+      true
+    }
+}
 
 pub fn Game.new(river: River) -> Game {
   untouched = Estuary(river.chart().heights())
@@ -47,9 +70,32 @@ pub fn Game.restore(edit self, take earlier: Mud) {
   @crew = Crew(@estuary, number)
 }
 
-pub fn Game.let_sea_in(edit self) { _ = @estuary.let_sea_in() }
+pub fn Game.let_sea_in(edit self) {
+  claim identical(@estuary.mud, old @estuary.mud)
+  claim if old @estuary.phase is :low_water {
+    (@estuary.phase is :flood) == (@estuary.mud.barge == 0)
+  }
+
+  _ = @estuary.let_sea_in()
+}
 
 pub fn Game.step(edit self) {
+  claim identical(@estuary.mud, old @estuary.mud)
+
+  // A tide is logged once, as it ends, with the tracks that were ridden. Only then do the surfers
+  // go back to the lineup.
+  spec was_running = old @estuary.phase is not :low_water
+  claim if was_running and @estuary.phase is :low_water {
+    @entries.size == old @entries.size + 1
+      and identical(
+        @entries[old @entries.size].tracks,
+        (old @crew.surfers).map(member => member.track),
+      )
+  } else {
+    @entries.size == old @entries.size
+      and every index, member in @crew.surfers { member.is_a_step_from((old @crew.surfers)[index]) }
+  }
+
   (was_ebbing, number) = (@estuary.phase is :ebb, @tide_number())
   @estuary.step()
   if @estuary.phase is not :low_water {

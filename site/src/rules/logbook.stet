@@ -20,12 +20,16 @@ pub data Entry {
 }
 
 pub fn Entry.new(number: Int, team: Crew, moved_liters: Int) -> Entry {
+  claim result.finishers
+    == result.tracks.count(track => track.last() is some(end) and end.x >= 3100)
+
   rides = team.surfers.map(member => surfer.meters_upriver(member.track))
   best_meters = rides.max() else 0
+  tracks = team.surfers.map(member => member.track)
   ends = team.surfers.filter_map(member => member.track.last())
   Entry {
     number,
-    tracks: team.surfers.map(member => member.track),
+    tracks,
     reach: ends.max_by(end => end.x),
     best_surfer: if best_meters > 0 and rides.find(best_meters) is some(index) {
       crew.Member.all[index].title
@@ -34,13 +38,18 @@ pub fn Entry.new(number: Int, team: Crew, moved_liters: Int) -> Entry {
     },
     best_meters,
     total_meters: rides.sum(),
-    finishers: ends.count(end => end.x >= finish_x),
+    finishers: tracks.count(track => track.last() is some(end) and end.x >= finish_x),
     moved_liters,
   }
 }
 
 // The tide on which the crew rode furthest in all. A later one has to beat it, and not just tie.
 pub fn record(entries: [Entry]) -> read Entry? {
+  claim (result is none) == entries.is_empty()
+  claim if result is some(best) {
+    every entry in entries { entry.total_meters <= best.total_meters }
+  }
+
   most = try entries.map(entry => entry.total_meters).max()
   entries.first_where(entry => entry.total_meters == most)
 }
