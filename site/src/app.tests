@@ -486,6 +486,22 @@ test "Undo stays off until some mud has moved" {
   expect tab.is_disabled("Undo")
 }
 
+test "Undo is still there after a visit to another river" {
+  set_time_limit(15m)
+  tab = open_unseen()
+  wait(500ms)
+  drag(tab, 1300, 1600, 1000)
+  tab.type(css("select"), "The Serpent")
+  wait(250ms)
+  expect tab.is_disabled("Undo")
+
+  tab.type(css("select"), "The Sabrina")
+  wait(250ms)
+  expect barge(tab) != "Barge: 0 m³"
+  undo(tab)
+  expect barge(tab) == "Barge: 0 m³" and tab.is_disabled("Undo")
+}
+
 test "Undo takes back just the bank after two fingers have pinched" {
   set_time_limit(15m)
   tab = open_unseen()

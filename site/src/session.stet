@@ -12,6 +12,7 @@ import ./scene/camera { Camera }
 
 const steps_per_second = 30.0
 const hurried_pace = 4.0
+const undo_steps = 40
 
 // However quickly a tool is dragged over a place, it does this many seconds of work there. That's
 // enough to cut a channel through a field, or to raise a bank from the river.
@@ -47,6 +48,9 @@ pub data Settings {
 // found it.
 data Grip { tool: Tool, from: Place, before: Mud }
 
+// A river that the player has left, with the changes there that can still be undone.
+data Left { game: Game, strokes: History<Mud> = History<Mud>.new(undo_steps) }
+
 // `steps_due` is the fraction of a step that has passed since the last one. `elsewhere` has the
 // games on the other rivers, which wait as they were left.
 pub type Session {
@@ -55,8 +59,8 @@ pub type Session {
   pub readonly steps_due: F64 = 0.0,
   pointer: Vec2<F64>? = none,
   grip: Grip? = none,
-  strokes: History<Mud> = History<Mud>.new(40),
-  elsewhere: Map<River, Game> = Map(),
+  strokes: History<Mud> = History<Mud>.new(undo_steps),
+  elsewhere: Map<River, Left> = Map(),
   unattended_for: F64? = 0.0,
 }
 
@@ -153,10 +157,10 @@ fn Session.start_over(edit self) {
 }
 
 fn Session.visit(edit self, river: River) {
-  @elsewhere[@game.river] = @game
-  @game = @elsewhere.swap_remove(river) else Game(river)
-  @strokes.clear()
-  @grip = none
+  @end_stroke()
+  @elsewhere[@game.river] = Left { game: @game, strokes: @strokes }
+  found = @elsewhere.swap_remove(river) else Left { game: Game(river) }
+  (@game, @strokes) = (found.game, found.strokes)
 }
 
 pub fn Session.can_undo(self) -> Bool {

@@ -130,7 +130,7 @@ fn Spot.pixel(self) -> Vec2<F64> { vec2(@x, @y) }
 // The fingers keep their distance, so that each spot stays where it is.
 const two_fingers = Command.drag(Motion { x: 800, y: 360, pointer_count: 2 })
 
-type Gesture = tap(Tool, Spot) | pinch(Tool, Spot) | start_over | undo
+type Gesture = tap(Tool, Spot) | pinch(Tool, Spot) | start_over | undo | visit(River)
 
 fn Session.make(edit self, gesture: Gesture) {
   match gesture {
@@ -142,20 +142,24 @@ fn Session.make(edit self, gesture: Gesture) {
     }
     :start_over => @obey(:start_over, usual)
     :undo => @obey(:undo, usual)
+    :visit(river) => @obey(:visit(river), usual)
   }
 }
 
-test "undo retraces the last forty changes to the mud, and nothing else" (
+test "undo retraces the last forty changes to each river's mud, and nothing else" (
   gestures: List<Gesture>,
   is_history_full: Bool,
 ) {
   set_time_limit(5m)
-  var session = start(), earlier = List<Mud>()
+  var session = start(), by_river = List.filled(River.all.size, List<Mud>())
   opening = List.filled(if is_history_full { 40 } else { 0 }, Gesture.tap(:dredge, :field))
-  for gesture in opening + gestures + List.filled(41, Gesture.undo) {
+  undoing = List.filled(41, Gesture.undo)
+  for gesture in opening + gestures + undoing + [Gesture.visit(:sabrina)] + undoing {
     before = session.ground()
     session.make(gesture)
+    edit earlier = by_river[Int(session.game.river)]
     match gesture {
+      :visit(river) => expect session.game.river == river
       :pinch(_, _) => expect session.ground() == before
       :undo => {
         wanted = earlier.pop() else before
@@ -169,8 +173,35 @@ test "undo retraces the last forty changes to the mud, and nothing else" (
   }
 }
 
+test "each river keeps its own changes to undo, with a stroke that a visit cut short" {
+  var session = start()
+  session.make(:tap(:dredge, :field))
+  loaded = session.ground()
+  for event in [Event.press(:dredge), :frame, :visit(:serpent)] { session.hear(event) }
+  expect not session.can_undo()
+
+  session.make(:tap(:dredge, :field))
+  for _ in 0..2 { session.make(:visit(:sabrina)) }
+  session.make(:undo)
+  expect session.ground() == loaded
+  session.make(:undo)
+  expect session.ground() == start().ground() and not session.can_undo()
+
+  session.make(:visit(:serpent))
+  expect session.can_undo()
+}
+
 // These can come in any order, as when a key is pressed in the middle of a stroke.
-type Event = point(Spot) | press(Tool) | lift | frame | pinch | undo | start_over | let_sea_in
+type Event =
+  | point(Spot)
+  | press(Tool)
+  | lift
+  | frame
+  | pinch
+  | undo
+  | start_over
+  | let_sea_in
+  | visit(River)
 
 fn Session.hear(edit self, event: Event) {
   command: Command = match event {
@@ -181,6 +212,7 @@ fn Session.hear(edit self, event: Event) {
     :undo => :undo
     :start_over => :start_over
     :let_sea_in => :let_sea_in
+    :visit(river) => :visit(river)
     :frame => {
       _ = @advance(0.01, usual)
       return
@@ -215,7 +247,7 @@ test "each undo that's offered changes the mud and loses none, back to the untou
 }
 
 test "undo is right whatever cuts into a stroke" {
-  interruption = each(Event.undo, :start_over, :let_sea_in, :press(:dump), :pinch)
+  interruption = each(Event.undo, :start_over, :let_sea_in, :press(:dump), :pinch, :visit(:sabrina))
   expect_honest_undo([:press(:dredge), :frame, interruption, :frame, :lift])
 }
 
