@@ -1,7 +1,7 @@
 // Turns what the player does, and the time that passes, into moves of the game and the camera.
 import vectors { Vec2 }
 import extra/gestures { Motion }
-import extra/undo { History }
+import ./rules/changes { Changes }
 import ./rules/flow
 import ./rules/game { Game }
 import ./rules/grid { Place }
@@ -12,7 +12,6 @@ import ./scene/camera { Camera }
 
 const steps_per_second = 30.0
 const hurried_pace = 4.0
-const undo_steps = 40
 
 // However quickly a tool is dragged over a place, it does this many seconds of work there. That's
 // enough to cut a channel through a field, or to raise a bank from the river.
@@ -49,7 +48,7 @@ pub data Settings {
 data Grip { tool: Tool, from: Place, before: Mud }
 
 // A river that the player has left, with the changes there that can still be undone.
-data Left { game: Game, strokes: History<Mud> = History<Mud>.new(undo_steps) }
+data Left { game: Game, strokes: Changes = Changes.new() }
 
 // `steps_due` is the fraction of a step that has passed since the last one. `elsewhere` has the
 // games on the other rivers, which wait as they were left.
@@ -59,10 +58,20 @@ pub type Session {
   pub readonly steps_due: F64 = 0.0,
   pointer: Vec2<F64>? = none,
   grip: Grip? = none,
-  strokes: History<Mud> = History<Mud>.new(undo_steps),
+  strokes: Changes = Changes.new(),
   elsewhere: Map<River, Left> = Map(),
   unattended_for: F64? = 0.0,
 }
+  // A tool is only held at low water, by someone who's known to be playing.
+  claim if @grip is some(grip) {
+    @game.estuary.phase is :low_water
+      and @unattended_for is none
+      and grip.before.natural == @game.estuary.mud.natural
+  }
+  claim @strokes.lead_to(@grip?.before else @game.estuary.mud)
+  claim every river, left in @elsewhere {
+    left.game.river == river and left.strokes.lead_to(left.game.estuary.mud)
+  }
 
 pub fn Session.new(river: River) -> Session { Session { game: Game(river) } }
 
@@ -101,6 +110,15 @@ pub fn Session.obey(edit self, command: Command, settings: Settings) {
   claim @is_attended() == (old @is_attended() or command is not :point(_) | :leave)
   claim command is :let_sea_in | :visit(_) or @game.estuary.phase == old @game.estuary.phase
 
+  // Whenever Undo is offered, it changes the ground, and otherwise it does nothing.
+  claim if command is :undo {
+    if (old self).can_undo() {
+      @game.estuary.mud.heights != old @game.estuary.mud.heights
+    } else {
+      identical(@game, old @game)
+    }
+  }
+
   @notice(command)
   match command {
     :point(pixel) => @pointer = pixel
@@ -127,12 +145,7 @@ pub fn Session.obey(edit self, command: Command, settings: Settings) {
 }
 
 fn Session.end_stroke(edit self) {
-  if @grip.take() is some(grip) { @remember(grip.before) }
-}
-
-// Only a change to the mud is a step to undo.
-fn Session.remember(edit self, take before: Mud) {
-  if before != @game.estuary.mud { @strokes.record(before) }
+  if @grip.take() is some(grip) { @strokes.record(grip.before, @game.estuary.mud) }
 }
 
 // A pinch begins with one finger, so the stroke that this began is taken back.
@@ -145,15 +158,14 @@ fn Session.undo(edit self) {
   if not @can_undo() { return }
 
   @end_stroke()
-  var ground = @game.estuary.mud
-  if @strokes.undo(edit ground) { @game.restore(ground) }
+  if @strokes.take_back() is some(ground) { @game.restore(ground) }
 }
 
 fn Session.start_over(edit self) {
   @end_stroke()
   before = @game.estuary.mud
   @game.restore(Mud(before.natural))
-  @remember(before)
+  @strokes.record(before, @game.estuary.mud)
 }
 
 fn Session.visit(edit self, river: River) {
@@ -166,7 +178,7 @@ fn Session.visit(edit self, river: River) {
 pub fn Session.can_undo(self) -> Bool {
   if @game.estuary.phase is not :low_water { return false }
 
-  @strokes.can_undo() or (@grip is some(grip) and grip.before != @game.estuary.mud)
+  not @strokes.earlier.is_empty() or (@grip is some(grip) and grip.before != @game.estuary.mud)
 }
 
 // Returns how many of the river's seconds have passed.
