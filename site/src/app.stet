@@ -11,11 +11,18 @@ import ./page/readout { Readout }
 import ./page/rides { Rides }
 import ./page/side_view { SideView }
 import ./page/toolbar { Toolbar }
-import ./rules/estuary { Phase }
+import ./rules/estuary { Estuary, Phase }
+import ./rules/game { Game }
 import ./rules/mud
+import ./rules/water { Water }
 import ./scene/cursor { Cursor }
 import ./scene/scene { Scene }
 import ./session { Session }
+
+// Nothing goes around the rules' claims by making the water afresh, or by moving it between steps.
+claim never uses Estuary.new except [Game.new]
+claim never uses Water.new except [Estuary.new]
+claim never uses Water.trade_with_sea except [Estuary.new, Estuary.step]
 
 var screen: HTMLCanvasElement? = none
 var has_gpu: Bool? = none
@@ -53,6 +60,8 @@ task play {
 }
 
 fn play_until_gpu_is_lost(edit playing: Session, canvas: HTMLCanvasElement, start: F64) {
+  claim playing.continues(old playing)
+
   lost_before = @gpus_lost
   var picture = Scene(playing.game), last_frame = start, seconds = 0.0
   while @gpus_lost == lost_before {
@@ -66,6 +75,8 @@ fn play_until_gpu_is_lost(edit playing: Session, canvas: HTMLCanvasElement, star
 }
 
 fn show_frame(edit playing: Session, edit picture: Scene, canvas: HTMLCanvasElement, seconds: F64) {
+  claim playing.continues(old playing)
+
   graphics.resize_to_display(canvas, 2_600_000)
   playing.resize(F64(canvas.client_width), F64(canvas.client_height))
   if page.rect(".clearing") is some(gap) { playing.fit_between(gap.y, gap.y + gap.height) }

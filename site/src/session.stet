@@ -72,6 +72,25 @@ pub type Session {
   claim every river, left in @elsewhere {
     left.game.river == river and left.strokes.lead_to(left.game.estuary.mud)
   }
+  claim every pub method { @continues(old self) }
+  // Once someone has played, only a command can bring a tide.
+  claim every pub method except [obey] {
+    if old @is_attended() and old @game.estuary.phase is not :flood {
+      @game.estuary.phase is not :flood
+    }
+  }
+
+// The game on a river and its changes, if the player has been there.
+spec fn Session.on(self, river: River) -> Left? {
+  if river == @game.river { Left { game: @game, strokes: @strokes } } else { @elsewhere.get(river) }
+}
+
+// No river's game has been dropped or swapped for another, and a player hasn't been forgotten.
+pub spec fn Session.continues(self, earlier: Session) -> Bool {
+  (@is_attended() or not earlier.is_attended()) and every river: River {
+    if earlier.on(river) is some(was) { @on(river) is some(now) and now.game.continues(was.game) }
+  }
+}
 
 pub fn Session.new(river: River) -> Session { Session { game: Game(river) } }
 
@@ -109,6 +128,15 @@ pub fn Session.miss(edit self, command: Command) {
 pub fn Session.obey(edit self, command: Command, settings: Settings) {
   claim @is_attended() == (old @is_attended() or command is not :point(_) | :leave)
   claim command is :let_sea_in | :visit(_) or @game.estuary.phase == old @game.estuary.phase
+
+  // A visit leaves every river as it was, and with no stroke to end, all that it had to undo.
+  claim every river: River {
+    if command is :visit(_) and (old self).on(river) is some(was) {
+      @on(river) is some(now)
+        and identical(now.game, was.game)
+        and (old @grip is not none or now.strokes == was.strokes)
+    }
+  }
 
   // Whenever Undo is offered, it changes the ground, and otherwise it does nothing.
   claim if command is :undo {
@@ -188,6 +216,10 @@ pub fn Session.advance(edit self, seconds: F64, settings: Settings) -> F64 {
   claim if @is_attended() and old @game.estuary.phase is :low_water {
     @game.estuary.phase is :low_water
   }
+
+  // Nor does it move any mud, unless a tool is held, or take away anything to undo.
+  claim old @grip is not none or identical(@game.estuary.mud, old @game.estuary.mud)
+  claim @strokes == old @strokes and identical(@elsewhere, old @elsewhere)
 
   @work(seconds, settings)
   @wait_for_player(seconds)
