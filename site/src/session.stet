@@ -147,6 +147,12 @@ pub fn Session.obey(edit self, command: Command, settings: Settings) {
     }
   }
 
+  // Between strokes at low water, it goes back by exactly one change, if there's one to go back by.
+  claim if command is :undo and old @grip is none and old @game.estuary.phase is :low_water {
+    (old @strokes.earlier).is_empty()
+      or old @strokes.earlier == @strokes.earlier + [@game.estuary.mud]
+  }
+
   @notice(command)
   match command {
     :point(pixel) => @pointer = pixel

@@ -30,6 +30,8 @@ pub fn Mud.new(natural: List<Height>) -> Mud {
 pub fn Mud.dredge(edit self, cell: Cell, liters: Load) {
   claim never panics
   claim 0 <= @barge - old @barge <= liters
+  claim @barge - old @barge == liters or @barge == barge_liters or @heights[cell] <= -300_000
+  claim @heights[cell] >= min(old @heights[cell], -300_000)
   claim @heights[cell] == old @heights[cell] - (@barge - old @barge)
   claim is_same_elsewhere(self, old self, cell)
 
@@ -43,6 +45,8 @@ pub fn Mud.dredge(edit self, cell: Cell, liters: Load) {
 pub fn Mud.dump(edit self, cell: Cell, liters: Load) {
   claim never panics
   claim 0 <= old @barge - @barge <= liters
+  claim old @barge - @barge == liters or @barge == 0 or @heights[cell] >= 500_000
+  claim @heights[cell] <= max(old @heights[cell], 500_000)
   claim @heights[cell] == old @heights[cell] + (old @barge - @barge)
   claim is_same_elsewhere(self, old self, cell)
 
