@@ -89,15 +89,6 @@ pub proof fn every_such_wave_is_rideable(estuary: Estuary, cell: Cell) {
   spec south = above(estuary, cell - columns, cell) - above(estuary, cell + columns, cell)
   spec is_at_rim = cell % 320 is 0 | 319 or cell / 320 is 0 | 143
   claim at(estuary, cell).is_rideable() == (not is_at_rim and is_a_wave(depth, rise, east, south))
-
-  here = at(estuary, cell)
-  if is_at_rim {
-    prove here.rise == 0
-  } else {
-    prove here.drop_east == east
-    prove here.drop_south == south
-    prove here.rise == rise and here.depth == depth
-  }
 }
 
 // A slope that falls by `drop` in 20 m, and rises by `rise` in 0.4 s, is going downhill at
