@@ -233,6 +233,9 @@ pub fn Session.advance(edit self, seconds: F64, settings: Settings) -> F64 {
   steps = seconds * steps_per_second * @pace(settings)
   @steps_due += steps
   while @steps_due >= 1 {
+    // Without this, the proof that the session continues takes a long search.
+    invariant @game.continues(old @game)
+
     @game.step()
     @steps_due -= 1
   }

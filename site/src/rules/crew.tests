@@ -16,14 +16,16 @@ fn surf(ground: List<Height>, steps: Int) -> Crew {
   expect river.let_sea_in()
   for _ in 0..steps {
     river.step()
+    were_up = team.surfers.map(member => member.is_riding())
     team.step(river)
-    for member in team.surfers {
+    for index, member in team.surfers {
       if not member.is_riding() { continue }
       behind = river.level(grid.cell_under(member.place - vec2(20.0, 0.0)))
       expect grid.to_meters(behind) > 0.5
 
-      // A move that was refused would leave a rider standing still.
-      expect 0 < member.velocity.length() < 12 or member.track.size == 1
+      // A move that was refused would leave a rider standing still, as they do only at takeoff.
+      speed = member.velocity.length()
+      expect speed < 12 and (speed > 0) == were_up[index]
     }
   }
 

@@ -18,6 +18,7 @@ pub type Game {
   }
   claim @estuary.mud.natural == @river.chart().heights()
   claim every index, entry in @entries { entry.number == index + 1 }
+  claim every entry in @entries { entry.counts_finishers() }
   claim every method { @continues(old self) }
   // Only time moves the water or logs a tide, and nothing else moves a surfer while one runs.
   claim every method except [step] {

@@ -68,4 +68,6 @@ pub fn to_liters(meters: F64) -> i32 {
 expect center(cell_count - 1) == vec2(width - 5.0, height - 5.0)
 expect cell_under(vec2(39.0, 21.0)) == cell_at(3, 2)
 expect cell_under(vec2(-50.0, 9000.0)) == cell_at(0, rows - 1)
+expect is_on_map(vec2(0.0, 0.0)) and is_on_map(vec2(3200.0, 1440.0))
+expect not [vec2(-0.1, 9.0), vec2(9.0, -0.1), vec2(3200.1, 9.0), vec2(9.0, 1440.1)].any(is_on_map)
 expect to_liters(1.5) == 150_000 and to_meters(-50_000) == -0.5

@@ -19,9 +19,12 @@ pub data Entry {
   moved_liters: Int,
 }
 
+pub spec fn Entry.counts_finishers(self) -> Bool {
+  @finishers == @tracks.count(track => track.last() is some(end) and end.x >= 3100)
+}
+
 pub fn Entry.new(number: Int, team: Crew, moved_liters: Int) -> Entry {
-  claim result.finishers
-    == result.tracks.count(track => track.last() is some(end) and end.x >= 3100)
+  claim result.counts_finishers()
 
   rides = team.surfers.map(member => surfer.meters_upriver(member.track))
   best_meters = rides.max() else 0
