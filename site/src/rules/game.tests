@@ -44,6 +44,13 @@ test "banking off the Great Pool carries surfers the whole way, and the old trac
   expect logbook.record([banked, Entry { ..banked, number: 3 }])?.number == 2
 }
 
+test "nobody lines up in a pit that was dug in a field beside the lineup" {
+  var game = Game(:sabrina)
+  game.drag(:dredge, [vec2(700.0, 200.0), vec2(1000.0, 200.0)], 70, 0.5)
+  expect game.crew.surfers.map(member => member.place)
+    == Game(:sabrina).crew.surfers.map(member => member.place)
+}
+
 // One pass of a tool, with the mud found or left along the edges of the map.
 fn Game.engineer(edit self, tool: stroke.Tool, from: (F64, F64), to: (F64, F64), radius: F64) {
   pit = Stroke {
