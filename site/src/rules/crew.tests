@@ -68,3 +68,38 @@ test "with no river to wait in, the surfers wait on the lowest ground" {
 
   expect Crew(dry, 1).surfers.all(member => member.place.y == 305)
 }
+
+// The ground is in decimeters. A straight river fills rows 60 to 79, and has a bar across it
+// between the lineup and the sea. The fields on either side are above any tide.
+type Bed = Int where -30 <= it <= 25
+type PondRow = Int where 0 <= it < 58
+data Pond { is_south: Bool, row: PondRow, breadth: u8, floor: Bed }
+
+fn lineup(bed: Bed, bar: Bed, ponds: [Pond]) -> List<Place> {
+  var ground: List<Height> = List.filled_by(grid.cell_count, cell => {
+    is_river = 60 <= cell / grid.columns < 80
+    i32(10_000 * (if not is_river { 35 } else if cell % grid.columns == 40 { bar } else { bed }))
+  })
+
+  for pond in ponds {
+    for row in pond.row..=min(pond.row + Int(pond.breadth), 58) {
+      for column in 70..100 {
+        ground[grid.cell_at(column, if pond.is_south { row + 81 } else { row })] =
+          i32(10_000 * pond.floor)
+      }
+    }
+  }
+
+  Crew(Estuary(ground), 1).surfers.map(member => member.place)
+}
+
+test "the surfers wait in the river, however it's shoaled and whatever ponds lie beside it" (
+  bed: Bed,
+  bar: Bed,
+  ponds: List<Pond>,
+) {
+  set_time_limit(5m)
+  places = lineup(bed, bar, ponds)
+  expect places.all(place => 600 < place.y < 800)
+  expect places == lineup(bed, bed, [])
+}
