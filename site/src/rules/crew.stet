@@ -2,9 +2,10 @@
 import shading
 import vectors { vec2 }
 import ./estuary { Estuary }
-import ./grid { Place }
+import ./grid { Cell, Place }
 import ./steering
 import ./surfer { Surfer }
+import ./tide
 
 pub table Member | title: Str | color: u32 {
   mara           | "Mara"     | 0xff5a4a
@@ -26,22 +27,23 @@ pub type Crew { pub readonly surfers: List<Surfer>, seed: Int }
 // They take turns at the places in the lineup. `surfers` is in the order of `Member.all`.
 pub fn Crew.new(estuary: Estuary, seed: Int) -> Crew {
   size = Member.all.size
+  lines = [lineup_x, lineup_x + lineup_gap].map(
+    x => tide.way_across(estuary.mud.heights, grid.column_under(x))
+  )
   surfers = List.filled_by(size, member => {
     turn = (member + seed).floor_mod(size)
-    x = lineup_x + F64(turn % 2) * lineup_gap
-    Surfer(waiting_place(estuary, x, (F64(turn) + 1.5) / F64(size + 2)))
+    Surfer(waiting_place(estuary, lines[turn % 2], (F64(turn) + 1.5) / F64(size + 2)))
   })
 
   Crew { surfers, seed }
 }
 
-// The place that's this share of the way across the water at `x`, or the lowest if there's none.
-fn waiting_place(estuary: Estuary, x: F64, share: F64) -> Place {
-  across = List.filled_by(grid.rows, row => grid.cell_at(grid.column_under(x), row))
+// The place that's this share of the way across the water, or the lowest if there's none.
+fn waiting_place(estuary: Estuary, across: [Cell], share: F64) -> Place {
   deep = across.filter(cell => grid.to_meters(estuary.mud.heights[cell]) < -0.4)
   chosen = deep.get((share * F64(deep.size)).to_int_clamped())
     else across.min_by(cell => estuary.mud.heights[cell])
-    else panic("the map has no rows")
+    else panic("the tide has some way across every column")
   grid.center(chosen)
 }
 

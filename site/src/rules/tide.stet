@@ -2,7 +2,7 @@
 // Times are the river's own seconds since the sea was let in.
 import math { pi }
 import ./flow
-import ./grid { Cell, to_liters, to_meters }
+import ./grid { Cell, Column, to_liters, to_meters }
 import ./mud { Height }
 import ./water { Water }
 
@@ -52,4 +52,33 @@ pub fn low_water(ground: [Height]) -> Water {
   var water = Water()
   for cell in 0..grid.cell_count { water.trade_with_sea(cell, -ground[cell]) }
   water
+}
+
+// The cells of a column that the sea reaches first as it rises, a meter at a time, which leaves out
+// any landlocked pond. If it can't get that far, they're the whole column.
+pub fn way_across(ground: [Height], column: Column) -> List<Cell> {
+  across = List.filled_by(grid.rows, row => grid.cell_at(column, row))
+  for meters in [0.0, 1.0, 2.0, high_meters] {
+    is_reached = reach(ground, to_liters(meters))
+    way = across.filter(cell => is_reached[cell])
+    if not way.is_empty() { return way }
+  }
+
+  across
+}
+
+// For each cell, whether a sea that stood at this level would cover it.
+fn reach(ground: [Height], level: i32) -> List<Bool> {
+  var is_reached = List.filled(grid.cell_count, false)
+  var to_try = List.filled_by(grid.rows, row => (0, row))
+  while to_try.pop() is some((column, row)) {
+    if not (0 <= column < grid.columns and 0 <= row < grid.rows) { continue }
+    cell = grid.cell_at(column, row)
+    if is_reached[cell] or ground[cell] >= level { continue }
+
+    is_reached[cell] = true
+    to_try.extend([(column - 1, row), (column + 1, row), (column, row - 1), (column, row + 1)])
+  }
+
+  is_reached
 }
