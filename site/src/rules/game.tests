@@ -51,6 +51,18 @@ test "nobody lines up in a pit that was dug in a field beside the lineup" {
     == Game(:sabrina).crew.surfers.map(member => member.place)
 }
 
+// The tide takes three minutes to reach the lineup.
+test "nobody wastes a ride on the splash of mud that was dumped just before the tide" {
+  var game = Game(:sabrina)
+  game.drag(:dredge, [vec2(1500.0, 1300.0), vec2(1700.0, 1300.0)], 70, 0.5)
+  game.drag(:dump, [vec2(740.0, 700.0), vec2(740.0, 900.0)], 70, 1.5)
+  for _ in 0..6 { game.step() }
+  game.let_sea_in()
+  for _ in 0..100 { game.step() }
+  expect game.estuary.phase is :flood
+  expect game.crew.surfers.count(member => member.stance is :waiting) == 6
+}
+
 // One pass of a tool, with the mud found or left along the edges of the map.
 fn Game.engineer(edit self, tool: stroke.Tool, from: (F64, F64), to: (F64, F64), radius: F64) {
   pit = Stroke {
