@@ -28,6 +28,19 @@ pub type Estuary {
   // A player can't be rid of mud by leaving it on the barge while the tide runs.
   claim @phase is :low_water
     or @mud.heights.sum(height => Int(height)) == @mud.natural.sum(height => Int(height))
+  // Every tide starts from still water, so two tides differ only by what was dug between them.
+  claim every pub method {
+    if old @phase is not :flood and @phase is :flood { @is_at_rest() }
+  }
+
+// The water is level with the sea at low water, and has no current.
+spec fn Estuary.is_at_rest(self) -> Bool {
+  @seconds == 0 and every cell: Cell {
+    @water.depths[cell] == max(-@mud.heights[cell], 0)
+      and @flow.east.speeds[cell] == 0
+      and @flow.south.speeds[cell] == 0
+  }
+}
 
 pub fn Estuary.new(ground: List<Height>) -> Estuary {
   require ground.size == cell_count
