@@ -19,10 +19,11 @@ import ./scene/cursor { Cursor }
 import ./scene/scene { Scene }
 import ./session { Session }
 
-// Nothing goes around the rules' claims by making the water afresh, or by moving it between steps.
+// Nothing goes around the rules' claims by making the water afresh, or by moving it between steps
+// once a tide has begun.
 claim never uses Estuary.new except [Game.new]
 claim never uses Water.new except [Estuary.new]
-claim never uses Water.trade_with_sea except [Estuary.new, Estuary.step]
+claim never uses Water.trade_with_sea except [Estuary.new, Estuary.let_sea_in, Estuary.step]
 
 var screen: HTMLCanvasElement? = none
 var has_gpu: Bool? = none

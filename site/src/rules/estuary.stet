@@ -45,7 +45,8 @@ spec fn Estuary.is_at_rest(self) -> Bool {
 pub fn Estuary.new(ground: List<Height>) -> Estuary {
   require ground.size == cell_count
 
-  at_rest = tide.low_water(ground)
+  var at_rest = Water()
+  tide.settle(edit at_rest, ground)
   Estuary { mud: Mud(ground), earlier_depths: at_rest.depths, water: at_rest }
 }
 
@@ -73,11 +74,13 @@ pub fn Estuary.restore(edit self, take earlier: Mud) {
 pub fn Estuary.let_sea_in(edit self) -> Bool {
   claim result == (old @phase is :low_water and old @mud.barge == 0)
   claim if result { @phase is :flood } else { identical(self, old self) }
-  claim identical(@water, old @water) and identical(@mud, old @mud)
+  claim identical(@mud, old @mud)
 
   if @phase is not :low_water or @mud.barge > 0 { return false }
 
-  // The last tide's eddies are stilled, so that two tides differ only by what was dug between them.
+  // The last tide's eddies are stilled, and so is the splash of any mud that has just been moved.
+  tide.settle(edit @water, @mud.heights)
+  @earlier_depths = @water.depths
   (@phase, @seconds, @flow) = (:flood, 0.0, Flow())
   true
 }

@@ -20,9 +20,10 @@ pub type Game {
   claim every index, entry in @entries { entry.number == index + 1 }
   claim every entry in @entries { entry.counts_finishers() }
   claim every method { @continues(old self) }
-  // Only time moves the water or logs a tide, and nothing else moves a surfer while one runs.
+  // Only time logs a tide, or changes anything while one runs. Nothing else moves the water, but
+  // for stilling it as a tide begins.
   claim every method except [step] {
-    identical(@estuary.water, old @estuary.water)
+    (@estuary.phase is :flood or identical(@estuary.water, old @estuary.water))
       and identical(@entries, old @entries)
       and (old @estuary.phase is :low_water or identical(self, old self))
   }
