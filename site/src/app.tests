@@ -525,6 +525,39 @@ test "Undo takes back just the bank after two fingers have pinched" {
   expect barge(tab) == loaded
 }
 
+test "a channel isn't lost when a second finger brushes the screen" {
+  set_time_limit(15m)
+  (tab, map) = (open_unseen(), css("canvas"))
+  wait(500ms)
+  tab.finger_down(map, 325, 470)
+  tab.finger_move(map, 400, 470)
+  wait(250ms)
+  loaded = barge(tab)
+  tab.finger_down(map, 700, 300, finger: 2)
+  tab.finger_move(map, 401, 470)
+  tab.finger_up(finger: 2)
+  tab.finger_up()
+  wait(250ms)
+  expect barge(tab) == loaded and loaded != "Barge: 0 m³"
+
+  undo(tab)
+  expect barge(tab) == "Barge: 0 m³" and tab.is_disabled("Undo")
+}
+
+test "two fingers dig nothing, even if they're lifted without moving" {
+  set_time_limit(15m)
+  (tab, map) = (open_unseen(), css("canvas"))
+  wait(500ms)
+  tab.finger_down(map, 325, 470)
+  wait(250ms)
+  tab.finger_down(map, 400, 470, finger: 2)
+  wait(500ms)
+  tab.finger_up(finger: 2)
+  tab.finger_up()
+  wait(250ms)
+  expect barge(tab) == "Barge: 0 m³" and tab.is_disabled("Undo")
+}
+
 // ## The panels and the map
 
 // Where the whole map should lie in the window. `expect_course_is_drawn` checks this against the
