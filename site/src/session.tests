@@ -251,6 +251,31 @@ test "undo is right whatever cuts into a stroke" {
   expect_honest_undo([:press(:dredge), :frame, interruption, :frame, :lift])
 }
 
+// However the pointer wanders, it's at some time more than a fingertip from where it went down.
+test "whatever cuts into a line that's being drawn, only Undo throws the work away" (
+  wandering: List<(i8, i8)>,
+  furthest: u8,
+  interruption: Event,
+) {
+  set_time_limit(5m)
+  var session = start()
+  for event in [Event.point(:field), :press(:dredge)] { session.hear(event) }
+  offsets = [vec2(21 + F64(furthest), 0.0)] + wandering.map(((x, y)) => vec2(F64(x), F64(y)))
+  for offset in offsets {
+    session.obey(:point(Spot.field.pixel() + offset), usual)
+    session.hear(:frame)
+  }
+
+  drawn = session.ground()
+  for event in [interruption, :visit(:sabrina)] { session.hear(event) }
+  if interruption is :start_over { session.hear(:undo) }
+  match interruption {
+    :undo => expect session.ground() == start().ground()
+    :frame | :lift => expect session.ground().barge >= drawn.barge
+    else => expect session.ground() == drawn
+  }
+}
+
 // ## The map and the panels
 
 fn on_phone(top: F64, bottom: F64) -> Session {
