@@ -17,6 +17,9 @@ const hurried_pace = 4.0
 // enough to cut a channel through a field, or to raise a bank from the river.
 const pass_seconds = 0.5
 
+// A finger that's about to pinch may slip by this many pixels before the other one lands.
+const slip_pixels = 20.0
+
 // Until someone plays, the sea lets itself in after this many seconds of low water.
 const idle_seconds = 6.0
 
@@ -43,9 +46,9 @@ pub data Settings {
   is_paused: Bool = false,
 }
 
-// `from` is where the tool was when it last did some work, and `before` is the mud as the stroke
-// found it.
-data Grip { tool: Tool, from: Place, before: Mud }
+// The tool went down at `start`, and was at `from` when it last did some work. `before` is the mud
+// as the stroke found it, and `is_line` says that it has gone further than a finger slips.
+data Grip { tool: Tool, start: Place, from: Place, before: Mud, is_line: Bool = false }
 
 // A river that the player has left, with the changes there that can still be undone.
 data Left { game: Game, strokes: Changes = Changes.new() }
@@ -158,7 +161,7 @@ pub fn Session.obey(edit self, command: Command, settings: Settings) {
     :point(pixel) => @pointer = pixel
     :press(tool) => if @aim() is some(from) {
       @end_stroke()
-      @grip = Grip { tool, from, before: @game.estuary.mud }
+      @grip = Grip { tool, start: from, from, before: @game.estuary.mud }
     }
     :lift => {
       // A click may begin and end between two frames, and should still leave a mark.
@@ -182,9 +185,14 @@ fn Session.end_stroke(edit self) {
   if @grip.take() is some(grip) { @strokes.record(grip.before, @game.estuary.mud) }
 }
 
-// A pinch begins with one finger, so the stroke that this began is taken back.
+// A pinch begins with one finger, so the mark that this made is taken back. A line was meant, and
+// is kept.
 fn Session.drag(edit self, motion: Motion) {
-  if motion.pointer_count > 1 and @grip.take() is some(grip) { @game.restore(grip.before) }
+  if motion.pointer_count > 1 {
+    if @grip is some(grip) and not grip.is_line { @game.restore(grip.before) }
+    @end_stroke()
+  }
+
   if @grip is none { @camera.move(motion) }
 }
 
@@ -258,6 +266,7 @@ fn Session.work(edit self, seconds: F64, settings: Settings) {
   })
 
   grip.from = to
+  if (to - grip.start).length() > slip_pixels * @camera.meters_per_pixel() { grip.is_line = true }
 }
 
 fn Session.wait_for_player(edit self, seconds: F64) {

@@ -96,6 +96,14 @@ test "a pinch zooms about the fingers, and digs nothing" {
   expect session.camera.meters_per_pixel() == 1 and session.aim() == vec2(2000.0, 400.0)
 }
 
+test "a pinch digs nothing though its first finger slips" {
+  var session = start()
+  for event in [Event.point(:field), :press(:dredge), :frame] { session.hear(event) }
+  session.obey(:point(Spot.field.pixel() + vec2(19.0, 0.0)), usual)
+  for event in [Event.frame, :pinch] { session.hear(event) }
+  expect session.ground() == start().ground() and not session.can_undo()
+}
+
 test "the map can't be dragged out of sight" {
   var session = start()
   session.obey(:drag(Motion { x: 0, y: 0, dx: 9000, dy: 9000, scale: 2, pointer_count: 2 }), usual)

@@ -34,7 +34,14 @@ var pointers = gestures.Pointers.new()
 // The right button, or Shift, uses the tool that isn't chosen. The middle one only pans.
 pub fn press(event: PointerEvent) {
   @pointers.press(event)
-  if event.button == 1 or @pointers.count() > 1 { return }
+
+  // A pinch begins when its second finger lands, though neither may move for a while.
+  if @pointers.count() > 1 {
+    send(:drag(gestures.Motion { x: event.x, y: event.y, pointer_count: @pointers.count() }))
+    return
+  }
+
+  if event.button == 1 { return }
 
   is_swapped = event.button == 2 or event.shift
   send(:point(vec2(event.x, event.y)))
