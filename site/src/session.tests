@@ -340,3 +340,31 @@ test "the map makes way for a taller heading only after a stroke, and doesn't bo
   session.fit_between(160, 700)
   expect session.meters_upriver_at(300).round() == 3200
 }
+
+test "turning the phone under a resting finger digs no trench" {
+  var session = on_phone(160, 700)
+  for command in [Command.point(vec2(100.0, 300.0)), :press(:dredge)] {
+    session.obey(command, usual)
+  }
+
+  session.hear(:frame)
+  dug = session.ground().barge
+  session.resize(800, 390)
+  for event in [Event.frame, :lift] { session.hear(event) }
+  expect session.ground().barge == dug
+}
+
+test "a resting tool digs in one place, though the camera was pulling back from a ride" {
+  set_time_limit(5m)
+  var session = start()
+  session.obey(:let_sea_in, usual)
+  session.play(20)
+  for event in [Event.visit(:serpent), :point(:field), :press(:dredge)] { session.hear(event) }
+  pressed = session.aim()
+  session.play(1)
+  expect session.aim() == pressed
+
+  session.hear(:lift)
+  session.play(10)
+  expect session.camera.meters_per_pixel() > 1.99
+}
