@@ -51,7 +51,9 @@ pub fn seep(edit water: Water, ground: [Height], share: F64) {
 pub fn settle(edit water: Water, ground: [Height]) {
   claim every cell: Cell { water.depths[cell] == max(-ground[cell], 0) }
 
-  for cell in 0..grid.cell_count { water.trade_with_sea(cell, -ground[cell] - water.depths[cell]) }
+  for cell in 0..grid.cell_count {
+    water.trade_with_sea(cell, -ground[cell] - water.depths[cell])
+  }
 }
 
 // The cells of a column that the sea reaches first as it rises, a meter at a time, which leaves out
