@@ -76,6 +76,10 @@ pub type Session {
     left.game.river == river and left.strokes.lead_to(left.game.estuary.mud)
   }
   claim every pub method { @continues(old self) }
+  // The map holds still under a stroke, so a tool only goes where the pointer takes it.
+  claim every pub method {
+    old @grip is none or @grip is none or identical(@camera, old @camera)
+  }
   // Once someone has played, only a command can bring a tide.
   claim every pub method except [obey] {
     if old @is_attended() and old @game.estuary.phase is not :flood {
@@ -99,7 +103,6 @@ pub fn Session.new(river: River) -> Session { Session { game: Game(river) } }
 
 pub fn Session.resize(edit self, width: F64, height: F64) { @camera.resize(width, height) }
 
-// The map holds still under a stroke.
 pub fn Session.fit_between(edit self, top: F64, bottom: F64) {
   if @grip is none { @camera.fit_between(top, bottom) }
 }
