@@ -101,7 +101,10 @@ pub spec fn Session.continues(self, earlier: Session) -> Bool {
 
 pub fn Session.new(river: River) -> Session { Session { game: Game(river) } }
 
-pub fn Session.resize(edit self, width: F64, height: F64) { @camera.resize(width, height) }
+// The map can't hold still in a window that changes, so that ends a stroke.
+pub fn Session.resize(edit self, width: F64, height: F64) {
+  if @camera.resize(width, height) { @end_stroke() }
+}
 
 pub fn Session.fit_between(edit self, top: F64, bottom: F64) {
   if @grip is none { @camera.fit_between(top, bottom) }
@@ -244,14 +247,17 @@ pub fn Session.advance(edit self, seconds: F64, settings: Settings) -> F64 {
   steps = seconds * steps_per_second * @pace(settings)
   @steps_due += steps
   while @steps_due >= 1 {
-    // Without this, the proof that the session continues takes a long search.
+    // Without these, the proofs take a long search.
     invariant @game.continues(old @game)
+    invariant if @is_attended() and old @game.estuary.phase is :low_water {
+      @game.estuary.phase is :low_water
+    }
 
     @game.step()
     @steps_due -= 1
   }
 
-  @steer_camera(seconds, settings)
+  if @grip is none { @steer_camera(seconds, settings) }
   steps * flow.step_seconds
 }
 

@@ -28,9 +28,13 @@ pub type Camera {
 
 pub fn Camera.new() -> Camera { Camera {} }
 
-pub fn Camera.resize(edit self, width: F64, height: F64) {
+// Returns whether the size has changed.
+pub fn Camera.resize(edit self, width: F64, height: F64) -> ignorable Bool {
   size = vec2(max(width, 1.0), max(height, 1.0))
-  if size != @window { (@window, @head_cover, @sea_cover) = (size, 0.0, 0.0) }
+  if size == @window { return false }
+
+  (@window, @head_cover, @sea_cover) = (size, 0.0, 0.0)
+  true
 }
 
 // The window is free of panels from `top` down to `bottom`. Room that has been made for them is
