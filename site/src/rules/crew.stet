@@ -50,6 +50,7 @@ fn waiting_place(estuary: Estuary, across: [Cell], share: F64) -> Place {
 pub fn Crew.step(edit self, estuary: Estuary) {
   claim every member in @surfers { member.is_fairly_up(estuary) }
   claim every index, member in @surfers { member.is_a_step_from((old @surfers)[index]) }
+  claim every index, member in @surfers { member.is_up_if_able((old @surfers)[index], estuary) }
 
   riders = @riders()
   for index, edit member in @surfers {

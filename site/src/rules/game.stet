@@ -98,6 +98,11 @@ pub fn Game.step(edit self) {
       and every index, member in @crew.surfers { member.is_a_step_from((old @crew.surfers)[index]) }
   }
 
+  // While a tide runs, nobody is left out of a wave that would carry them.
+  claim @estuary.phase is :low_water or every index, member in @crew.surfers {
+    member.is_up_if_able((old @crew.surfers)[index], @estuary)
+  }
+
   (was_ebbing, number) = (@estuary.phase is :ebb, @tide_number())
   @estuary.step()
   if @estuary.phase is not :low_water {

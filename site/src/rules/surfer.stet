@@ -46,6 +46,12 @@ pub spec fn Surfer.is_fairly_up(self, estuary: Estuary) -> Bool {
     and front.at(estuary, footing).is_rideable()
 }
 
+// A surfer who has a footing is always up, except that there's no second ride in a tide.
+pub spec fn Surfer.is_up_if_able(self, before: Surfer, estuary: Estuary) -> Bool {
+  @is_riding() == (before.stance is not :fallen and footing_at(estuary, @place) is not none)
+    and (@stance is :waiting) == (before.stance is :waiting and not @is_riding())
+}
+
 // In one step, a surfer goes no more than five meters, and never gets up after a fall. A track
 // only ever gains the place where its rider is.
 pub spec fn Surfer.is_a_step_from(self, before: Surfer) -> Bool {
@@ -58,6 +64,7 @@ pub spec fn Surfer.is_a_step_from(self, before: Surfer) -> Bool {
 // A move that's too long, or that would leave the map, is refused.
 pub fn Surfer.step(edit self, estuary: Estuary, velocity: Vec2<F64>) {
   claim @is_fairly_up(estuary) and @is_a_step_from(old self)
+  claim @is_up_if_able(old self, estuary)
 
   // Any other move is made.
   spec wanted = old @place + velocity * 0.4
@@ -66,10 +73,6 @@ pub fn Surfer.step(edit self, estuary: Estuary, velocity: Vec2<F64>) {
   } else {
     identical(@place, old @place)
   }
-
-  // A surfer who has a footing is always up, except that there's no second ride in a tide.
-  claim @is_riding() == (old @stance is not :fallen and footing_at(estuary, @place) is not none)
-  claim (@stance is :waiting) == (old @stance is :waiting and not @is_riding())
 
   to = @place + velocity * step_seconds
   if grid.is_on_map(to) and (to - @place).length_squared() <= longest_step * longest_step {
