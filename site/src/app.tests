@@ -558,6 +558,60 @@ test "two fingers dig nothing, even if they're lifted without moving" {
   expect barge(tab) == "Barge: 0 m³" and tab.is_disabled("Undo")
 }
 
+// ## Presses on the panels
+
+fn open_ready(width: Int = 1280, height: Int = 720) -> BrowserTab {
+  tab = open_unseen(width, height)
+  wait(500ms)
+  tab
+}
+
+// This is a point of the window, whatever is there.
+fn move_to(tab: BrowserTab, pixel: Vec2<F64>) {
+  tab.point_at(css("body"), pixel.x, pixel.y)
+  wait(250ms)
+}
+
+fn drag_through(tab: BrowserTab, path: [Vec2<F64>]) {
+  move_to(tab, path[0])
+  tab.pointer_down()
+  for pixel in path[1..] { move_to(tab, pixel) }
+  tab.pointer_up()
+  wait(250ms)
+}
+
+fn middle(box: BoundingBox) -> Vec2<F64> { vec2(box.x + box.width / 2, box.y + box.height / 2) }
+
+fn is_untouched(tab: BrowserTab) -> Bool { barge(tab) == "Barge: 0 m³" and tab.is_disabled("Undo") }
+
+test "a press on the side view or the rides digs nothing, and the sea waits" {
+  set_time_limit(15m)
+  tab = open_ready()
+  (side_view, rides) = (tab.bounding_box(css(".side-view")), tab.bounding_box(css(".rides")))
+  paths: List<List<Vec2<F64>>> = [
+    [middle(side_view)],
+    [middle(rides)],
+    [middle(rides), vec2(140.0, 500.0)],
+  ]
+  for path in paths {
+    drag_through(tab, path)
+    expect is_untouched(tab)
+  }
+
+  wait(10s)
+  expect phase(tab) == "Tide 1, low water"
+}
+
+test "a tap on the heading of a zoomed-in phone digs nothing" {
+  set_time_limit(15m)
+  tab = open_ready(390, 800)
+  for _ in 0..12 { tab.scroll_by(css("canvas"), 0, -120) }
+  tab.finger_down(css("body"), 60, 40)
+  tab.finger_up()
+  wait(250ms)
+  expect is_untouched(tab)
+}
+
 // ## The panels and the map
 
 // Where the whole map should lie in the window. `expect_course_is_drawn` checks this against the
