@@ -25,6 +25,10 @@ claim never uses Estuary.new except [Game.new]
 claim never uses Water.new except [Estuary.new]
 claim never uses Water.trade_with_sea except [Estuary.new, Estuary.let_sea_in, Estuary.step]
 
+// The pointer passes through most of these to the canvas, so that it can zoom and pinch there. It's
+// the session that keeps a tool from starting under one.
+const panel_selectors: List<Text> = [".heading", ".menu", ".rides", ".toolbar", ".side-view"]
+
 var screen: HTMLCanvasElement? = none
 var has_gpu: Bool? = none
 var gpus_lost = 0
@@ -81,6 +85,7 @@ fn show_frame(edit playing: Session, edit picture: Scene, canvas: HTMLCanvasElem
   graphics.resize_to_display(canvas, 2_600_000)
   playing.resize(F64(canvas.client_width), F64(canvas.client_height))
   if page.rect(".clearing") is some(gap) { playing.fit_between(gap.y, gap.y + gap.height) }
+  playing.place_panels(panel_selectors.filter_map(selector => page.rect(selector)))
   for command in controls.take_commands() { playing.obey(command, controls.settings) }
   river_seconds = playing.advance(seconds, controls.settings)
 

@@ -567,17 +567,13 @@ fn open_ready(width: Int = 1280, height: Int = 720) -> BrowserTab {
 }
 
 // This is a point of the window, whatever is there.
-fn move_to(tab: BrowserTab, pixel: Vec2<F64>) {
-  tab.point_at(css("body"), pixel.x, pixel.y)
-  wait(250ms)
-}
+fn move_to(tab: BrowserTab, pixel: Vec2<F64>) { tab.point_at(css("body"), pixel.x, pixel.y) }
 
 fn drag_through(tab: BrowserTab, path: [Vec2<F64>]) {
   move_to(tab, path[0])
   tab.pointer_down()
   for pixel in path[1..] { move_to(tab, pixel) }
   tab.pointer_up()
-  wait(250ms)
 }
 
 fn middle(box: BoundingBox) -> Vec2<F64> { vec2(box.x + box.width / 2, box.y + box.height / 2) }
@@ -595,6 +591,7 @@ test "a press on the side view or the rides digs nothing, and the sea waits" {
   ]
   for path in paths {
     drag_through(tab, path)
+    wait(250ms)
     expect is_untouched(tab)
   }
 
@@ -609,6 +606,66 @@ test "a tap on the heading of a zoomed-in phone digs nothing" {
   tab.finger_down(css("body"), 60, 40)
   tab.finger_up()
   wait(250ms)
+  expect is_untouched(tab)
+}
+
+// A point by the middle of each side, this far inside it.
+fn sides(box: BoundingBox, inset: F64) -> List<Vec2<F64>> {
+  (x, y) = (box.width / 2 - inset, box.height / 2 - inset)
+  [vec2(-x, 0.0), vec2(x, 0.0), vec2(0.0, -y), vec2(0.0, y)].map(offset => middle(box) + offset)
+}
+
+type Press = mouse | shifted | right_button | finger
+
+fn Press.make(self, tab: BrowserTab, from: Vec2<F64>, to: Vec2<F64>) {
+  match self {
+    :mouse => drag_through(tab, [from, to])
+    :shifted => {
+      tab.key_down("shift")
+      drag_through(tab, [from, to])
+      tab.key_up("shift")
+    }
+    :right_button => {
+      move_to(tab, from)
+      tab.right_click(css("body"))
+    }
+    :finger => {
+      tab.finger_down(css("body"), from.x, from.y)
+      tab.finger_move(css("body"), to.x, to.y)
+      tab.finger_up()
+    }
+  }
+
+  wait(250ms)
+}
+
+// The panels are found on the page, so that a new one is tried too. The map is zoomed in until it
+// lies under them all, and the barge is part full, so that either tool would show.
+test "no press just inside a panel moves any mud, and every press just outside one does" {
+  set_time_limit(15m)
+  (width, height) = each((1280, 720), (390, 800))
+  (tab, center) = (open_ready(width, height), vec2(F64(width), F64(height)) / 2.0)
+  for _ in 0..12 { tab.scroll_by(css("canvas"), 0, -120) }
+  Press.mouse.make(tab, center, center + 40.0)
+  (loaded, boxes) = (barge(tab), tab.bounding_boxes(css(".panel")))
+  expect loaded != "Barge: 0 m³" and boxes.size >= 3
+
+  for box in boxes {
+    for side, pixel in sides(box, -2) {
+      Press.all[side].make(tab, pixel, pixel)
+      expect barge(tab) != loaded
+      tab.click("Undo")
+    }
+  }
+
+  for box in boxes {
+    for side, pixel in sides(box, 2) {
+      Press.all[side].make(tab, pixel, center)
+      expect barge(tab) == loaded
+    }
+  }
+
+  undo(tab)
   expect is_untouched(tab)
 }
 

@@ -1,4 +1,5 @@
 // Turns what the player does, and the time that passes, into moves of the game and the camera.
+import page { Rect }
 import vectors { Vec2 }
 import extra/gestures { Motion }
 import ./rules/changes { Changes }
@@ -54,12 +55,14 @@ data Grip { tool: Tool, start: Place, from: Place, before: Mud, is_line: Bool = 
 data Left { game: Game, strokes: Changes = Changes.new() }
 
 // `steps_due` is the fraction of a step that has passed since the last one. `elsewhere` has the
-// games on the other rivers, which wait as they were left.
+// games on the other rivers, which wait as they were left. `panels` are the parts of the window
+// where the map is covered.
 pub type Session {
   pub readonly game: Game,
   pub readonly camera: Camera = Camera.new(),
   pub readonly steps_due: F64 = 0.0,
   pointer: Vec2<F64>? = none,
+  panels: List<Rect> = [],
   grip: Grip? = none,
   strokes: Changes = Changes.new(),
   elsewhere: Map<River, Left> = Map(),
@@ -80,6 +83,8 @@ pub type Session {
   claim every pub method {
     old @grip is none or @grip is none or identical(@camera, old @camera)
   }
+  // A stroke never begins on a panel.
+  claim every pub method { old @grip is not none or @grip is none or not old @is_over_panel() }
   // Once someone has played, only a command can bring a tide.
   claim every pub method except [obey] {
     if old @is_attended() and old @game.estuary.phase is not :flood {
@@ -110,8 +115,21 @@ pub fn Session.fit_between(edit self, top: F64, bottom: F64) {
   if @grip is none { @camera.fit_between(top, bottom) }
 }
 
+pub fn Session.place_panels(edit self, take panels: List<Rect>) { @panels = panels }
+
+fn Session.is_over_panel(self) -> Bool {
+  at = @pointer else return false
+  @panels.any(box => box.x <= at.x < box.x + box.width and box.y <= at.y < box.y + box.height)
+}
+
 // Where the tool would work, if it could.
 pub fn Session.aim(self) -> Place? {
+  claim (result is not none) == (
+    @game.estuary.phase is :low_water
+      and @pointer is not none
+      and (@grip is not none or not @is_over_panel())
+  )
+
   if @game.estuary.phase is :low_water { @camera.place_under(try @pointer) } else { none }
 }
 
@@ -137,6 +155,19 @@ pub fn Session.miss(edit self, command: Command) {
 pub fn Session.obey(edit self, command: Command, settings: Settings) {
   claim @is_attended() == (old @is_attended() or command is not :point(_) | :leave)
   claim command is :let_sea_in | :visit(_) or @game.estuary.phase == old @game.estuary.phase
+
+  // Only a press begins a stroke, and at low water any press on the open map does.
+  claim if command is :press(_) {
+    (@grip is not none)
+      == (@game.estuary.phase is :low_water and @pointer is not none and not @is_over_panel())
+  } else {
+    @grip is none or old @grip is not none
+  }
+
+  // With no stroke under way, the pointer moves no mud and leaves nothing to undo.
+  claim if old @grip is none and command is not :undo | :start_over | :visit(_) {
+    identical(@game.estuary.mud, old @game.estuary.mud) and @strokes == old @strokes
+  }
 
   // A visit leaves every river as it was, and with no stroke to end, all that it had to undo.
   claim every river: River {
