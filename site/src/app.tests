@@ -609,6 +609,88 @@ test "a tap on the heading of a zoomed-in phone digs nothing" {
   expect is_untouched(tab)
 }
 
+test "a stroke goes on under a panel, and ends when it's let go there" {
+  set_time_limit(15m)
+  (x, y) = each((140.0, 640.0), (330.0, 655.0))  // These are on the rides and the toolbar.
+  tab = open_ready()
+  move_to(tab, vec2(x, 500.0))
+  tab.pointer_down()
+  move_to(tab, vec2(x, y - 15))
+  wait(250ms)
+  on_the_way = barge(tab)
+  move_to(tab, vec2(x, y))
+  tab.pointer_up()
+  wait(250ms)
+  loaded = barge(tab)
+  expect on_the_way != "Barge: 0 m³" and loaded != on_the_way
+
+  move_to(tab, vec2(x, 400.0))
+  wait(500ms)
+  expect barge(tab) == loaded
+  undo(tab)
+  expect is_untouched(tab)
+}
+
+// The ring is 45 m from the pointer, which is 18 pixels here.
+fn has_ring(tab: BrowserTab, pixel: Vec2<F64>) -> Bool {
+  look(tab)
+  tab.set_gpu_drawing(false)
+  colors_around(tab, pixel + vec2(18.0, 0.0), 1).any(is_foam)
+}
+
+test "the ring only shows under a panel while a tool is held" {
+  set_time_limit(15m)
+  (tab, field, rides) = (open_ready(), vec2(240.0, 540.0), vec2(240.0, 610.0))
+  move_to(tab, rides)
+  expect not has_ring(tab, rides)
+  move_to(tab, field)
+  expect has_ring(tab, field)
+
+  tab.click("Dump")
+  move_to(tab, field)
+  tab.pointer_down()
+  move_to(tab, rides)
+  expect has_ring(tab, rides)
+  tab.pointer_up()
+  expect not has_ring(tab, rides)
+}
+
+// While the whole map shows, the river is under 150 pixels wide in the middle of the window.
+fn is_zoomed_in(tab: BrowserTab) -> Bool {
+  look(tab)
+  List.filled_by(72, k => tab.color_at(css("canvas"), 640, F64(k) * 10)).count(is_water) > 20
+}
+
+test "a finger on the rides is half of a pinch, whichever lands first" {
+  set_time_limit(15m)
+  rides = (1, 140.0, 640.0)
+  field = (2, 600.0, 500.0)
+  landings = each([rides, field], [field, rides])
+  tab = open_ready()
+  for (finger, x, y) in landings {
+    tab.finger_down(css("body"), x, y, finger: finger)
+    wait(250ms)
+  }
+
+  tab.finger_move(css("body"), 1100, 400, finger: 2)
+  for (finger, _, _) in landings { tab.finger_up(finger: finger) }
+  expect is_zoomed_in(tab) and is_untouched(tab)
+}
+
+// A test's wheel goes straight to the element that it names. So it's `point_at` that checks the way
+// there, since it fails if a panel would take the pointer from the canvas.
+test "the wheel zooms over the heading, the rides and the side view" {
+  set_time_limit(15m)
+  tab = open_ready()
+  for panel in [".heading", ".rides", ".side-view"] {
+    over = middle(tab.bounding_box(css(panel)))
+    tab.point_at(css("canvas"), over.x, over.y)
+    tab.scroll_by(css("canvas"), 0, -120)
+  }
+
+  expect is_zoomed_in(tab)
+}
+
 // A point by the middle of each side, this far inside it.
 fn sides(box: BoundingBox, inset: F64) -> List<Vec2<F64>> {
   (x, y) = (box.width / 2 - inset, box.height / 2 - inset)

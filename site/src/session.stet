@@ -84,7 +84,9 @@ pub type Session {
     old @grip is none or @grip is none or identical(@camera, old @camera)
   }
   // A stroke never begins on a panel.
-  claim every pub method { old @grip is not none or @grip is none or not old @is_over_panel() }
+  claim every pub method {
+    old @grip is not none or @grip is none or not old @is_over_panel()
+  }
   // Once someone has played, only a command can bring a tide.
   claim every pub method except [obey] {
     if old @is_attended() and old @game.estuary.phase is not :flood {
@@ -122,15 +124,16 @@ fn Session.is_over_panel(self) -> Bool {
   @panels.any(box => box.x <= at.x < box.x + box.width and box.y <= at.y < box.y + box.height)
 }
 
-// Where the tool would work, if it could.
+// Where the tool would work, if it could. Only one that's already held reaches under a panel.
 pub fn Session.aim(self) -> Place? {
-  claim (result is not none) == (
-    @game.estuary.phase is :low_water
+  claim (result is not none)
+    == (@game.estuary.phase is :low_water
       and @pointer is not none
-      and (@grip is not none or not @is_over_panel())
-  )
+      and (@grip is not none or not @is_over_panel()))
 
-  if @game.estuary.phase is :low_water { @camera.place_under(try @pointer) } else { none }
+  if @game.estuary.phase is not :low_water or (@grip is none and @is_over_panel()) { return none }
+
+  @camera.place_under(try @pointer)
 }
 
 // Anything but a passing pointer shows that someone is playing.
@@ -196,9 +199,11 @@ pub fn Session.obey(edit self, command: Command, settings: Settings) {
   @notice(command)
   match command {
     :point(pixel) => @pointer = pixel
-    :press(tool) => if @aim() is some(from) {
+    :press(tool) => {
       @end_stroke()
-      @grip = Grip { tool, start: from, from, before: @game.estuary.mud }
+      if @aim() is some(from) {
+        @grip = Grip { tool, start: from, from, before: @game.estuary.mud }
+      }
     }
     :lift => {
       // A click may begin and end between two frames, and should still leave a mark.
