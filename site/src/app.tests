@@ -448,6 +448,41 @@ test "a tide runs to its end after its keys, and no tide starts by itself" {
   })
 }
 
+// ## Pause, Hurry and the keys
+
+fn is_on(tab: BrowserTab, button: Str) -> Bool { tab.attribute(button, "aria-pressed") == "true" }
+
+fn press_keys(tab: BrowserTab, letters: Str) {
+  for letter in letters.words() { tab.press(letter) }
+  wait(250ms)
+}
+
+fn ride_lengths(tab: BrowserTab) -> List<Text> { tab.texts(css(".rides .meters")) }
+
+test "S during a tide leaves it paused, or hurried" {
+  set_time_limit(15m)
+  tab = open_ready()
+  press_keys(tab, "s")
+  wait(18s)
+  press_keys(tab, "p")
+  lengths = ride_lengths(tab)
+  press_keys(tab, "s")
+  wait(2s)
+  expect is_on(tab, "Pause") and ride_lengths(tab) == lengths
+
+  press_keys(tab, "p h")
+  press_keys(tab, "s")
+  expect is_on(tab, "Hurry") and ride_lengths(tab) != lengths
+}
+
+test "a tide that the player starts is neither paused nor hurried" {
+  set_time_limit(15m)
+  tab = open_ready()
+  press_keys(tab, "p h")
+  press_keys(tab, "s")
+  expect phase(tab) == "Tide 1, flood" and not is_on(tab, "Pause") and not is_on(tab, "Hurry")
+}
+
 // ## Undo
 
 fn barge(tab: BrowserTab) -> Text { tab.texts(css(".barge")).join("") }
