@@ -36,16 +36,13 @@ pub type Command =
   | drag(Motion)
   | attend
   | let_sea_in
+  | toggle_pause
+  | toggle_hurry
   | undo
   | start_over
   | visit(River)
 
-pub data Settings {
-  radius: F64 = 45.0,
-  follows: Bool = true,
-  hurries: Bool = false,
-  is_paused: Bool = false,
-}
+pub data Settings { radius: F64 = 45.0, follows: Bool = true }
 
 // The tool went down at `start`, and was at `from` when it last did some work. `before` is the mud
 // as the stroke found it, and `is_line` says that it has gone further than a finger slips.
@@ -61,6 +58,8 @@ pub type Session {
   pub readonly game: Game,
   pub readonly camera: Camera = Camera.new(),
   pub readonly steps_due: F64 = 0.0,
+  pub readonly is_paused: Bool = false,
+  pub readonly hurries: Bool = false,
   pointer: Vec2<F64>? = none,
   panels: List<Rect> = [],
   grip: Grip? = none,
@@ -87,6 +86,11 @@ pub type Session {
   claim every pub method {
     old @grip is not none or @grip is none or not old @is_over_panel()
   }
+  // Only a command changes Pause or Hurry, and no step is left over for a paused tide to take.
+  claim every pub method except [obey, miss] {
+    @is_paused == old @is_paused and @hurries == old @hurries
+  }
+  claim not @steps_due >= 1
   // Once someone has played, only a command can bring a tide.
   claim every pub method except [obey] {
     if old @is_attended() and old @game.estuary.phase is not :flood {
@@ -136,17 +140,25 @@ pub fn Session.aim(self) -> Place? {
   @camera.place_under(try @pointer)
 }
 
-// Anything but a passing pointer shows that someone is playing.
+// Anything but a passing pointer shows that someone is playing. Pause and Hurry need no picture.
 fn Session.notice(edit self, command: Command) {
   if command is not :point(_) | :leave { @unattended_for = none }
+  if command is :toggle_pause { @is_paused = not @is_paused }
+  if command is :toggle_hurry { @hurries = not @hurries }
+}
+
+// Pause and Hurry have each changed if this was its own command, and not otherwise.
+spec fn Session.keeps_pace_of(self, earlier: Session, command: Command) -> Bool {
+  (@is_paused != earlier.is_paused) == (command is :toggle_pause)
+    and (@hurries != earlier.hurries) == (command is :toggle_hurry)
 }
 
 spec fn Session.is_attended(self) -> Bool { @unattended_for is none }
 
-// A command that comes while there's no picture isn't obeyed, but may still show that someone is
-// playing.
+// A command that comes while there's no picture is only noticed.
 pub fn Session.miss(edit self, command: Command) {
   claim @is_attended() == (old @is_attended() or command is not :point(_) | :leave)
+  claim @keeps_pace_of(old self, command)
 
   // It may have been the end of a stroke, so no tool is left working.
   claim identical(@game, old @game) and @grip is none
@@ -158,6 +170,19 @@ pub fn Session.miss(edit self, command: Command) {
 pub fn Session.obey(edit self, command: Command, settings: Settings) {
   claim @is_attended() == (old @is_attended() or command is not :point(_) | :leave)
   claim command is :let_sea_in | :visit(_) or @game.estuary.phase == old @game.estuary.phase
+
+  // A new tide is neither paused nor hurried, and nothing else resets them.
+  spec was_low = old @game.estuary.phase is :low_water
+  claim if command is :let_sea_in and was_low and @game.estuary.phase is :flood {
+    not @is_paused and not @hurries
+  } else {
+    @keeps_pace_of(old self, command)
+  }
+
+  // Asking for a tide while one runs only shows that someone is playing.
+  claim if command is :let_sea_in and not was_low {
+    identical(self, Session { ..old self, unattended_for: none })
+  }
 
   // Only a press begins a stroke, and at low water any press on the open map does.
   claim if command is :press(_) {
@@ -212,8 +237,9 @@ pub fn Session.obey(edit self, command: Command, settings: Settings) {
     }
     :leave => @pointer = none
     :drag(motion) => @drag(motion)
-    :attend => {}
+    :attend | :toggle_pause | :toggle_hurry => {}
     :let_sea_in => {
+      (@is_paused, @hurries) = (false, false)
       @end_stroke()
       @game.let_sea_in()
     }
@@ -277,16 +303,23 @@ pub fn Session.advance(edit self, seconds: F64, settings: Settings) -> F64 {
   claim old @grip is not none or identical(@game.estuary.mud, old @game.estuary.mud)
   claim @strokes == old @strokes and identical(@elsewhere, old @elsewhere)
 
+  // A paused tide stands still.
+  claim if @is_paused and old @game.estuary.phase is not :low_water { identical(@game, old @game) }
+
   @work(seconds, settings)
   @wait_for_player(seconds)
 
-  steps = seconds * steps_per_second * @pace(settings)
+  steps = seconds * steps_per_second * @pace()
   @steps_due += steps
   while @steps_due >= 1 {
     // Without these, the proofs take a long search.
     invariant @game.continues(old @game)
     invariant if @is_attended() and old @game.estuary.phase is :low_water {
       @game.estuary.phase is :low_water
+    }
+
+    invariant if @is_paused and old @game.estuary.phase is not :low_water {
+      identical(@game, old @game) and not @steps_due >= 1
     }
 
     @game.step()
@@ -321,13 +354,13 @@ fn Session.wait_for_player(edit self, seconds: F64) {
 }
 
 // Once there's no ride left to watch, the rest of the tide goes by quickly.
-fn Session.pace(self, settings: Settings) -> F64 {
+fn Session.pace(self) -> F64 {
   estuary = @game.estuary
   if estuary.phase is :low_water { return 1.0 }
-  if settings.is_paused { return 0.0 }
+  if @is_paused { return 0.0 }
 
   is_coming = estuary.phase is :flood and estuary.seconds < last_takeoff
-  if settings.hurries or (@game.crew.pack() is none and not is_coming) { hurried_pace } else { 1.0 }
+  if @hurries or (@game.crew.pack() is none and not is_coming) { hurried_pace } else { 1.0 }
 }
 
 fn Session.steer_camera(edit self, seconds: F64, settings: Settings) {

@@ -53,8 +53,10 @@ test "a tide can be paused and hurried" {
   var session = start()
   session.obey(:let_sea_in, usual)
   expect session.advance(1, usual) == 12
-  expect session.advance(1, Settings { is_paused: true }) == 0
-  expect session.advance(1, Settings { hurries: true }) == 48
+  session.obey(:toggle_pause, usual)
+  expect session.advance(1, usual) == 0
+  for command in [Command.toggle_pause, :toggle_hurry] { session.obey(command, usual) }
+  expect session.advance(1, usual) == 48
   expect session.game.estuary.seconds.round() == 60
 }
 

@@ -18,15 +18,6 @@ pub fn set_radius(meters: F64) { @settings.radius = meters.clamp(25.0, 110.0) }
 
 pub fn toggle_follow() { @settings.follows = not @settings.follows }
 
-pub fn toggle_hurry() { @settings.hurries = not @settings.hurries }
-
-pub fn toggle_pause() { @settings.is_paused = not @settings.is_paused }
-
-pub fn let_sea_in() {
-  (@settings.hurries, @settings.is_paused) = (false, false)
-  send(:let_sea_in)
-}
-
 // ## The pointer
 
 var pointers = gestures.Pointers.new()

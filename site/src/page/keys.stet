@@ -23,9 +23,9 @@ pub fn press(event: KeyEvent) {
     :dredge => controls.choose(:dredge)
     :dump => controls.choose(:dump)
     :undo => controls.send(:undo)
-    :let_sea_in => controls.let_sea_in()
-    :pause => controls.toggle_pause()
-    :hurry => controls.toggle_hurry()
+    :let_sea_in => controls.send(:let_sea_in)
+    :pause => controls.send(:toggle_pause)
+    :hurry => controls.send(:toggle_hurry)
     :follow => controls.toggle_follow()
   }
 }

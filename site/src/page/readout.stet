@@ -21,6 +21,8 @@ pub data Readout {
   tally: Tally = Tally {},
   logbook: List<Line> = [],
   can_undo: Bool = false,
+  is_paused: Bool = false,
+  hurries: Bool = false,
 }
 
 pub fn Readout.of(session: Session, tool: Tool) -> Readout {
@@ -36,6 +38,8 @@ pub fn Readout.of(session: Session, tool: Tool) -> Readout {
     tally: Tally.of(game.estuary),
     logbook: logbook_view.lines(game.entries),
     can_undo: session.can_undo(),
+    is_paused: session.is_paused,
+    hurries: session.hurries,
   }
 }
 

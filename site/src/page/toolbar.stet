@@ -10,12 +10,16 @@ pub view Toolbar(readout: Readout) {
       <Tools/>
       <Barge liters={readout.barge_liters}/>
       <Amends can_undo={readout.can_undo}/>
-      <button class="primary" disabled={readout.barge_liters > 0} on.click={controls.let_sea_in()}>
+      <button
+        class="primary"
+        disabled={readout.barge_liters > 0}
+        on.click={controls.send(:let_sea_in)}
+      >
         <Icon name={icons.waves}/>
         "Let the sea in"
       </button>
     } else {
-      <TideButtons/>
+      <TideButtons is_paused={readout.is_paused} hurries={readout.hurries}/>
     }
   </div>
 }
@@ -73,16 +77,12 @@ view Amends(can_undo: Bool) {
   </div>
 }
 
-view TideButtons() {
-  <button
-    class="ghost"
-    aria-pressed={controls.settings.is_paused}
-    on.click={controls.toggle_pause()}
-  >
+view TideButtons(is_paused: Bool, hurries: Bool) {
+  <button class="ghost" aria-pressed={is_paused} on.click={controls.send(:toggle_pause)}>
     <Icon name={icons.pause}/>
     "Pause"
   </button>
-  <button class="ghost" aria-pressed={controls.settings.hurries} on.click={controls.toggle_hurry()}>
+  <button class="ghost" aria-pressed={hurries} on.click={controls.send(:toggle_hurry)}>
     <Icon name={icons.fast_forward}/>
     "Hurry"
   </button>
