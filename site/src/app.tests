@@ -483,6 +483,13 @@ test "a tide that the player starts is neither paused nor hurried" {
   expect phase(tab) == "Tide 1, flood" and not is_on(tab, "Pause") and not is_on(tab, "Hurry")
 }
 
+test "keys that come within one frame act in the order that they were pressed" {
+  set_time_limit(15m)
+  tab = open_ready()
+  press_keys(tab, "h s p s")
+  expect phase(tab) == "Tide 1, flood" and is_on(tab, "Pause") and not is_on(tab, "Hurry")
+}
+
 // ## Undo
 
 fn barge(tab: BrowserTab) -> Text { tab.texts(css(".barge")).join("") }

@@ -238,11 +238,7 @@ pub fn Session.obey(edit self, command: Command, settings: Settings) {
     :leave => @pointer = none
     :drag(motion) => @drag(motion)
     :attend | :toggle_pause | :toggle_hurry => {}
-    :let_sea_in => {
-      (@is_paused, @hurries) = (false, false)
-      @end_stroke()
-      @game.let_sea_in()
-    }
+    :let_sea_in => @let_sea_in()
     :undo => @undo()
     :start_over => @start_over()
     :visit(river) => @visit(river)
@@ -262,6 +258,14 @@ fn Session.drag(edit self, motion: Motion) {
   }
 
   if @grip is none { @camera.move(motion) }
+}
+
+fn Session.let_sea_in(edit self) {
+  if @game.estuary.phase is not :low_water { return }
+
+  @end_stroke()
+  @game.let_sea_in()
+  if @game.estuary.phase is :flood { (@is_paused, @hurries) = (false, false) }
 }
 
 fn Session.undo(edit self) {
