@@ -490,6 +490,54 @@ test "keys that come within one frame act in the order that they were pressed" {
   expect phase(tab) == "Tide 1, flood" and is_on(tab, "Pause") and not is_on(tab, "Hurry")
 }
 
+test "a held key turns Pause, Hurry or Follow just once" {
+  set_time_limit(15m)
+  tab = open_ready()
+  press_keys(tab, "s")
+  for (letter, button, wanted) in [
+    ("p", "Pause", true), ("h", "Hurry", true), ("f", "Follow", false),
+  ] {
+    tab.key_down(letter)
+    for _ in 0..3 {
+      tab.key_repeat(letter)
+      wait(250ms)
+      expect is_on(tab, button) == wanted
+    }
+
+    tab.key_up(letter)
+  }
+}
+
+test "a held S starts just one tide" {
+  set_time_limit(15m)
+  tab = open_ready()
+  tab.key_down("s")
+  wait(250ms)
+  tab.click("Hurry")
+  expect becomes_true(1m, () => phase(tab) == "Tide 2, low water")
+  tab.key_repeat("s")
+  wait(250ms)
+  expect phase(tab) == "Tide 2, low water"
+
+  tab.key_up("s")
+  press_keys(tab, "s")
+  expect phase(tab) == "Tide 2, flood"
+}
+
+test "a held Undo key goes on taking strokes back" {
+  set_time_limit(15m)
+  tab = open_ready(800, 800)
+  drag(tab, 1300, 1600, 1000)
+  loaded = barge(tab)
+  drag(tab, 2600, 2900, 300)
+  for name in ["control", "z"] { tab.key_down(name) }
+  wait(250ms)
+  expect barge(tab) == loaded and not is_untouched(tab)
+  tab.key_repeat("z")
+  wait(250ms)
+  expect is_untouched(tab)
+}
+
 // ## Undo
 
 fn barge(tab: BrowserTab) -> Text { tab.texts(css(".barge")).join("") }
