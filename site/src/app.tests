@@ -524,6 +524,32 @@ test "a held S starts just one tide" {
   expect phase(tab) == "Tide 2, flood"
 }
 
+fn state_of_controls(tab: BrowserTab) -> (Text, List<Text>) {
+  (phase(tab), tab.texts(css("[aria-pressed=true]")))
+}
+
+// The keys go down while the help is open, which keeps them from the shortcuts. So the page only
+// hears them repeat. They come from the page's own list, so that a new one is tried too.
+test "no shortcut but Undo does anything when its key repeats" {
+  set_time_limit(15m)
+  tab = open_ready(800, 800)
+  shortcuts = keys.commands.filter(command => command.id is not :undo)
+  for button in ["Dredge", "Dump", "Let the sea in"] {
+    tab.click(button)
+    tab.click("How to play")
+    for command in shortcuts { tab.key_down(command.keys) }
+    tab.click("Close")
+    wait(250ms)
+    before = state_of_controls(tab)
+    for command in shortcuts {
+      tab.key_repeat(command.keys)
+      wait(250ms)
+      expect state_of_controls(tab) == before
+      tab.key_up(command.keys)
+    }
+  }
+}
+
 test "a held Undo key goes on taking strokes back" {
   set_time_limit(15m)
   tab = open_ready(800, 800)
