@@ -19,6 +19,8 @@ var listener = Listener()
 pub fn press(event: KeyEvent) {
   chosen = @listener.press(event, commands) else return
   controls.send(:attend)
+  if event.repeat and chosen is not :undo { return }
+
   match chosen {
     :dredge => controls.choose(:dredge)
     :dump => controls.choose(:dump)
