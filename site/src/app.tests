@@ -996,3 +996,38 @@ test "no panel hides the finish or the lineup, in any window and at any stage of
   tab.resize(360, 640)
   expect_course_is_drawn(tab, untouched)
 }
+
+// ## The flag
+
+fn is_red(color: TestColor) -> Bool { color.r > 220 and color.g < 120 }
+
+// The pole is 29 pixels tall, and the pennant flies to the right of its top half.
+fn is_flag_upright(tab: BrowserTab, foot: Vec2<F64>) -> Bool {
+  pole = List.filled_by(9, k => colors_around(tab, foot - vec2(0.0, F64(k) * 4), 1).any(is_foam))
+  pole == List.filled_by(9, k => k * 4 <= 29)
+    and colors_around(tab, foot + vec2(7.0, -22.0), 1).all(is_red)
+}
+
+// Plays the first tide on the untouched Sabrina, and tries each window after it.
+fn windows_with_flag_astray(windows: [(Int, Int)]) -> List<(Int, Int)> {
+  var twin = Game(:sabrina)
+  twin.let_sea_in()
+  while twin.entries.is_empty() { twin.step() }
+  ends = twin.entries[0].tracks.filter_map(track => track.last())
+  furthest = ends.max_by(end => end.x) else panic("nobody rode")
+
+  tab = open_ready(400, 400)
+  press_keys(tab, "s h f")
+  expect becomes_true(1m, () => phase(tab) == "Tide 2, low water")
+  windows.filter(((width, height)) => {
+    tab.set_gpu_drawing(false)
+    tab.resize(width, height)
+    look(tab)
+    not is_flag_upright(tab, overview(tab).pixel_of(furthest))
+  })
+}
+
+test "the flag stands upright where the furthest ride ended" {
+  set_time_limit(30m)
+  expect windows_with_flag_astray([(390, 800), (1280, 720)]) == []
+}
