@@ -1027,7 +1027,9 @@ fn windows_with_flag_astray(windows: [(Int, Int)]) -> List<(Int, Int)> {
   })
 }
 
-test "the flag stands upright where the furthest ride ended" {
+// The map is turned as soon as the window is a pixel taller than it's wide.
+test "the flag stands upright where the furthest ride ended, whatever the window's shape" {
   set_time_limit(30m)
-  expect windows_with_flag_astray([(390, 800), (1280, 720)]) == []
+  windows = [(390, 800), (1280, 720), (320, 568), (568, 320), (500, 500), (500, 501)]
+  expect windows_with_flag_astray(windows) == []
 }
