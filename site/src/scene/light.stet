@@ -1,10 +1,16 @@
 // The light that everything in the scene shares.
-import shading { Rgb, Vec2, rgb, smoothstep }
+import shading { Rgb, Vec2, rgb, smoothstep, vec2 }
 import ./sky { Sky }
 
 // `time` is in seconds of play. `pixel` is how many meters one of the canvas's pixels covers, and
-// `dot` is the same for one of the page's, which is larger on a sharp screen.
-pub data Light { sky: Sky, time: F32, pixel: F32, dot: F32 }
+// `dot` is the same for one of the page's, which is larger on a sharp screen. `is_turned` says that
+// the river runs up the window.
+pub data Light { sky: Sky, time: F32, pixel: F32, dot: F32, is_turned: Bool }
+
+// A movement across the map, as the page's pixels to the right and down.
+pub fn Light.to_window(self, meters: Vec2) -> Vec2 {
+  (if @is_turned { vec2(meters.y, -meters.x) } else { meters }) / @dot
+}
 
 // How a matt surface looks, given the way that it slopes upward.
 pub fn Light.on(self, color: Rgb, slope: Vec2 = Vec2.zero()) -> Rgb {

@@ -27,7 +27,7 @@ pub fn draw(edit pass: RenderPass, all: gpu.Buffer<Prop>, survey: Survey, light:
         :house => prop.house(at, light)
         :sheep => prop.sheep(at, light)
         :boat => prop.boat(at, survey.body_at(prop.at).current, light)
-        :flag => flag(at / light.dot, light)
+        :flag => flag(light.to_window(at), light)
       }
     },
   )
@@ -120,7 +120,7 @@ fn Prop.boat(self, at: Vec2, current: Vec2, light: Light) -> Rgba {
   color
 }
 
-// A flag is measured in the page's pixels, so that it's the same size at any zoom.
+// A flag is measured in the page's pixels, so that it's upright and the same size in any view.
 fn flag(at: Vec2, light: Light) -> Rgba {
   flutter = sin(at.x * 0.35 - light.time * 6) * at.x * 0.08
   pennant = max(abs(at.y + 22 + flutter) - 7 + at.x * 0.32, -at.x)

@@ -96,6 +96,7 @@ pub fn Scene.draw(self, canvas: HTMLCanvasElement, camera: Camera, ring: Cursor?
     time: F32(@time),
     pixel: shown.size.x / F32(length),
     dot: F32(camera.meters_per_pixel()),
+    is_turned,
   }
 
   map = frame.render_to_texture(length, breadth, transparent, (edit pass) => {
