@@ -349,6 +349,8 @@ test "the sea lets itself in on someone who's watching, until they hurry a tide"
   expect becomes_true(1m, () => phase(tab) == "Tide 2, low water")
   wait(10s)
   expect phase(tab) == "Tide 2, low water"
+  expect status(tab)
+    == "Tomas rode 1,266 m. The Great Pool and the creek strand the riders. Dredge mud, and bank both off."
 
   tab.click("Logbook")
   expect tab.texts(css("td")) == ["1 Record", "7,348", "1,266", "Tomas", "0", "0"]

@@ -3,7 +3,7 @@ import vectors { vec2 }
 import ./terrain { Chart, Feature, Section }
 
 pub table River | title: Str | advice: Str {
-  sabrina       | "Sabrina"  | "The Great Pool strands the riders. Dredge some mud, and bank it off."
+  sabrina       | "Sabrina"  | "The Great Pool and the creek strand the riders. Dredge mud, and bank both off."
   serpent       | "Serpent"  | "Tight bends throw the surfers off. Cut through the necks."
   braids        | "Braids"   | "Islands split the wave, and creeks bleed it. Give it one way to go."
 }
