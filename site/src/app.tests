@@ -35,6 +35,13 @@ fn open_unseen(width: Int = 800, height: Int = 800) -> BrowserTab {
   tab
 }
 
+// The page has had its first frames, so its panels are there.
+fn open_ready(width: Int = 1280, height: Int = 720) -> BrowserTab {
+  tab = open_unseen(width, height)
+  wait(500ms)
+  tab
+}
+
 // Drawing in software is slow, so the page only draws when a test is about to look.
 fn look(tab: BrowserTab) {
   tab.set_gpu_drawing(true)
@@ -677,12 +684,6 @@ test "two fingers dig nothing, even if they're lifted without moving" {
 }
 
 // ## Presses on the panels
-
-fn open_ready(width: Int = 1280, height: Int = 720) -> BrowserTab {
-  tab = open_unseen(width, height)
-  wait(500ms)
-  tab
-}
 
 // This is a point of the window, whatever is there.
 fn move_to(tab: BrowserTab, pixel: Vec2<F64>) { tab.point_at(css("body"), pixel.x, pixel.y) }
