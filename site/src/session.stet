@@ -86,9 +86,15 @@ pub type Session {
   claim every pub method {
     old @grip is not none or @grip is none or not old @is_over_panel()
   }
-  // Only a command changes Pause or Hurry, and no step is left over for a paused tide to take.
+  // Only a command changes Pause or Hurry.
   claim every pub method except [obey, miss] {
     @is_paused == old @is_paused and @hurries == old @hurries
+  }
+  // A paused tide stands still, and has no step left over to take.
+  claim every pub method {
+    if old @is_paused and old @game.estuary.phase is not :low_water {
+      @game.river != old @game.river or identical(@game, old @game)
+    }
   }
   claim not @steps_due >= 1
   // Once someone has played, only a command can bring a tide.
@@ -306,9 +312,6 @@ pub fn Session.advance(edit self, seconds: F64, settings: Settings) -> F64 {
   // Nor does it move any mud, unless a tool is held, or take away anything to undo.
   claim old @grip is not none or identical(@game.estuary.mud, old @game.estuary.mud)
   claim @strokes == old @strokes and identical(@elsewhere, old @elsewhere)
-
-  // A paused tide stands still.
-  claim if @is_paused and old @game.estuary.phase is not :low_water { identical(@game, old @game) }
 
   @work(seconds, settings)
   @wait_for_player(seconds)
