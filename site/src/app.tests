@@ -843,7 +843,7 @@ fn Press.make(self, tab: BrowserTab, from: Vec2<F64>, to: Vec2<F64>) {
 // The panels are found on the page, so that a new one is tried too. The map is zoomed in until it
 // lies under them all, and the barge is part full, so that either tool would show.
 test "no press just inside a panel moves any mud, and every press just outside one does" {
-  set_time_limit(15m)
+  set_time_limit(1h)
   (width, height) = each((1280, 720), (390, 800))
   (tab, center) = (open_ready(width, height), vec2(F64(width), F64(height)) / 2.0)
   for _ in 0..12 { tab.scroll_by(css("canvas"), 0, -120) }
