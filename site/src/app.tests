@@ -909,15 +909,14 @@ fn colors_around(tab: BrowserTab, pixel: Vec2<F64>, reach: Int) -> List<TestColo
   )
 }
 
-// The surfers change places after each tide, so any of their colors will do.
 fn expect_course_is_drawn(tab: BrowserTab, game: Game) {
   look(tab)
   (map, line) = (overview(tab), finish_line(game))
   squares = colors_around(tab, map.pixel_of(line[line.size / 2]), 1)
   expect squares.any(color => color.r > 170) and squares.any(color => color.r < 70)
-  for surfer in game.crew.surfers {
+  for index, surfer in game.crew.surfers {
     colors = colors_around(tab, map.pixel_of(surfer.place), 3)
-    expect colors.any(color => Member.all.any(member => difference(color, member.color) < 100))
+    expect colors.any(color => difference(color, Member.all[index].color) < 100)
   }
 
   tab.set_gpu_drawing(false)

@@ -20,22 +20,25 @@ pub table Member | title: Str | color: u32 {
 pub const lineup_x = 840.0
 const lineup_gap = 30.0
 
-// Each tide has its own `seed`, so that nobody takes quite the same line twice.
-pub type Crew { pub readonly surfers: List<Surfer>, seed: Int }
+// Another seed would change every ride.
+const weaving_seed = 16
+
+// Nothing here knows which tide it is, so the same ground always gives the same rides.
+pub type Crew { pub readonly surfers: List<Surfer> }
   claim @surfers.size == Member.all.size
 
-// They take turns at the places in the lineup. `surfers` is in the order of `Member.all`.
-pub fn Crew.new(estuary: Estuary, seed: Int) -> Crew {
+// Each has their own place in the lineup. `surfers` is in the order of `Member.all`.
+pub fn Crew.new(estuary: Estuary) -> Crew {
   size = Member.all.size
   lines = [lineup_x, lineup_x + lineup_gap].map(
     x => tide.way_across(estuary.mud.heights, grid.column_under(x))
   )
   surfers = List.filled_by(size, member => {
-    turn = (member + seed).floor_mod(size)
-    Surfer(waiting_place(estuary, lines[turn % 2], (F64(turn) + 1.5) / F64(size + 2)))
+    slot = (member + 1) % size
+    Surfer(waiting_place(estuary, lines[slot % 2], (F64(slot) + 1.5) / F64(size + 2)))
   })
 
-  Crew { surfers, seed }
+  Crew { surfers }
 }
 
 // The place that's this share of the way across the water, or the lowest if there's none.
@@ -56,16 +59,15 @@ pub fn Crew.step(edit self, estuary: Estuary) {
   for index, edit member in @surfers {
     member.step(estuary, match member.stance {
       :waiting => vec2(0.0, 0.0)
-      :riding(_) =>
-        steering.ride(estuary, member, riders, whim(@seed * 16 + index, estuary.seconds))
+      :riding(_) => steering.ride(estuary, member, riders, whim(index, estuary.seconds))
       :fallen => steering.swim(estuary, member)
     })
   }
 }
 
 // Each rider weaves to a rhythm of their own.
-fn whim(seed: Int, seconds: F64) -> F64 {
-  style = F64(shading.random(seed))
+fn whim(member: Int, seconds: F64) -> F64 {
+  style = F64(shading.random(weaving_seed + member))
   (seconds * (0.14 + style * 0.1) + style * 40).sin() * 1.3
 }
 

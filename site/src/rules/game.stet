@@ -44,7 +44,7 @@ pub spec fn Game.continues(self, earlier: Game) -> Bool {
 
 pub fn Game.new(river: River) -> Game {
   untouched = Estuary(river.chart().heights())
-  Game { river, crew: Crew(untouched, 1), estuary: untouched }
+  Game { river, crew: Crew(untouched), estuary: untouched }
 }
 
 // The tide that's running, or at low water the one to come.
@@ -59,17 +59,15 @@ pub fn Game.reshape(edit self, stroke: Stroke) {
   if @estuary.phase is not :low_water { return }
 
   // The surfers line up again, in case they've just been buried.
-  number = @tide_number()
   @estuary.reshape(stroke)
-  @crew = Crew(@estuary, number)
+  @crew = Crew(@estuary)
 }
 
 pub fn Game.restore(edit self, take earlier: Mud) {
   if @estuary.phase is not :low_water { return }
 
-  number = @tide_number()
   @estuary.restore(earlier)
-  @crew = Crew(@estuary, number)
+  @crew = Crew(@estuary)
 }
 
 pub fn Game.let_sea_in(edit self) {
@@ -109,6 +107,6 @@ pub fn Game.step(edit self) {
     @crew.step(@estuary)
   } else if was_ebbing {
     @entries.push(Entry(number, @crew, @estuary.mud.moved_liters()))
-    @crew = Crew(@estuary, number + 1)
+    @crew = Crew(@estuary)
   }
 }
