@@ -78,7 +78,7 @@ fn commentary(game: Game) -> Text {
   }
 
   if game.estuary.phase is :ebb { return "The tide is going out." }
-  if game.crew.surfers.any(surfer => surfer.stance is :fallen) {
+  if game.crew.surfers.any(surfer => surfer.stance is :fallen(_)) {
     return "The wave has gone on without them."
   }
 

@@ -48,7 +48,7 @@ test "the untouched Braids give the same tide when hurried, when paused, and aft
   run_tide(edit playing)
 
   entries = playing.game.entries
-  expect entries.all(entry => entry.tracks == entries[0].tracks)
+  expect entries.all(entry => entry.tracks == entries[0].tracks and entry.endings == entries[0].endings)
   expect lengths(playing) == [1646, 1455, 1356, 1428, 1496, 1605]
   expect read_out(playing).logbook.map(line => (line.total, line.is_record))
     == [(8986, true), (8986, false), (8986, false)]

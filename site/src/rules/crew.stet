@@ -54,13 +54,14 @@ pub fn Crew.step(edit self, estuary: Estuary) {
   claim every member in @surfers { member.is_fairly_up(estuary) }
   claim every index, member in @surfers { member.is_a_step_from((old @surfers)[index]) }
   claim every index, member in @surfers { member.is_up_if_able((old @surfers)[index], estuary) }
+  claim every index, member in @surfers { member.is_fairly_down((old @surfers)[index], estuary) }
 
   riders = @riders()
   for index, edit member in @surfers {
     member.step(estuary, match member.stance {
       :waiting => vec2(0.0, 0.0)
       :riding(_) => steering.ride(estuary, member, riders, whim(index, estuary.seconds))
-      :fallen => steering.swim(estuary, member)
+      :fallen(_) => steering.swim(estuary, member)
     })
   }
 }

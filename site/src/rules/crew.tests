@@ -54,7 +54,7 @@ test "a dam ends every ride, and nobody rides its echo back" {
   var ground = channel(1300, 300, 1.2)
   for row in 0..grid.rows { ground[grid.cell_at(110, row)] = 900_000 }
   for member in surf(ground, 800).surfers {
-    expect member.stance is :fallen
+    expect member.stance is :fallen(_)
     expect 1070 < (member.track.last()?.x else 0.0) < 1105
   }
 }

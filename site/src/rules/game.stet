@@ -1,5 +1,6 @@
 // A player's time on one river: the estuary, its surfers, and the tides so far.
 import ./crew { Crew }
+import ./ending { Ending }
 import ./estuary { Estuary }
 import ./logbook { Entry }
 import ./mud { Mud }
@@ -82,8 +83,8 @@ pub fn Game.let_sea_in(edit self) {
 pub fn Game.step(edit self) {
   claim identical(@estuary.mud, old @estuary.mud)
 
-  // A tide is logged once, as it ends, with the tracks that were ridden. Only then do the surfers
-  // go back to the lineup.
+  // A tide is logged once, as it ends, with the tracks that were ridden and their endings. Only
+  // then do the surfers go back to the lineup.
   spec was_running = old @estuary.phase is not :low_water
   claim if was_running and @estuary.phase is :low_water {
     @entries.size == old @entries.size + 1
@@ -91,6 +92,8 @@ pub fn Game.step(edit self) {
         @entries[old @entries.size].tracks,
         (old @crew.surfers).map(member => member.track),
       )
+      and @entries[old @entries.size].endings
+        == (old @crew.surfers).map(member => Ending.of(member))
   } else {
     @entries.size == old @entries.size
       and every index, member in @crew.surfers { member.is_a_step_from((old @crew.surfers)[index]) }
@@ -99,6 +102,10 @@ pub fn Game.step(edit self) {
   // While a tide runs, nobody is left out of a wave that would carry them.
   claim @estuary.phase is :low_water or every index, member in @crew.surfers {
     member.is_up_if_able((old @crew.surfers)[index], @estuary)
+  }
+
+  claim @estuary.phase is :low_water or every index, member in @crew.surfers {
+    member.is_fairly_down((old @crew.surfers)[index], @estuary)
   }
 
   (was_ebbing, number) = (@estuary.phase is :ebb, @tide_number())

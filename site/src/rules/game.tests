@@ -1,5 +1,6 @@
 import vectors { vec2 }
 import ./grid { Place }
+import ./surfer
 
 fn Game.run_tide(edit self) -> Entry {
   @let_sea_in()
@@ -18,8 +19,19 @@ fn Game.drag(edit self, tool: stroke.Tool, path: [Place], radius: F64, seconds: 
 
 test "each river has a wave for everyone as nature made it, which carries nobody to the end" {
   set_time_limit(5m)
-  var game = Game(each(River.all))
+  river = each(River.all)
+  var game = Game(river)
   entry = game.run_tide()
+  expect entry.tracks.map(track => surfer.meters_upriver(track)) == match river {
+    :sabrina => [1173, 1215, 1253, 1266, 1257, 1184]
+    :serpent => [830, 855, 822, 843, 797, 870]
+    :braids => [1646, 1455, 1356, 1428, 1496, 1605]
+  }
+
+  for member, ended in entry.endings {
+    expect ended == if river is :braids and member != 1 { :wave_faded } else { :hit_bank }
+  }
+
   expect entry.tracks.all(track => track.size > 10)
   expect entry.best_meters > 500 and entry.finishers == 0
   expect game.tide_number() == 2 and game.crew.surfers.all(member => member.track.is_empty())
@@ -89,7 +101,8 @@ test "the Sabrina can be won by banking off its pool and its creek" {
 
   // Without this bank, one rider turns up the creek.
   game.engineer(:dump, (2280, 925), (2520, 880), 40)
-  expect game.run_tide().finishers == 6
+  entry = game.run_tide()
+  expect entry.finishers == 6 and entry.endings == List.filled(6, Ending.finished)
 }
 
 test "the Serpent can be won by cutting through its necks" {

@@ -1,16 +1,18 @@
 // What's remembered of each tide, to compare with the next.
 import ./crew { Crew }
+import ./ending { Ending }
 import ./grid { Place }
 import ./surfer
 
 // A rider who gets this far from the sea has ridden the whole river.
 pub const finish_x = 3100.0
 
-// `tracks` has one for each of the crew. `reach` is the furthest that anyone got from the sea, and
-// `total_meters` is all of their rides together.
+// `tracks` and `endings` have one for each of the crew. `reach` is the furthest that anyone got from
+// the sea, and `total_meters` is all of their rides together.
 pub data Entry {
   key number: Int,
   tracks: List<List<Place>>,
+  endings: List<Ending>,
   reach: Place?,
   best_surfer: Text,
   best_meters: Int,
@@ -33,6 +35,7 @@ pub fn Entry.new(number: Int, team: Crew, moved_liters: Int) -> Entry {
   Entry {
     number,
     tracks,
+    endings: team.surfers.map(member => Ending.of(member)),
     reach: ends.max_by(end => end.x),
     best_surfer: if best_meters > 0 and rides.find(best_meters) is some(index) {
       crew.Member.all[index].title

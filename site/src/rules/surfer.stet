@@ -1,6 +1,7 @@
 // One surfer's tide. steering.stet proposes where to go, and this module decides whether the wave
 // there holds the surfer up.
 import vectors { Vec2, vec2 }
+import ./ending
 import ./estuary { Estuary }
 import ./flow { step_seconds }
 import ./front
@@ -12,8 +13,9 @@ const track_spacing = 8.0
 // Nobody goes more than this many meters in a step, which is 12.5 meters a second.
 const longest_step = 5.0
 
-// A rider's `footing` is the cell whose front holds the board up.
-pub type Stance = waiting | riding(footing: Cell) | fallen
+// A rider's `footing` is the cell whose front holds the board up. `is_by_bank` is as it was at the
+// step of the fall.
+pub type Stance = waiting | riding(footing: Cell) | fallen(is_by_bank: Bool)
 
 pub type Surfer {
   pub readonly place: Place,
@@ -48,23 +50,31 @@ pub spec fn Surfer.is_fairly_up(self, estuary: Estuary) -> Bool {
 
 // A surfer who has a footing is always up, except that there's no second ride in a tide.
 pub spec fn Surfer.is_up_if_able(self, before: Surfer, estuary: Estuary) -> Bool {
-  @is_riding() == (before.stance is not :fallen and footing_at(estuary, @place) is not none)
+  @is_riding() == (before.stance is not :fallen(_) and footing_at(estuary, @place) is not none)
     and (@stance is :waiting) == (before.stance is :waiting and not @is_riding())
 }
 
-// In one step, a surfer goes no more than five meters, and never gets up after a fall. A track
-// only ever gains the place where its rider is.
+// A fall in this step is judged by the water that's around the surfer now.
+pub spec fn Surfer.is_fairly_down(self, before: Surfer, estuary: Estuary) -> Bool {
+  :fallen(is_by_bank) = @stance else return true
+  before.stance is :fallen(_)
+    or is_by_bank == ending.is_by_bank(estuary.water, grid.cell_under(@place))
+      and identical(@track, before.track + [@place])
+}
+
+// In one step, a surfer goes no more than five meters, and a fall is never undone or judged again.
+// A track only ever gains the place where its rider is.
 pub spec fn Surfer.is_a_step_from(self, before: Surfer) -> Bool {
   (@place - before.place).length_squared() <= 25
-    and (before.stance is not :fallen or @stance is :fallen)
+    and (before.stance is not :fallen(_) or @stance == before.stance)
     and (identical(@track, before.track)
-      or before.stance is not :fallen and identical(@track, before.track + [@place]))
+      or before.stance is not :fallen(_) and identical(@track, before.track + [@place]))
 }
 
 // A move that's too long, or that would leave the map, is refused.
 pub fn Surfer.step(edit self, estuary: Estuary, velocity: Vec2<F64>) {
   claim @is_fairly_up(estuary) and @is_a_step_from(old self)
-  claim @is_up_if_able(old self, estuary)
+  claim @is_up_if_able(old self, estuary) and @is_fairly_down(old self, estuary)
 
   // Any other move is made.
   spec wanted = old @place + velocity * 0.4
@@ -81,16 +91,16 @@ pub fn Surfer.step(edit self, estuary: Estuary, velocity: Vec2<F64>) {
     @velocity = Vec2.zero()
   }
 
-  if @stance is :fallen { return }
+  if @stance is :fallen(_) { return }
 
   match footing_at(estuary, @place) {
     some(footing) => @stance = :riding(footing)
-    none if @is_riding() => @stance = :fallen
+    none if @is_riding() => @stance = :fallen(ending.is_by_bank(estuary.water, grid.cell_under(@place)))
     none => return
   }
 
   is_near_last = @track.last() is some(last) and (@place - last).length() < track_spacing
-  if @stance is :fallen or not is_near_last { @track.push(@place) }
+  if @stance is :fallen(_) or not is_near_last { @track.push(@place) }
 }
 
 fn footing_at(estuary: Estuary, place: Place) -> Cell? {

@@ -5,6 +5,7 @@ fn entry(number: Int, total_meters: Int) -> Entry {
   Entry {
     number,
     tracks: [track],
+    endings: [:wave_faded],
     reach: none,
     best_surfer: "",
     best_meters: 0,
