@@ -48,10 +48,11 @@ canvas { position: fixed; inset: 0; width: 100%; height: 100%; touch-action: non
 .bar { position: relative; height: 7px; border-radius: 4px; background: rgb(255 255 255 / 0.14); }
 .bar > div { height: 100%; border-radius: inherit; background: var(--mud); }
 
-.rides { grid-area: left; place-self: end start; width: min(100%, 17rem); margin: 0; list-style: none; font-size: 0.8rem; }
-.rides li { display: grid; grid-template-columns: 2.8rem 1fr 3.6rem; align-items: center; gap: 4px; margin: 0; color: var(--muted-foreground); }
+.rides { grid-area: left; place-self: end start; width: min(100%, 19rem); margin: 0; list-style: none; font-size: 0.8rem; }
+.rides li { display: grid; grid-template-columns: 2.6rem 1fr 3.2rem 4.4rem; align-items: center; gap: 4px; margin: 0; color: var(--muted-foreground); }
 .rides .up { color: white; font-weight: 600; }
 .rides .meters { text-align: right; }
+.rides .ending { font-size: 0.72rem; text-align: right; white-space: nowrap; }
 .rides i { position: absolute; top: -2px; width: 2px; height: 11px; background: white; }
 
 .side-view { grid-area: right; place-self: end; width: min(100%, 19rem); }
@@ -85,6 +86,6 @@ dialog { width: min(54rem, 94vw); max-width: none; pointer-events: auto; }
   .toolbar { gap: 6px 10px; }
   .rides { display: flex; gap: 10px; justify-self: center; width: auto; padding: 3px 10px; font-size: 0.7rem; }
   .rides li { display: grid; grid-template-columns: none; justify-items: center; gap: 0; min-width: 2.8rem; line-height: 1.2; }
-  .rides .bar, .side-view, .hud:has(.barge) .rides { display: none; }
+  .rides .bar, .rides .ending, .side-view, .hud:has(.barge) .rides { display: none; }
 }
 td .badge { margin-left: 0.5rem; }

@@ -8,7 +8,7 @@ import ./rules/crew { Member }
 import ./rules/front
 import ./rules/game { Game }
 import ./rules/grid { Place }
-import ./rules/logbook
+import ./rules/logbook { Entry }
 import ./rules/rivers { River }
 import ./rules/tally { Tally }
 import ./scene/birds
@@ -187,6 +187,7 @@ test "the bore, its riders and their tracks are drawn where the rules have them"
   tab.click("Pause")
   look(tab)
   expect status(tab) == "6 surfers are riding the bore."
+  expect tab.texts(css(".rides .ending")).join("") == ""
 
   var twin = Game(:sabrina)
   twin.let_sea_in()
@@ -215,6 +216,7 @@ test "the bore, its riders and their tracks are drawn where the rules have them"
 
   while twin.entries.is_empty() { twin.step() }
   expect tab.texts(css(".rides .meters")) == twin.entries[0].tracks.map(track => length_of(track))
+  expect tab.texts(css(".rides .ending")) == List<Text>.filled(6, "Hit the bank")
   longest = twin.entries[0].tracks.max_by(track => track[track.size - 1].x - track[0].x) else []
   expect status(tab).contains(" rode {length_of(longest)}. The Great Pool")
 
@@ -1012,10 +1014,7 @@ fn is_flag_upright(tab: BrowserTab, foot: Vec2<F64>) -> Bool {
 
 // Plays the first tide on the untouched Sabrina, and tries each window after it.
 fn windows_with_flag_astray(windows: [(Int, Int)]) -> List<(Int, Int)> {
-  var twin = Game(:sabrina)
-  twin.let_sea_in()
-  while twin.entries.is_empty() { twin.step() }
-  ends = twin.entries[0].tracks.filter_map(track => track.last())
+  ends = first_tide(:sabrina).tracks.filter_map(track => track.last())
   furthest = ends.max_by(end => end.x) else panic("nobody rode")
 
   tab = open_ready(400, 400)
@@ -1034,4 +1033,48 @@ test "the flag stands upright where the furthest ride ended, whatever the window
   set_time_limit(30m)
   windows = [(390, 800), (1280, 720), (320, 568), (568, 320), (500, 500), (500, 501)]
   expect windows_with_flag_astray(windows) == []
+}
+
+// ## Endings
+
+fn hurry_tide(tab: BrowserTab) {
+  tab.click("Let the sea in")
+  wait(250ms)
+  tab.click("Hurry")
+  expect becomes_true(1m, () => phase(tab).ends_with("low water"))
+}
+
+fn first_tide(river: River) -> Entry {
+  var twin = Game(river)
+  twin.let_sea_in()
+  while twin.entries.is_empty() { twin.step() }
+  twin.entries[0]
+}
+
+// The surfers whose colors are at all of these offsets from their own pixels.
+fn marked(tab: BrowserTab, ends: [Vec2<F64>], offsets: [(F64, F64)]) -> List<Member> {
+  Member.all.filter(member => offsets.all(((dx, dy)) => {
+    at = ends[Int(member)]
+    is_colored(tab.color_at(css("canvas"), at.x + dx, at.y + dy), member)
+  }))
+}
+
+test "on the Braids, Idris hits the bank and gets a cross, and the others fade and get rings" {
+  set_time_limit(30m)
+  tab = open_ready()
+  tab.type(css("select"), "The Braids")
+  press_keys(tab, "f")
+  hurry_tide(tab)
+  expect ride_lengths(tab) == ["1,646 m", "1,455 m", "1,356 m", "1,428 m", "1,496 m", "1,605 m"]
+  expect tab.texts(css(".rides .ending"))
+    == ["Wave faded", "Hit the bank", "Wave faded", "Wave faded", "Wave faded", "Wave faded"]
+
+  look(tab)
+  (map, tracks) = (overview(tab), first_tide(:braids).tracks)
+  ends = tracks.map(track => map.pixel_of(track[track.size - 1]))
+  crosses = marked(tab, ends, [(-4, -4), (4, -4), (-4, 4), (4, 4)])
+
+  // The flag's pole hides the top of one ring.
+  rings = marked(tab, ends, [(-3.4, 0), (3.4, 0), (0, 3.4)])
+  expect (crosses, rings) == ([Member.idris], [Member.mara, :yuki, :tomas, :nia, :sol])
 }

@@ -1,39 +1,50 @@
 // A bar for each surfer's ride, on a scale from the sea to the head of the river.
 import ../rules/crew { Member }
+import ../rules/ending { Ending }
 import ../rules/game { Game }
 import ../rules/grid { Place }
+import ../rules/logbook { Entry }
 import ../rules/surfer
 
-// `start` and `end` are meters from the sea, and `earlier_end` is the same for the tide before.
+// `start` and `end` are meters from the sea, and `compared_end` is the same for another tide.
 pub data Ride {
   key member: Member,
   start: F64,
   end: F64,
-  earlier_end: F64?,
+  compared_end: F64?,
   meters: Int,
+  ending: Ending?,
   is_up: Bool,
 }
 
 // At low water, these are still the rides of the tide that has gone.
 pub fn latest(game: Game) -> List<Ride> {
   newest = game.newest_tide()
+  if game.entry(newest) is some(entry) { return logged(entry, game.entry(newest - 1)) }
+
   Member.all.map(member => {
     rider = game.crew.surfers[Int(member)]
-    track = if newest == game.tide_number() { rider.track } else { logged(game, newest, member) }
-    Ride {
-      member,
-      start: track.first()?.x else 0.0,
-      end: track.last()?.x else 0.0,
-      earlier_end: logged(game, newest - 1, member).last()?.x,
-      meters: surfer.meters_upriver(track),
-      is_up: rider.is_riding(),
-    }
+    ride = Ride(member, rider.track, ending.so_far(rider), game.entry(newest - 1))
+    Ride { ..ride, is_up: rider.is_riding() }
   })
 }
 
-fn logged(game: Game, tide_number: Int, member: Member) -> List<Place> {
-  entry = game.entries.get(tide_number - 1) else return []
-  entry.tracks[Int(member)]
+fn logged(entry: Entry, compared: read Entry?) -> List<Ride> {
+  Member.all.map(
+    member => Ride(member, entry.tracks[Int(member)], entry.endings[Int(member)], compared)
+  )
+}
+
+fn Ride.new(member: Member, track: [Place], ended: Ending?, compared: read Entry?) -> Ride {
+  Ride {
+    member,
+    start: track.first()?.x else 0.0,
+    end: track.last()?.x else 0.0,
+    compared_end: if compared is some(other) { other.tracks[Int(member)].last()?.x } else { none },
+    meters: surfer.meters_upriver(track),
+    ending: ended,
+    is_up: false,
+  }
 }
 
 fn percent(meters: F64) -> F64 { (meters / grid.width * 1000).round() / 10 }
@@ -50,9 +61,10 @@ pub view Rides(rides: List<Ride>) {
             style.width="{percent(ride.end - ride.start)}%"
             style.background-color="rgb({color >> 16} {(color >> 8) & 255} {color & 255})"
           ></div>
-          if ride.earlier_end is some(x) { <i style.left="{percent(x)}%"></i> }
+          if ride.compared_end is some(x) { <i style.left="{percent(x)}%"></i> }
         </div>
         <span class="meters">"{ride.meters.with_commas()} m"</span>
+        <span class="ending">{ride.ending?.title else ""}</span>
       </li>
     }
   </ul>

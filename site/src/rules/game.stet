@@ -56,6 +56,8 @@ pub fn Game.newest_tide(self) -> Int {
   if @estuary.phase is :low_water { @entries.size } else { @tide_number() }
 }
 
+pub fn Game.entry(self, tide_number: Int) -> read Entry? { @entries.get(tide_number - 1) }
+
 pub fn Game.reshape(edit self, stroke: Stroke) {
   if @estuary.phase is not :low_water { return }
 

@@ -3,6 +3,7 @@ import browser
 import gpu
 import graphics { Frame, RenderPass }
 import shading { black, transparent, vec2 }
+import ../rules/ending { Ending }
 import ../rules/game { Game }
 import ../rules/logbook
 import ../rules/rivers { River }
@@ -69,7 +70,8 @@ pub fn Scene.update(edit self, game: Game, seconds: F64, river_seconds: F64, ble
 
 // Earlier tides have thousands of segments, so those stay on the GPU until they change.
 fn Scene.update_tracks(edit self, game: Game) {
-  @fresh_tracks = tracks.segments(game.crew.surfers.map(surfer => surfer.track), 0)
+  surfers = game.crew.surfers
+  @fresh_tracks = tracks.segments(surfers.map(surfer => surfer.track), surfers.map(surfer => Ending.of(surfer)), 0)
   newest = game.newest_tide()
   wanted = (game.entries.size, newest)
   if @history_of == wanted { return }

@@ -20,3 +20,9 @@ test "the last four tides' tracks stay, and so do the record's" {
   expect history(entries, 7).map(segment => (segment.from.y, segment.age))
     == [(2.0, 3.0), (4.0, 3.0), (5.0, 2.0), (6.0, 1.0), (7.0, 0.0)]
 }
+
+test "a track ends in a cross if it hit the bank, and otherwise in a ring" {
+  track: List<Place> = List.filled_by(3, k => vectors.vec2(F64(k) * 9, 0.0))
+  all = segments([track, track, track, []], [:hit_bank, :wave_faded, :finished, :no_ride], 0)
+  expect all.map(segment => segment.tip) == [:plain, :cross, :plain, :ring, :plain, :ring]
+}
