@@ -88,4 +88,6 @@ dialog { width: min(54rem, 94vw); max-width: none; pointer-events: auto; }
   .rides li { display: grid; grid-template-columns: none; justify-items: center; gap: 0; min-width: 2.8rem; line-height: 1.2; }
   .rides .bar, .rides .ending, .side-view, .hud:has(.barge) .rides { display: none; }
 }
-td .badge { margin-left: 0.5rem; }
+td .badge { margin-left: 0.5rem; white-space: normal; }
+dialog .tide { text-align: left; white-space: normal; }
+dialog th:first-child button { flex-direction: row; justify-content: start; }

@@ -1078,3 +1078,20 @@ test "on the Braids, Idris hits the bank and gets a cross, and the others fade a
   rings = marked(tab, ends, [(-3.4, 0), (3.4, 0), (0, 3.4)])
   expect (crosses, rings) == ([Member.idris], [Member.mara, :yuki, :tomas, :nia, :sol])
 }
+
+// ## The logbook
+
+fn tide_cells(tab: BrowserTab) -> List<Text> { tab.texts(css("td:first-child")) }
+
+// A ground has 46,080 cells of four bytes each, so even one more copy of it would show.
+test "a tide over unchanged ground is marked, and takes little more memory than its tracks" {
+  set_time_limit(30m)
+  tab = open_ready(400, 400)
+  hurry_tide(tab)
+  before = tab.memory()
+  hurry_tide(tab)
+  expect tab.memory() - before < 150_000
+
+  tab.click("Logbook")
+  expect tide_cells(tab) == ["2 Same ground as tide 1", "1 Record"]
+}

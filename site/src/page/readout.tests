@@ -71,8 +71,8 @@ test "the untouched Braids give the same tide when hurried, when paused, and aft
     entry => entry.tracks == entries[0].tracks and entry.endings == entries[0].endings
   )
   expect lengths(playing) == [1646, 1455, 1356, 1428, 1496, 1605]
-  expect read_out(playing).logbook.map(line => (line.total, line.is_record))
-    == [(8986, true), (8986, false), (8986, false)]
+  expect read_out(playing).logbook.map(line => (line.total, line.is_record, line.same_ground_as))
+    == [(8986, true, none), (8986, false, 1), (8986, false, 1)]
 }
 
 test "the rides panel gives each ending from the fall on, and later digging changes none" {

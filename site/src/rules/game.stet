@@ -20,6 +20,10 @@ pub type Game {
   claim @estuary.mud.natural == @river.chart().heights()
   claim every index, entry in @entries { entry.number == index + 1 }
   claim every entry in @entries { entry.counts_finishers() }
+  claim every entry in @entries {
+    entry.ground.natural == @estuary.mud.natural and entry.ground.barge == 0
+  }
+  claim every index, entry in @entries { entry.is_marked_among(@entries[..index]) }
   claim every method { @continues(old self) }
   // Only time logs a tide, or changes anything while one runs. Nothing else moves the water, but
   // for stilling it as a tide begins.
@@ -85,11 +89,12 @@ pub fn Game.let_sea_in(edit self) {
 pub fn Game.step(edit self) {
   claim identical(@estuary.mud, old @estuary.mud)
 
-  // A tide is logged once, as it ends, with the tracks that were ridden and their endings. Only
-  // then do the surfers go back to the lineup.
+  // A tide is logged once, as it ends, with its ground, the tracks that were ridden and their
+  // endings. Only then do the surfers go back to the lineup.
   spec was_running = old @estuary.phase is not :low_water
   claim if was_running and @estuary.phase is :low_water {
     @entries.size == old @entries.size + 1
+      and @entries[old @entries.size].ground.heights == @estuary.mud.heights
       and identical(
         @entries[old @entries.size].tracks,
         (old @crew.surfers).map(member => member.track),
@@ -110,12 +115,12 @@ pub fn Game.step(edit self) {
     member.is_fairly_down((old @crew.surfers)[index], @estuary)
   }
 
-  (was_ebbing, number) = (@estuary.phase is :ebb, @tide_number())
+  was_ebbing = @estuary.phase is :ebb
   @estuary.step()
   if @estuary.phase is not :low_water {
     @crew.step(@estuary)
   } else if was_ebbing {
-    @entries.push(Entry(number, @crew, @estuary.mud.moved_liters()))
+    @entries.push(Entry(@entries, @crew, @estuary.mud))
     @crew = Crew(@estuary)
   }
 }

@@ -2,13 +2,15 @@
 import ./crew { Crew }
 import ./ending { Ending }
 import ./grid { Place }
+import ./mud { Mud }
 import ./surfer
 
 // A rider who gets this far from the sea has ridden the whole river.
 pub const finish_x = 3100.0
 
-// `tracks` and `endings` have one for each of the crew. `reach` is the furthest that anyone got from
-// the sea, and `total_meters` is all of their rides together.
+// `tracks` and `endings` have one for each of the crew. `reach` is the furthest that anyone got
+// from the sea, and `total_meters` is all of their rides together. `same_ground_as` is the first
+// tide over this `ground`, if that was an earlier one.
 pub data Entry {
   key number: Int,
   tracks: List<List<Place>>,
@@ -19,21 +21,33 @@ pub data Entry {
   total_meters: Int,
   finishers: Int,
   moved_liters: Int,
+  ground: Frozen<Mud>,
+  same_ground_as: Int?,
 }
 
 pub spec fn Entry.counts_finishers(self) -> Bool {
   @finishers == @tracks.count(track => track.last() is some(end) and end.x >= 3100)
 }
 
-pub fn Entry.new(number: Int, team: Crew, moved_liters: Int) -> Entry {
-  claim result.counts_finishers()
+// Whether a tide is marked just if an earlier one had its ground, and with the earliest of those.
+pub spec fn Entry.is_marked_among(self, earlier: [Entry]) -> Bool {
+  first = @same_ground_as else earlier.size + 1
+  (@same_ground_as is none
+      or 1 <= first <= earlier.size and earlier[first - 1].ground.heights == @ground.heights)
+    and every k in 0..first - 1 { earlier[k].ground.heights != @ground.heights }
+}
 
+// The page may run all night, so tides over the same ground share one copy of it.
+pub fn Entry.new(earlier: [Entry], team: Crew, mud: Mud) -> Entry {
+  claim result.counts_finishers() and result.is_marked_among(earlier)
+
+  first = earlier.find_where(entry => entry.ground.heights == mud.heights)
   rides = team.surfers.map(member => surfer.meters_upriver(member.track))
   best_meters = rides.max() else 0
   tracks = team.surfers.map(member => member.track)
   ends = team.surfers.filter_map(member => member.track.last())
   Entry {
-    number,
+    number: earlier.size + 1,
     tracks,
     endings: team.surfers.map(member => Ending.of(member)),
     reach: ends.max_by(end => end.x),
@@ -45,7 +59,9 @@ pub fn Entry.new(number: Int, team: Crew, moved_liters: Int) -> Entry {
     best_meters,
     total_meters: rides.sum(),
     finishers: tracks.count(track => track.last() is some(end) and end.x >= finish_x),
-    moved_liters,
+    moved_liters: mud.moved_liters(),
+    ground: if first is some(index) { earlier[index].ground } else { Frozen.of(mud) },
+    same_ground_as: first.map(index => index + 1),
   }
 }
 

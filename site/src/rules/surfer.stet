@@ -95,7 +95,8 @@ pub fn Surfer.step(edit self, estuary: Estuary, velocity: Vec2<F64>) {
 
   match footing_at(estuary, @place) {
     some(footing) => @stance = :riding(footing)
-    none if @is_riding() => @stance = :fallen(ending.is_by_bank(estuary.water, grid.cell_under(@place)))
+    none if @is_riding() =>
+      @stance = :fallen(ending.is_by_bank(estuary.water, grid.cell_under(@place)))
     none => return
   }
 

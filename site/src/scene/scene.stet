@@ -71,7 +71,11 @@ pub fn Scene.update(edit self, game: Game, seconds: F64, river_seconds: F64, ble
 // Earlier tides have thousands of segments, so those stay on the GPU until they change.
 fn Scene.update_tracks(edit self, game: Game) {
   surfers = game.crew.surfers
-  @fresh_tracks = tracks.segments(surfers.map(surfer => surfer.track), surfers.map(surfer => Ending.of(surfer)), 0)
+  @fresh_tracks = tracks.segments(
+    surfers.map(surfer => surfer.track),
+    surfers.map(surfer => Ending.of(surfer)),
+    0,
+  )
   newest = game.newest_tide()
   wanted = (game.entries.size, newest)
   if @history_of == wanted { return }

@@ -1,4 +1,5 @@
 import vectors
+import ../rules/mud { Mud }
 
 fn entry(number: Int, total_meters: Int) -> Entry {
   track: List<Place> = [vectors.vec2(0.0, F64(number)), vectors.vec2(9.0, F64(number))]
@@ -12,6 +13,8 @@ fn entry(number: Int, total_meters: Int) -> Entry {
     total_meters,
     finishers: 0,
     moved_liters: 0,
+    ground: Frozen.of(Mud(List.filled(grid.cell_count, 0))),
+    same_ground_as: none,
   }
 }
 
