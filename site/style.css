@@ -89,5 +89,16 @@ dialog { width: min(54rem, 94vw); max-width: none; pointer-events: auto; }
   .rides .bar, .rides .ending, .side-view, .hud:has(.barge) .rides { display: none; }
 }
 td .badge { margin-left: 0.5rem; white-space: normal; }
-dialog .tide { text-align: left; white-space: normal; }
-dialog th:first-child button { flex-direction: row; justify-content: start; }
+.tides .tide { white-space: normal; }
+.tides :is(.tide, th:first-child) { text-align: left; }
+.tides th:first-child button { flex-direction: row; }
+
+/* The table gives way to the picked tide's rides, so that they're in sight even on a phone. */
+dialog:has(.tides) { display: flex; flex-direction: column; }
+.tides { max-height: 60vh; }
+dialog:has(.picked) .tides { min-height: 5rem; }
+.picked { outline: none; }
+.picked h3 { margin: 0; }
+.picked ul { display: grid; grid-template-columns: repeat(auto-fill, minmax(14rem, 1fr)); gap: 2px 2rem; margin: 6px 0 0; padding: 0; list-style: none; }
+.picked li { display: grid; grid-template-columns: 3rem 4rem 1fr; gap: 0.75rem; margin: 0; white-space: nowrap; }
+.picked .meters { text-align: right; }

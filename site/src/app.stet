@@ -102,7 +102,7 @@ fn show_frame(edit playing: Session, edit picture: Scene, canvas: HTMLCanvasElem
 
   // A tide leaves the barge empty, so dredging always comes next.
   if playing.game.estuary.phase is :ebb and controls.tool is :dump { controls.choose(:dredge) }
-  @shown = Readout.of(playing, controls.tool)
+  @shown = Readout.of(playing, controls.tool, controls.picked_tide)
 }
 
 fn ring(playing: Session) -> Cursor? {

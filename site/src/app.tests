@@ -1,6 +1,6 @@
 import shading
 import test_tabs {
-  BoundingBox, BrowserTab, TestColor, becomes_true, css, open_blank_tab, open_tab, wait,
+  BoundingBox, BrowserTab, TestColor, becomes_true, css, open_blank_tab, open_tab, role, wait,
 }
 import vectors { Vec2, vec2 }
 import ./page/keys
@@ -1094,4 +1094,77 @@ test "a tide over unchanged ground is marked, and takes little more memory than 
 
   tab.click("Logbook")
   expect tide_cells(tab) == ["2 Same ground as tide 1", "1 Record"]
+}
+
+fn draw_line(tab: BrowserTab, tool: Str, from: Place, to: Place) {
+  map = overview(tab)
+  tab.click(tool)
+  drag_through(tab, [map.pixel_of(from), map.pixel_of(to)])
+  wait(250ms)
+}
+
+// Tide 1 runs up the untouched Sabrina, and tide 2 into a dam that's 1,400 m from the sea.
+fn open_after_two_tides() -> BrowserTab {
+  tab = open_ready()
+  press_keys(tab, "f")
+  hurry_tide(tab)
+  draw_line(tab, "Dredge", vec2(1200.0, 1150.0), vec2(2200.0, 1150.0))
+  draw_line(tab, "Dump", vec2(1400.0, 500.0), vec2(1400.0, 820.0))
+  draw_line(tab, "Dump", vec2(1000.0, 230.0), vec2(3000.0, 230.0))
+  hurry_tide(tab)
+  tab
+}
+
+fn pick_tide(tab: BrowserTab, number: Int) {
+  tab.click(role(:button, "Logbook"))
+  tab.click("Tide {number}")
+  wait(250ms)
+}
+
+fn picked_rides(tab: BrowserTab) -> Text { tab.texts(css(".picked li span")).join(" ") }
+
+const first_rides =
+  "Mara 1,173 m Hit the bank Idris 1,215 m Hit the bank Yuki 1,253 m Hit the bank "
+    + "Tomas 1,266 m Hit the bank Nia 1,257 m Hit the bank Sol 1,184 m Hit the bank"
+
+fn is_inside(box: BoundingBox, outer: BoundingBox) -> Bool {
+  outer.x <= box.x
+    and box.x + box.width <= outer.x + outer.width
+    and outer.y <= box.y
+    and box.y + box.height <= outer.y + outer.height
+}
+
+// Presses Tab until this button has the focus, and then Enter.
+fn reach_by_keys(tab: BrowserTab, name: Str) {
+  control = role(:button, name)
+  for _ in 0..20 {
+    if not tab.is_focused(control) { tab.press("tab") }
+  }
+
+  expect tab.is_focused(control)
+  press_keys(tab, "enter")
+}
+
+test "an old tide can be picked on a phone, and by the keyboard alone" {
+  set_time_limit(30m)
+  tab = open_after_two_tides()
+  for (width, height) in [(320, 568), (390, 800)] {
+    tab.resize(width, height)
+    pick_tide(tab, 1)
+    sheet = tab.bounding_box(css("dialog"))
+    expect picked_rides(tab) == first_rides and is_inside(sheet, tab.bounding_box(css("canvas")))
+    expect tab.bounding_boxes(css(".picked :is(span, button)")).all(box => is_inside(box, sheet))
+    expect not ["dialog", ".tides", ".picked"].any(part => tab.overflows_horizontally(css(part)))
+    tab.click("Close")
+    wait(250ms)
+  }
+
+  tab.resize(1280, 720)
+  tab.focus(css("canvas"))
+  reach_by_keys(tab, "Logbook")
+  expect tide_cells(tab) == ["2", "1 Record"] and picked_rides(tab) == ""
+  reach_by_keys(tab, "Tide 2")
+  expect tab.texts(css(".picked .meters")) == ride_lengths(tab) and picked_rides(tab) != first_rides
+  reach_by_keys(tab, "Tide 1")
+  expect picked_rides(tab) == first_rides and tab.is_focused(css(".picked"))
 }

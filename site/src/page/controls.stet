@@ -6,6 +6,7 @@ import ../session { Command, Settings }
 
 pub var tool = Tool.dredge
 pub var settings = Settings {}
+pub var picked_tide: Int? = none
 var commands: List<Command> = []
 
 pub fn send(command: Command) { @commands.push(command) }
@@ -13,6 +14,8 @@ pub fn send(command: Command) { @commands.push(command) }
 pub fn take_commands() -> List<Command> { replace(edit @commands, []) }
 
 pub fn choose(chosen: Tool) { @tool = chosen }
+
+pub fn pick(tide_number: Int?) { @picked_tide = tide_number }
 
 pub fn set_radius(meters: F64) { @settings.radius = meters.clamp(25.0, 110.0) }
 

@@ -1,7 +1,10 @@
-// The table of tides so far.
+// The table of tides so far, and the rides of the one that's picked.
 import fields
 import extra/data_table { column }
+import ../rules/game { Game }
 import ../rules/logbook { Entry }
+import ./controls
+import ./rides { Ride }
 
 pub data Line {
   tide: Int,
@@ -30,7 +33,14 @@ pub fn lines(entries: [Entry]) -> List<Line> {
   })
 }
 
-pub view Logbook(rows: List<Line>) {
+pub data Picked { tide: Int, rides: List<Ride> }
+
+pub fn picked(game: Game, tide_number: Int?) -> Picked? {
+  entry = try game.entry(try tide_number)
+  Picked { tide: entry.number, rides: rides.logged(entry, none) }
+}
+
+pub view Logbook(rows: List<Line>, chosen: Picked?) {
   live columns = [
     column("tide", "Tide", cell_class: "tide"),
     column("total", "All rides (m)", width: 115, numeric: true),
@@ -45,15 +55,53 @@ pub view Logbook(rows: List<Line>) {
     table={@tides}
     label="Tides"
     empty="No tide has come and gone yet."
-    style.max-height="60vh"
+    class="tides"
   >
     view cell(line, field) {
       text = @tides.cell_text(line, field)
-      {text.to_int()?.with_commas() else text}
-      if field == "tide" and line.is_record { " " <span class="badge primary">"Record"</span> }
-      if field == "tide" and line.same_ground_as is some(first) {
-        " " <span class="badge">"Same ground as tide {first}"</span>
+      if field == "tide" {
+        <TideCell line={line} is_picked={chosen?.tide == line.tide}/>
+      } else {
+        {text.to_int()?.with_commas() else text}
       }
     }
   </data_table.Table>
+  if chosen is some(tide) {
+    <PickedTide key={tide.tide} chosen={tide}/>
+  } else if not rows.is_empty() {
+    <p class="muted">"Pick a tide to see its rides."</p>
+  }
+}
+
+view TideCell(line: Line, is_picked: Bool) {
+  <button
+    class="link row-link"
+    aria-label="Tide {line.tide}"
+    aria-current={if is_picked { "true" } else { none }}
+    on.click={if is_picked { Window.focus("picked") } else { controls.pick(line.tide) }}
+  >
+    {line.tide.with_commas()}
+  </button>
+  if line.is_record { " " <span class="badge primary">"Record"</span> }
+  if line.same_ground_as is some(first) {
+    " " <span class="badge">"Same ground as tide {first}"</span>
+  }
+}
+
+// This takes the focus, so that the keyboard needn't pass every other tide to get here.
+view PickedTide(chosen: Picked) {
+  title = "The rides of tide {chosen.tide}"
+
+  <section id="picked" class="picked" tabindex="-1" aria-label={title} autofocus>
+    <h3>{title}</h3>
+    <ul>
+      for ride in chosen.rides {
+        <li>
+          <span>{ride.member.title}</span>
+          <span class="meters">"{ride.meters.with_commas()} m"</span>
+          <span class="ending">{ride.ending?.title else ""}</span>
+        </li>
+      }
+    </ul>
+  </section>
 }

@@ -19,6 +19,11 @@ fn visit(river: River) {
 pub view Menu(readout: Readout) {
   var open_sheet: Sheet? = none
 
+  fn close() {
+    @open_sheet = none
+    controls.pick(none)
+  }
+
   <div class="menu panel">
     // A key can open the list with no click or input for the page to hear. Tab only passes through.
     <select
@@ -50,10 +55,14 @@ pub view Menu(readout: Readout) {
   </div>
   if @open_sheet is some(sheet) {
     title = if sheet is :help { "Making a bore" } else { "Tides on the {readout.river.title}" }
-    <Dialog aria-label={title} on.close={@open_sheet = none}>
+    <Dialog aria-label={title} on.close={close()}>
       <h2>{title}</h2>
-      if sheet is :help { <Help/> } else { <Logbook rows={readout.logbook}/> }
-      <footer><button on.click={@open_sheet = none}>"Close"</button></footer>
+      if sheet is :help {
+        <Help/>
+      } else {
+        <Logbook rows={readout.logbook} chosen={readout.picked}/>
+      }
+      <footer><button on.click={close()}>"Close"</button></footer>
     </Dialog>
   }
 }

@@ -6,7 +6,7 @@ import ../rules/rivers { River }
 import ../rules/stroke { Tool }
 import ../rules/tally { Tally }
 import ../session { Session }
-import ./logbook_view { Line }
+import ./logbook_view { Line, Picked }
 import ./rides { Ride }
 import ./side_view { Sounding }
 
@@ -20,12 +20,13 @@ pub data Readout {
   soundings: List<Sounding> = [],
   tally: Tally = Tally {},
   logbook: List<Line> = [],
+  picked: Picked? = none,
   can_undo: Bool = false,
   is_paused: Bool = false,
   hurries: Bool = false,
 }
 
-pub fn Readout.of(session: Session, tool: Tool) -> Readout {
+pub fn Readout.of(session: Session, tool: Tool, picked_tide: Int?) -> Readout {
   game = session.game
   Readout {
     river: game.river,
@@ -37,6 +38,7 @@ pub fn Readout.of(session: Session, tool: Tool) -> Readout {
     soundings: side_view.soundings(game.estuary),
     tally: Tally.of(game.estuary),
     logbook: logbook_view.lines(game.entries),
+    picked: logbook_view.picked(game, picked_tide),
     can_undo: session.can_undo(),
     is_paused: session.is_paused,
     hurries: session.hurries,

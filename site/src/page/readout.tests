@@ -16,7 +16,7 @@ fn send(edit playing: Session, commands: [Command]) {
   for command in commands { playing.obey(command, usual) }
 }
 
-fn read_out(playing: Session) -> Readout { Readout.of(playing, :dredge) }
+fn read_out(playing: Session) -> Readout { Readout.of(playing, :dredge, none) }
 
 fn finish_tide(edit playing: Session) {
   expect playing.game.estuary.phase is not :low_water

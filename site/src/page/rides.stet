@@ -29,7 +29,7 @@ pub fn latest(game: Game) -> List<Ride> {
   })
 }
 
-fn logged(entry: Entry, compared: read Entry?) -> List<Ride> {
+pub fn logged(entry: Entry, compared: read Entry?) -> List<Ride> {
   Member.all.map(
     member => Ride(member, entry.tracks[Int(member)], entry.endings[Int(member)], compared)
   )
