@@ -99,6 +99,6 @@ dialog:has(.tides) { display: flex; flex-direction: column; }
 dialog:has(.picked) .tides { min-height: 5rem; }
 .picked { outline: none; }
 .picked h3 { margin: 0; }
-.picked ul { display: grid; grid-template-columns: repeat(auto-fill, minmax(14rem, 1fr)); gap: 2px 2rem; margin: 6px 0 0; padding: 0; list-style: none; }
+.picked ul { display: grid; grid-template-columns: repeat(auto-fill, minmax(14rem, 1fr)); gap: 2px 2rem; margin: 6px 0 12px; padding: 0; list-style: none; }
 .picked li { display: grid; grid-template-columns: 3rem 4rem 1fr; gap: 0.75rem; margin: 0; white-space: nowrap; }
 .picked .meters { text-align: right; }

@@ -1145,7 +1145,7 @@ fn reach_by_keys(tab: BrowserTab, name: Str) {
   press_keys(tab, "enter")
 }
 
-test "an old tide can be picked on a phone, and by the keyboard alone" {
+test "an old tide can be picked on a phone, and its ground used by the keyboard alone" {
   set_time_limit(30m)
   tab = open_after_two_tides()
   for (width, height) in [(320, 568), (390, 800)] {
@@ -1160,6 +1160,9 @@ test "an old tide can be picked on a phone, and by the keyboard alone" {
   }
 
   tab.resize(1280, 720)
+  wait(250ms)
+  draw_line(tab, "Dredge", vec2(1300.0, 1000.0), vec2(1600.0, 1000.0))
+  loaded = barge(tab)
   tab.focus(css("canvas"))
   reach_by_keys(tab, "Logbook")
   expect tide_cells(tab) == ["2", "1 Record"] and picked_rides(tab) == ""
@@ -1167,4 +1170,13 @@ test "an old tide can be picked on a phone, and by the keyboard alone" {
   expect tab.texts(css(".picked .meters")) == ride_lengths(tab) and picked_rides(tab) != first_rides
   reach_by_keys(tab, "Tide 1")
   expect picked_rides(tab) == first_rides and tab.is_focused(css(".picked"))
+
+  reach_by_keys(tab, "Use this ground")
+  expect tab.count(css("dialog")) == 0 and phase(tab) == "Tide 3, low water"
+  expect barge(tab) == "Barge: 0 m³" and barge(tab) != loaded
+  pick_tide(tab, 1)
+  expect tab.is_disabled("Use this ground")
+  tab.click("Close")
+  undo(tab)
+  expect barge(tab) == loaded
 }

@@ -40,6 +40,7 @@ pub type Command =
   | toggle_hurry
   | undo
   | start_over
+  | use_ground(tide_number: Int)
   | visit(River)
 
 pub data Settings { radius: F64 = 45.0, follows: Bool = true }
@@ -199,7 +200,7 @@ pub fn Session.obey(edit self, command: Command, settings: Settings) {
   }
 
   // With no stroke under way, the pointer moves no mud and leaves nothing to undo.
-  claim if old @grip is none and command is not :undo | :start_over | :visit(_) {
+  claim if old @grip is none and command is not :undo | :start_over | :use_ground(_) | :visit(_) {
     identical(@game.estuary.mud, old @game.estuary.mud) and @strokes == old @strokes
   }
 
@@ -227,6 +228,21 @@ pub fn Session.obey(edit self, command: Command, settings: Settings) {
       or old @strokes.earlier == @strokes.earlier + [@game.estuary.mud]
   }
 
+  // Using a tide's ground gives just that ground and an empty barge, and moves no water. Between
+  // strokes it's one change to undo, and whenever it isn't offered, it does nothing.
+  claim if command is :use_ground(number) {
+    identical(@game.entries, old @game.entries)
+      and identical(@game.estuary.water, old @game.estuary.water)
+      and if (old @game).can_use_ground(number) {
+        @game.estuary.mud.heights == @game.entries[number - 1].ground.heights
+          and @game.estuary.mud.barge == 0
+          and (old @grip is not none or @strokes.follow(old @strokes, old @game.estuary.mud))
+      } else {
+        @game.estuary.mud == old @game.estuary.mud
+          and (old @grip is not none or @strokes == old @strokes)
+      }
+  }
+
   @notice(command)
   match command {
     :point(pixel) => @pointer = pixel
@@ -246,7 +262,8 @@ pub fn Session.obey(edit self, command: Command, settings: Settings) {
     :attend | :toggle_pause | :toggle_hurry => {}
     :let_sea_in => @let_sea_in()
     :undo => @undo()
-    :start_over => @start_over()
+    :start_over => @put_back(Mud(@game.estuary.mud.natural))
+    :use_ground(number) => if @game.entry(number) is some(entry) { @put_back(entry.ground.value) }
     :visit(river) => @visit(river)
   }
 }
@@ -281,10 +298,10 @@ fn Session.undo(edit self) {
   if @strokes.take_back() is some(ground) { @game.restore(ground) }
 }
 
-fn Session.start_over(edit self) {
+fn Session.put_back(edit self, take ground: Mud) {
   @end_stroke()
   before = @game.estuary.mud
-  @game.restore(Mud(before.natural))
+  @game.restore(ground)
   @strokes.record(before, @game.estuary.mud)
 }
 

@@ -3,6 +3,7 @@ import fields
 import extra/data_table { column }
 import ../rules/game { Game }
 import ../rules/logbook { Entry }
+import ../session { Command }
 import ./controls
 import ./rides { Ride }
 
@@ -33,14 +34,18 @@ pub fn lines(entries: [Entry]) -> List<Line> {
   })
 }
 
-pub data Picked { tide: Int, rides: List<Ride> }
+pub data Picked { tide: Int, rides: List<Ride>, can_use: Bool }
 
 pub fn picked(game: Game, tide_number: Int?) -> Picked? {
   entry = try game.entry(try tide_number)
-  Picked { tide: entry.number, rides: rides.logged(entry, none) }
+  Picked {
+    tide: entry.number,
+    rides: rides.logged(entry, none),
+    can_use: game.can_use_ground(entry.number),
+  }
 }
 
-pub view Logbook(rows: List<Line>, chosen: Picked?) {
+pub view Logbook(rows: List<Line>, chosen: Picked?, on.choose: Command) {
   live columns = [
     column("tide", "Tide", cell_class: "tide"),
     column("total", "All rides (m)", width: 115, numeric: true),
@@ -67,7 +72,7 @@ pub view Logbook(rows: List<Line>, chosen: Picked?) {
     }
   </data_table.Table>
   if chosen is some(tide) {
-    <PickedTide key={tide.tide} chosen={tide}/>
+    <PickedTide key={tide.tide} chosen={tide} on.choose={on.choose(value)}/>
   } else if not rows.is_empty() {
     <p class="muted">"Pick a tide to see its rides."</p>
   }
@@ -89,7 +94,7 @@ view TideCell(line: Line, is_picked: Bool) {
 }
 
 // This takes the focus, so that the keyboard needn't pass every other tide to get here.
-view PickedTide(chosen: Picked) {
+view PickedTide(chosen: Picked, on.choose: Command) {
   title = "The rides of tide {chosen.tide}"
 
   <section id="picked" class="picked" tabindex="-1" aria-label={title} autofocus>
@@ -103,5 +108,10 @@ view PickedTide(chosen: Picked) {
         </li>
       }
     </ul>
+    <div class="row">
+      <button disabled={not chosen.can_use} on.click={on.choose(:use_ground(chosen.tide))}>
+        "Use this ground"
+      </button>
+    </div>
   </section>
 }

@@ -3,6 +3,7 @@ import icons { Icon }
 import widgets/dialog { Dialog }
 import widgets/shortcuts
 import ../rules/rivers { River }
+import ../session { Command }
 import ./controls
 import ./keys
 import ./logbook_view { Logbook }
@@ -22,6 +23,11 @@ pub view Menu(readout: Readout) {
   fn close() {
     @open_sheet = none
     controls.pick(none)
+  }
+
+  fn choose(command: Command) {
+    controls.send(command)
+    close()
   }
 
   <div class="menu panel">
@@ -60,7 +66,7 @@ pub view Menu(readout: Readout) {
       if sheet is :help {
         <Help/>
       } else {
-        <Logbook rows={readout.logbook} chosen={readout.picked}/>
+        <Logbook rows={readout.logbook} chosen={readout.picked} on.choose={choose(value)}/>
       }
       <footer><button on.click={close()}>"Close"</button></footer>
     </Dialog>

@@ -1,5 +1,6 @@
 // Whole tides, played through the session and read back as the page would give them.
 import vectors { vec2 }
+import ../rules/logbook { Entry }
 import ../session { Command, Settings }
 
 // In this window, a pixel is two meters.
@@ -103,4 +104,82 @@ test "a surfer who never gets up has no ending until the tide is logged" {
   }
 
   expect lengths(playing) == List.filled(6, 0) and endings(playing) == List.filled(6, "No ride")
+}
+
+fn picked(playing: Session, tide_number: Int) -> Picked {
+  Readout.of(playing, :dredge, tide_number).picked else panic("there's no such tide")
+}
+
+fn is_same_tide(one: Entry, other: Entry) -> Bool {
+  one.tracks == other.tracks and one.endings == other.endings
+}
+
+test "a spoiled river is given back, and the ground of each tide gives that tide again" {
+  set_time_limit(20m)
+  var playing = start(:sabrina)
+  untouched = copy playing.game.estuary.mud
+  run_tide(edit playing)
+  dam(edit playing, 1400, 500, 820)
+  dammed = copy playing.game.estuary.mud
+  for _ in 0..5 { run_tide(edit playing) }
+  swipe(edit playing, :dredge, (1300, 1000), (1600, 1000))
+  (pitted, six_tides) = (copy playing.game.estuary.mud, copy playing.game.entries)
+  expect pitted.barge > 0 and picked(playing, 6).can_use
+
+  send(edit playing, [:use_ground(1)])
+  shown = read_out(playing)
+  expect playing.game.estuary.mud == untouched
+  expect (shown.barge_liters, shown.tide_number, shown.phase) == (0, 7, :low_water)
+  send(edit playing, [:undo])
+  expect playing.game.estuary.mud == pitted
+  send(edit playing, [:use_ground(1)])
+  run_tide(edit playing)
+  expect is_same_tide(playing.game.entries[6], six_tides[0])
+  expect read_out(playing).logbook[6].total == 7348
+  expect read_out(playing).logbook.map(line => line.same_ground_as) == [none, none, 2, 2, 2, 2, 1]
+
+  expect [1, 7, 2].map(number => picked(playing, number).can_use) == [false, false, true]
+  send(edit playing, [:use_ground(2), :let_sea_in])
+  _ = playing.advance(1, usual)
+  first = picked(playing, 1)
+  expect first.rides.map(ride => ride.meters) == [1173, 1215, 1253, 1266, 1257, 1184]
+  expect not first.can_use
+  send(edit playing, [:use_ground(1)])
+  finish_tide(edit playing)
+  expect playing.game.estuary.mud == dammed and is_same_tide(playing.game.entries[7], six_tides[1])
+  expect playing.game.entries[..6] == six_tides and not is_same_tide(six_tides[0], six_tides[1])
+}
+
+test "mud that has all been put back is the same ground as before" {
+  set_time_limit(10m)
+  var playing = start(:sabrina)
+  run_tide(edit playing)
+  swipe(edit playing, :dredge, (1300, 1000), (1600, 1000))
+  swipe(edit playing, :dump, (2000, 200), (2900, 200))
+  expect read_out(playing).barge_liters == 0 and picked(playing, 1).can_use
+  send(edit playing, [:start_over])
+  expect not picked(playing, 1).can_use
+
+  run_tide(edit playing)
+  line = read_out(playing).logbook[1]
+  expect (line.total, line.same_ground_as) == (7348, 1)
+}
+
+// The dam moves the lineup, since it covers half of the river there.
+test "using a tide's ground ends a stroke, and lines the surfers up again" {
+  set_time_limit(10m)
+  var playing = start(:sabrina)
+  lineup = copy playing.game.crew
+  run_tide(edit playing)
+  dam(edit playing, 850, 500, 780)
+  send(edit playing, [:point(vec2(700.0, 500.0)), :press(:dredge)])
+  _ = playing.advance(0.1, usual)
+  mid_stroke = copy playing.game.estuary.mud
+  expect playing.game.crew != lineup and mid_stroke.barge > 0
+
+  send(edit playing, [:use_ground(1)])
+  _ = playing.advance(0.1, usual)
+  expect playing.game.crew == lineup and playing.game.estuary.mud.barge == 0
+  send(edit playing, [:lift, :undo])
+  expect playing.game.estuary.mud == mid_stroke
 }

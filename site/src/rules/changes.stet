@@ -19,6 +19,11 @@ pub spec fn Changes.lead_to(self, now: Mud) -> Bool {
   if @earlier.last() is some(last) { is_reshaped(last, now) } else { true }
 }
 
+// Whether these are the last forty of `others` and one more change, which found this mud.
+pub spec fn Changes.follow(self, others: Changes, found: Mud) -> Bool {
+  @earlier == others.earlier[max(others.earlier.size - 39, 0)..] + [found]
+}
+
 // Only a change to the mud is a step to undo.
 pub fn Changes.record(edit self, take before: Mud, after: Mud) {
   proved require @lead_to(before) and before.natural == after.natural

@@ -62,6 +62,18 @@ pub fn Game.newest_tide(self) -> Int {
 
 pub fn Game.entry(self, tide_number: Int) -> read Entry? { @entries.get(tide_number - 1) }
 
+// Whether going back to a logged tide's ground would change anything.
+pub fn Game.can_use_ground(self, tide_number: Int) -> Bool {
+  claim result
+    == (@estuary.phase is :low_water
+      and 1 <= tide_number <= @entries.size
+      and (@estuary.mud.barge > 0
+        or @estuary.mud.heights != @entries[tide_number - 1].ground.heights))
+
+  entry = @entry(tide_number) else return false
+  @estuary.phase is :low_water and entry.ground.value != @estuary.mud
+}
+
 pub fn Game.reshape(edit self, stroke: Stroke) {
   if @estuary.phase is not :low_water { return }
 
