@@ -66,6 +66,10 @@ canvas { position: fixed; inset: 0; width: 100%; height: 100%; touch-action: non
 
 .menu { grid-area: menu; place-self: start end; display: flex; gap: 4px; padding: 8px; pointer-events: auto; }
 .menu select { width: auto; }
+/* This takes a line of its own, and makes the menu no wider. */
+.menu:has(.show-all) { flex-wrap: wrap; }
+.show-all { width: 0; min-width: 100%; }
+.show-all button { width: 100%; }
 .toolbar [aria-pressed=true] { color: var(--primary-text); }
 dialog { width: min(54rem, 94vw); max-width: none; pointer-events: auto; }
 
@@ -88,6 +92,12 @@ dialog { width: min(54rem, 94vw); max-width: none; pointer-events: auto; }
   .rides li { display: grid; grid-template-columns: none; justify-items: center; gap: 0; min-width: 2.8rem; line-height: 1.2; }
   .rides .bar, .rides .ending, .side-view, .hud:has(.barge) .rides { display: none; }
 }
+
+/* On a phone that's on its side, a third line of the menu would reach the finish. */
+@media (max-height: 600px) and (min-width: 420px) and (orientation: landscape) {
+  .menu:has(.show-all) { max-width: none; }
+}
+
 td .badge { margin-left: 0.5rem; white-space: normal; }
 .tides .tide { white-space: normal; }
 .tides :is(.tide, th:first-child) { text-align: left; }
@@ -97,7 +107,9 @@ td .badge { margin-left: 0.5rem; white-space: normal; }
 dialog:has(.tides) { display: flex; flex-direction: column; }
 .tides { max-height: 60vh; }
 dialog:has(.picked) .tides { min-height: 5rem; }
-.picked { outline: none; }
+.picked { outline: none; font-size: 0.875rem; }
+.picked button { padding-inline: 10px; font-size: inherit; }
+.picked + footer { margin-top: 0; padding-top: 8px; }
 .picked h3 { margin: 0; }
 .picked ul { display: grid; grid-template-columns: repeat(auto-fill, minmax(14rem, 1fr)); gap: 2px 2rem; margin: 6px 0 12px; padding: 0; list-style: none; }
 .picked li { display: grid; grid-template-columns: 3rem 4rem 1fr; gap: 0.75rem; margin: 0; white-space: nowrap; }

@@ -94,6 +94,7 @@ fn show_frame(edit playing: Session, edit picture: Scene, canvas: HTMLCanvasElem
   // A pause stops the birds and the spray too.
   picture.update(
     playing.game,
+    playing.shown_entry(),
     if river_seconds > 0 { seconds } else { 0.0 },
     river_seconds,
     playing.steps_due,

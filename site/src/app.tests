@@ -25,8 +25,9 @@ fn open_river(width: Int = 800, height: Int = 800) -> BrowserTab {
   tab
 }
 
-fn open_unseen(width: Int = 800, height: Int = 800) -> BrowserTab {
+fn open_unseen(width: Int = 800, height: Int = 800, has_touch: Bool = false) -> BrowserTab {
   tab = open_blank_tab()
+  if has_touch { tab.add_touch_screen() }
   tab.add_gpu()
   tab.resize(width, height)
   tab.set_frame_rate(4)
@@ -1103,9 +1104,11 @@ fn draw_line(tab: BrowserTab, tool: Str, from: Place, to: Place) {
   wait(250ms)
 }
 
-// Tide 1 runs up the untouched Sabrina, and tide 2 into a dam that's 1,400 m from the sea.
+// Tide 1 runs up the untouched Sabrina, and tide 2 into a dam that's 1,400 m from the sea. The
+// controls are larger on a touch screen, and so harder to fit.
 fn open_after_two_tides() -> BrowserTab {
-  tab = open_ready()
+  tab = open_unseen(1280, 720, has_touch: true)
+  wait(500ms)
   press_keys(tab, "f")
   hurry_tide(tab)
   draw_line(tab, "Dredge", vec2(1200.0, 1150.0), vec2(2200.0, 1150.0))
@@ -1175,8 +1178,60 @@ test "an old tide can be picked on a phone, and its ground used by the keyboard 
   expect tab.count(css("dialog")) == 0 and phase(tab) == "Tide 3, low water"
   expect barge(tab) == "Barge: 0 m³" and barge(tab) != loaded
   pick_tide(tab, 1)
-  expect tab.is_disabled("Use this ground")
+  expect tab.is_disabled("Use this ground") and tab.is_enabled("Show on map")
   tab.click("Close")
   undo(tab)
   expect barge(tab) == loaded
+
+  undo(tab)
+  press_keys(tab, "s")
+  pick_tide(tab, 1)
+  expect phase(tab) == "Tide 3, flood" and picked_rides(tab) == first_rides
+  expect tab.is_disabled("Use this ground") and tab.is_disabled("Show on map")
+}
+
+// How many of thirty points on a track are drawn, in the water beyond the dam, and whether the flag
+// is where that tide reached.
+fn traces_of(tab: BrowserTab, entry: Entry) -> (Int, Bool) {
+  look(tab)
+  tab.set_gpu_drawing(false)
+  map = overview(tab)
+  pixels = entry.tracks[Int(Member.sol)][80..110].map(place => map.pixel_of(place))
+  drawn = pixels.count(at => tab.color_at(css("canvas"), at.x, at.y).r > 100)
+  (drawn, is_flag_upright(tab, map.pixel_of(entry.reach else panic("nobody rode"))))
+}
+
+fn show_tide(tab: BrowserTab, number: Int) {
+  pick_tide(tab, number)
+  tab.click("Show on map")
+  wait(250ms)
+}
+
+test "a tide is shown on the map until all are asked for, with the course in sight on a phone" {
+  set_time_limit(30m)
+  (tab, first) = (open_after_two_tides(), first_tide(:sabrina))
+  (advice, newest_lengths) = (status(tab), ride_lengths(tab))
+  (dashes, has_flag) = traces_of(tab, first)
+  expect 8 <= dashes <= 22 and has_flag and not tab.is_visible("Show all tides")
+
+  show_tide(tab, 2)
+  expect traces_of(tab, first) == (0, false) and ride_lengths(tab) == newest_lengths
+  tab.click("Show all tides")
+  expect traces_of(tab, first) == (dashes, true) and status(tab) == advice
+
+  show_tide(tab, 1)
+  expect tab.count(css("dialog")) == 0 and traces_of(tab, first) == (30, true)
+  expect status(tab) == "Showing tide 1: 7,348 m in all, 0 finished."
+  expect ride_lengths(tab)[0] == "1,173 m"
+  expect windows_that_hide_course(tab, Game(:sabrina)) == []
+
+  // The map is zoomed in until it lies under the button.
+  for (width, height) in [(320, 568), (390, 800)] {
+    tab.resize(width, height)
+    for _ in 0..12 { tab.scroll_by(css("canvas"), 0, -120) }
+    show_tide(tab, 1)
+    tab.tap("Show all tides")
+    wait(500ms)
+    expect status(tab) == advice and barge(tab) == "Barge: 0 m³"
+  }
 }

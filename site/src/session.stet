@@ -6,6 +6,7 @@ import ./rules/changes { Changes }
 import ./rules/flow
 import ./rules/game { Game }
 import ./rules/grid { Place }
+import ./rules/logbook { Entry }
 import ./rules/mud { Mud }
 import ./rules/rivers { River }
 import ./rules/stroke { Stroke, Tool }
@@ -41,6 +42,8 @@ pub type Command =
   | undo
   | start_over
   | use_ground(tide_number: Int)
+  | show(tide_number: Int)
+  | show_all
   | visit(River)
 
 pub data Settings { radius: F64 = 45.0, follows: Bool = true }
@@ -54,13 +57,14 @@ data Left { game: Game, strokes: Changes = Changes.new() }
 
 // `steps_due` is the fraction of a step that has passed since the last one. `elsewhere` has the
 // games on the other rivers, which wait as they were left. `panels` are the parts of the window
-// where the map is covered.
+// where the map is covered. `shown_tide` is a logged one that the player has asked to see.
 pub type Session {
   pub readonly game: Game,
   pub readonly camera: Camera = Camera.new(),
   pub readonly steps_due: F64 = 0.0,
   pub readonly is_paused: Bool = false,
   pub readonly hurries: Bool = false,
+  pub readonly shown_tide: Int? = none,
   pointer: Vec2<F64>? = none,
   panels: List<Rect> = [],
   grip: Grip? = none,
@@ -98,6 +102,13 @@ pub type Session {
     }
   }
   claim not @steps_due >= 1
+  // A tide is only shown at low water on its own river, and only a command changes which.
+  claim if @shown_tide is some(number) {
+    @game.estuary.phase is :low_water
+      and @unattended_for is none
+      and 1 <= number <= @game.entries.size
+  }
+  claim every pub method except [obey] { @shown_tide == old @shown_tide }
   // Once someone has played, only a command can bring a tide.
   claim every pub method except [obey] {
     if old @is_attended() and old @game.estuary.phase is not :flood {
@@ -243,6 +254,14 @@ pub fn Session.obey(edit self, command: Command, settings: Settings) {
       }
   }
 
+  // Showing changes nothing in the game, and lasts until it's ended, the sea comes in, or a visit.
+  claim command is not :show(_) | :show_all or identical(@game, old @game)
+  claim @shown_tide == match command {
+    :show(number) if was_low and 1 <= number <= @game.entries.size => some(number)
+    :show_all | :visit(_) => none
+    else => if @game.estuary.phase is :low_water { old @shown_tide } else { none }
+  }
+
   @notice(command)
   match command {
     :point(pixel) => @pointer = pixel
@@ -264,6 +283,8 @@ pub fn Session.obey(edit self, command: Command, settings: Settings) {
     :undo => @undo()
     :start_over => @put_back(Mud(@game.estuary.mud.natural))
     :use_ground(number) => if @game.entry(number) is some(entry) { @put_back(entry.ground.value) }
+    :show(number) => if @game.can_show(number) { @shown_tide = number }
+    :show_all => @shown_tide = none
     :visit(river) => @visit(river)
   }
 }
@@ -288,7 +309,7 @@ fn Session.let_sea_in(edit self) {
 
   @end_stroke()
   @game.let_sea_in()
-  if @game.estuary.phase is :flood { (@is_paused, @hurries) = (false, false) }
+  if @game.estuary.phase is :flood { (@is_paused, @hurries, @shown_tide) = (false, false, none) }
 }
 
 fn Session.undo(edit self) {
@@ -309,8 +330,10 @@ fn Session.visit(edit self, river: River) {
   @end_stroke()
   @elsewhere[@game.river] = Left { game: @game, strokes: @strokes }
   found = @elsewhere.swap_remove(river) else Left { game: Game(river) }
-  (@game, @strokes) = (found.game, found.strokes)
+  (@game, @strokes, @shown_tide) = (found.game, found.strokes, none)
 }
+
+pub fn Session.shown_entry(self) -> read Entry? { @game.entry(try @shown_tide) }
 
 pub fn Session.can_undo(self) -> Bool {
   if @game.estuary.phase is not :low_water { return false }

@@ -34,13 +34,14 @@ pub fn lines(entries: [Entry]) -> List<Line> {
   })
 }
 
-pub data Picked { tide: Int, rides: List<Ride>, can_use: Bool }
+pub data Picked { tide: Int, rides: List<Ride>, can_show: Bool, can_use: Bool }
 
 pub fn picked(game: Game, tide_number: Int?) -> Picked? {
   entry = try game.entry(try tide_number)
   Picked {
     tide: entry.number,
     rides: rides.logged(entry, none),
+    can_show: game.can_show(entry.number),
     can_use: game.can_use_ground(entry.number),
   }
 }
@@ -85,7 +86,7 @@ view TideCell(line: Line, is_picked: Bool) {
     aria-current={if is_picked { "true" } else { none }}
     on.click={if is_picked { Window.focus("picked") } else { controls.pick(line.tide) }}
   >
-    {line.tide.with_commas()}
+    "{line.tide}"
   </button>
   if line.is_record { " " <span class="badge primary">"Record"</span> }
   if line.same_ground_as is some(first) {
@@ -109,6 +110,9 @@ view PickedTide(chosen: Picked, on.choose: Command) {
       }
     </ul>
     <div class="row">
+      <button disabled={not chosen.can_show} on.click={on.choose(:show(chosen.tide))}>
+        "Show on map"
+      </button>
       <button disabled={not chosen.can_use} on.click={on.choose(:use_ground(chosen.tide))}>
         "Use this ground"
       </button>

@@ -58,6 +58,11 @@ pub view Menu(readout: Readout) {
     >
       <Icon name={icons.info}/>
     </button>
+    if readout.is_showing {
+      <div class="show-all">
+        <button class="small" on.click={controls.send(:show_all)}>"Show all tides"</button>
+      </div>
+    }
   </div>
   if @open_sheet is some(sheet) {
     title = if sheet is :help { "Making a bore" } else { "Tides on the {readout.river.title}" }

@@ -1,6 +1,7 @@
 // The few facts about the game that the page shows in words and figures.
 import ../rules/estuary { Phase }
 import ../rules/game { Game }
+import ../rules/logbook { Entry }
 import ../rules/mud
 import ../rules/rivers { River }
 import ../rules/stroke { Tool }
@@ -21,6 +22,7 @@ pub data Readout {
   tally: Tally = Tally {},
   logbook: List<Line> = [],
   picked: Picked? = none,
+  is_showing: Bool = false,
   can_undo: Bool = false,
   is_paused: Bool = false,
   hurries: Bool = false,
@@ -28,24 +30,34 @@ pub data Readout {
 
 pub fn Readout.of(session: Session, tool: Tool, picked_tide: Int?) -> Readout {
   game = session.game
+  shown = session.shown_entry()
   Readout {
     river: game.river,
     phase: game.estuary.phase,
     tide_number: game.tide_number(),
     barge_liters: game.estuary.mud.barge,
-    status: if game.estuary.phase is :low_water { advice(game, tool) } else { commentary(game) },
-    rides: rides.latest(game),
+    status: if game.estuary.phase is :low_water {
+      advice(game, tool, shown)
+    } else {
+      commentary(game)
+    },
+    rides: if shown is some(entry) {
+      rides.logged(entry, game.entries.last())
+    } else {
+      rides.latest(game)
+    },
     soundings: side_view.soundings(game.estuary),
     tally: Tally.of(game.estuary),
     logbook: logbook_view.lines(game.entries),
     picked: logbook_view.picked(game, picked_tide),
+    is_showing: shown is not none,
     can_undo: session.can_undo(),
     is_paused: session.is_paused,
     hurries: session.hurries,
   }
 }
 
-fn advice(game: Game, tool: Tool) -> Text {
+fn advice(game: Game, tool: Tool, shown: read Entry?) -> Text {
   barge = game.estuary.mud.barge
   if barge == mud.barge_liters {
     return "The barge is full. Dump some mud where you want a bank."
@@ -53,6 +65,11 @@ fn advice(game: Game, tool: Tool) -> Text {
 
   if barge > 0 {
     return "That mud has to go somewhere. Dump it all, and the sea can come in."
+  }
+
+  if shown is some(entry) {
+    total = entry.total_meters.with_commas()
+    return "Showing tide {entry.number}: {total} m in all, {entry.finishers} finished."
   }
 
   if tool is :dump {

@@ -114,7 +114,39 @@ fn is_same_tide(one: Entry, other: Entry) -> Bool {
   one.tracks == other.tracks and one.endings == other.endings
 }
 
-test "a spoiled river is given back, and the ground of each tide gives that tide again" {
+// The newest tide ran into a dam, which is still there.
+fn expect_first_tide_is_shown(edit playing: Session) {
+  (before, dammed) = (read_out(playing), copy playing.game.estuary.mud)
+  heading = "Showing tide 1: 7,348 m in all, 0 finished."
+  send(edit playing, [:show(1)])
+  shown = read_out(playing)
+  expect shown.status == heading and Readout.of(playing, :dump, none).status == heading
+  expect shown.rides[0].meters == 1173 and playing.game.estuary.mud == dammed
+  expect shown.rides.map(ride => ride.compared_end) == before.rides.map(ride => some(ride.end))
+
+  // The sea can't come in past a loaded barge, so asking for it ends nothing.
+  swipe(edit playing, :dredge, (1300, 1000), (1400, 1000))
+  send(edit playing, [:let_sea_in])
+  expect read_out(playing).status.starts_with("That mud has to go somewhere.")
+  expect playing.shown_tide == 1 and read_out(playing).rides == shown.rides
+  send(edit playing, [:undo])
+  expect read_out(playing) == shown
+  send(edit playing, [:use_ground(1)])
+  expect read_out(playing).status == heading
+  send(edit playing, [:undo, :show_all])
+  expect read_out(playing) == before
+
+  send(edit playing, [:show(1), :visit(:serpent), :show(1), :use_ground(1)])
+  elsewhere = Readout.of(playing, :dredge, 1)
+  expect elsewhere == read_out(start(:serpent)) and elsewhere.logbook.is_empty()
+  send(edit playing, [:visit(:sabrina)])
+  expect read_out(playing) == before
+
+  send(edit playing, [:show(1), :let_sea_in])
+  expect playing.shown_tide is none
+}
+
+test "a spoiled river is given back, each tide's ground gives it again, and an old one is shown" {
   set_time_limit(20m)
   var playing = start(:sabrina)
   untouched = copy playing.game.estuary.mud
@@ -143,11 +175,13 @@ test "a spoiled river is given back, and the ground of each tide gives that tide
   _ = playing.advance(1, usual)
   first = picked(playing, 1)
   expect first.rides.map(ride => ride.meters) == [1173, 1215, 1253, 1266, 1257, 1184]
-  expect not first.can_use
-  send(edit playing, [:use_ground(1)])
+  expect not first.can_use and not first.can_show
+  send(edit playing, [:use_ground(1), :show(1)])
+  expect not read_out(playing).is_showing
   finish_tide(edit playing)
   expect playing.game.estuary.mud == dammed and is_same_tide(playing.game.entries[7], six_tides[1])
   expect playing.game.entries[..6] == six_tides and not is_same_tide(six_tides[0], six_tides[1])
+  expect_first_tide_is_shown(edit playing)
 }
 
 test "mud that has all been put back is the same ground as before" {

@@ -62,6 +62,10 @@ pub fn Game.newest_tide(self) -> Int {
 
 pub fn Game.entry(self, tide_number: Int) -> read Entry? { @entries.get(tide_number - 1) }
 
+pub fn Game.can_show(self, tide_number: Int) -> Bool {
+  @estuary.phase is :low_water and @entry(tide_number) is not none
+}
+
 // Whether going back to a logged tide's ground would change anything.
 pub fn Game.can_use_ground(self, tide_number: Int) -> Bool {
   claim result

@@ -5,7 +5,7 @@ import graphics { Frame, RenderPass }
 import shading { black, transparent, vec2 }
 import ../rules/ending { Ending }
 import ../rules/game { Game }
-import ../rules/logbook
+import ../rules/logbook { Entry }
 import ../rules/rivers { River }
 import ./birds { Bird }
 import ./camera { Camera }
@@ -23,7 +23,8 @@ import ./tracks { Segment }
 import ./wake { Wake }
 
 // All that lives on the GPU, for one river. It can be made afresh at any time.
-// `history_of` is the number of entries and the newest tide that `history` was made for.
+// `history_of` is the number of entries, the newest tide and the shown one that `history` was made
+// for.
 pub type Scene {
   pub readonly river: River,
   survey: Survey,
@@ -35,7 +36,7 @@ pub type Scene {
   figures: List<Figure> = [],
   fresh_tracks: List<Segment> = [],
   history: gpu.Buffer<Segment>,
-  history_of: (Int, Int)? = none,
+  history_of: (Int, Int, Int?)? = none,
   sky: Sky = sky.day,
   time: F64 = 0.0,
   frame: u16 = 0,
@@ -56,7 +57,14 @@ pub fn Scene.new(game: Game) -> Scene {
 
 // `seconds` of play have passed, and `river_seconds` for the water. `blend` is how far the picture
 // is from the game's last step but one to its last.
-pub fn Scene.update(edit self, game: Game, seconds: F64, river_seconds: F64, blend: F64) {
+pub fn Scene.update(
+  edit self,
+  game: Game,
+  shown: read Entry?,
+  seconds: F64,
+  river_seconds: F64,
+  blend: F64,
+) {
   @time += seconds
   @frame = @frame +% 1
   @sky = @sky.mix(sky.at(game.estuary.phase, game.tide_number()), F32(seconds) * 0.7)
@@ -65,11 +73,11 @@ pub fn Scene.update(edit self, game: Game, seconds: F64, river_seconds: F64, ble
   birds.step(edit @birds, @survey, F32(seconds))
   spray.step(edit @drops, @survey, F32(seconds), @frame)
   @figures = riders.figures(game.crew, blend)
-  @update_tracks(game)
+  @update_tracks(game, shown)
 }
 
 // Earlier tides have thousands of segments, so those stay on the GPU until they change.
-fn Scene.update_tracks(edit self, game: Game) {
+fn Scene.update_tracks(edit self, game: Game, shown: read Entry?) {
   surfers = game.crew.surfers
   @fresh_tracks = tracks.segments(
     surfers.map(surfer => surfer.track),
@@ -77,13 +85,24 @@ fn Scene.update_tracks(edit self, game: Game) {
     0,
   )
   newest = game.newest_tide()
-  wanted = (game.entries.size, newest)
+  wanted = (game.entries.size, newest, shown?.number)
   if @history_of == wanted { return }
 
   @history_of = wanted
-  @history = gpu.Buffer.of(tracks.history(game.entries, newest))
-  if game.entries.filter_map(entry => entry.reach).max_by(place => place.x) is some(furthest) {
-    @flags = [Prop { kind: :flag, at: furthest.to_f32(), variety: 0 }]
+  (segments, furthest) = if shown is some(entry) {
+    (tracks.comparison(entry, game.entries[newest - 1]), entry.reach)
+  } else {
+    (
+      tracks.history(game.entries, newest),
+      game.entries.filter_map(entry => entry.reach).max_by(place => place.x),
+    )
+  }
+
+  @history = gpu.Buffer.of(segments)
+  @flags = if furthest is some(place) {
+    [Prop { kind: :flag, at: place.to_f32(), variety: 0 }]
+  } else {
+    []
   }
 }
 

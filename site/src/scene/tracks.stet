@@ -16,7 +16,7 @@ const tides_shown = 4
 // What's drawn where a segment ends.
 pub type Tip = plain | ring | cross
 
-// `age` is 0 for the newest tide on show, 1 for the one before it, and so on.
+// `age` is 0 for the newest tide or the one that's shown, 1 for the next most important, and so on.
 pub data Segment { from: Vec2, to: Vec2, color: Rgb, age: F32, tip: Tip }
 
 pub fn segments(tracks: [List<Place>], endings: [Ending], age: Int) -> List<Segment> {
@@ -51,7 +51,17 @@ pub fn history(entries: [Entry], newest: Int) -> List<Segment> {
   all
 }
 
-// The newest tracks are solid, and older ones are dashed.
+// One tide's tracks, over the newest tide's if that's another.
+pub fn comparison(shown: Entry, newest: Entry) -> List<Segment> {
+  solid = segments(shown.tracks, shown.endings, 0)
+  if shown.number == newest.number {
+    solid
+  } else {
+    segments(newest.tracks, newest.endings, 1) + solid
+  }
+}
+
+// Tracks of age 0 are solid, and the others are dashed.
 pub fn draw(edit pass: RenderPass, all: gpu.Buffer<Segment>, light: Light) {
   pass.draw_quads(
     all,

@@ -29,3 +29,10 @@ test "a track ends in a cross if it hit the bank, and otherwise in a ring" {
   all = segments([track, track, track, []], [:hit_bank, :wave_faded, :finished, :no_ride], 0)
   expect all.map(segment => segment.tip) == [:plain, :cross, :plain, :ring, :plain, :ring]
 }
+
+test "a tide that's shown is solid, over the newest one's dashes if that's another" {
+  (second, newest) = (entry(2, 100), entry(7, 100))
+  expect comparison(second, newest).map(segment => (segment.from.y, segment.age))
+    == [(7.0, 1.0), (2.0, 0.0)]
+  expect comparison(newest, newest).map(segment => (segment.from.y, segment.age)) == [(7.0, 0.0)]
+}
