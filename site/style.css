@@ -72,6 +72,7 @@ canvas { position: fixed; inset: 0; width: 100%; height: 100%; touch-action: non
 .show-all button { width: 100%; }
 .toolbar [aria-pressed=true] { color: var(--primary-text); }
 dialog { width: min(54rem, 94vw); max-width: none; pointer-events: auto; }
+dialog h2 { outline: none; }
 
 /* In a smaller window, the figures move up out of the toolbar's way. */
 @media (max-width: 1240px) {

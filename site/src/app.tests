@@ -1235,3 +1235,12 @@ test "a tide is shown on the map until all are asked for, with the course in sig
     expect status(tab) == advice and barge(tab) == "Barge: 0 m³"
   }
 }
+
+test "the help explains the endings and the two buttons, and opens at its top on a phone" {
+  set_time_limit(15m)
+  tab = open_ready(320, 568)
+  tab.click("How to play")
+  expect tab.texts(css("dialog b"))
+    == ["No ride", "Finished", "Hit the bank", "Wave faded", "Show on map", "Use this ground"]
+  expect is_inside(tab.bounding_box(css("dialog h2")), tab.bounding_box(css("dialog")))
+}

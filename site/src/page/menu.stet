@@ -67,7 +67,8 @@ pub view Menu(readout: Readout) {
   if @open_sheet is some(sheet) {
     title = if sheet is :help { "Making a bore" } else { "Tides on the {readout.river.title}" }
     <Dialog aria-label={title} on.close={close()}>
-      <h2>{title}</h2>
+      // The help is taller than a phone, and would otherwise open at its foot, where Close is.
+      <h2 tabindex="-1" autofocus={sheet is :help}>{title}</h2>
       if sheet is :help {
         <Help/>
       } else {
@@ -88,6 +89,18 @@ view Help() {
     "A smooth funnel feeds the wave. Pools, creeks, deep holes and sharp bends starve it. "
     "Drag to cut a channel or raise a bank, and tap for a shoal. "
     "Shift or the right button swaps tools. Scroll or pinch to zoom."
+  </p>
+  <p>
+    "Each ride has an ending. " <b>"No ride"</b> " means that the surfer never got up, and "
+    <b>"Finished"</b> " that they reached the line. " <b>"Hit the bank"</b>
+    " is a fall beside land or shallows, and its track ends in a cross. Any other is "
+    <b>"Wave faded"</b> "."
+  </p>
+  <p>
+    "The same ground always gives the same tide. Pick one in the logbook to see its rides. "
+    <b>"Show on map"</b> " draws its tracks as a guide to dig by, with the newest tide's dashed. "
+    <b>"Use this ground"</b> " puts the river back as it was for that tide, and empties the barge. "
+    "You can undo that."
   </p>
   <shortcuts.Sheet commands={keys.commands}/>
 }
