@@ -41,10 +41,15 @@ pub fn is_by_bank(water: Water, cell: Cell) -> Bool {
   }
 
   (column, row) = (cell % grid.columns, cell / grid.columns)
-  for y in max(row - bank_reach, 0)..=min(row + bank_reach, grid.rows - 1) {
-    for x in max(column - bank_reach, 0)..=min(column + bank_reach, grid.columns - 1) {
-      if water.depths[grid.cell_at(x, y)] < front.least_depth { return true }
+  (west, east) = (max(column - bank_reach, 0), min(column + bank_reach, grid.columns - 1))
+  (north, south) = (max(row - bank_reach, 0), min(row + bank_reach, grid.rows - 1))
+  for y in north..=south {
+    invariant every other: Cell {
+      if north <= other / 320 < y and west <= other % 320 <= east { water.depths[other] >= 30_000 }
     }
+
+    shallows = water.depths[grid.cell_at(west, y)..=grid.cell_at(east, y)]
+    if shallows.any(depth => depth < front.least_depth) { return true }
   }
 
   false
