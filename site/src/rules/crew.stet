@@ -3,6 +3,7 @@ import shading
 import vectors { vec2 }
 import ./estuary { Estuary }
 import ./grid { Cell, Place }
+import ./mud { Height }
 import ./steering
 import ./surfer { Surfer }
 import ./tide
@@ -28,24 +29,22 @@ pub type Crew { pub readonly surfers: List<Surfer> }
   claim @surfers.size == Member.all.size
 
 // Each has their own place in the lineup. `surfers` is in the order of `Member.all`.
-pub fn Crew.new(estuary: Estuary) -> Crew {
+pub fn Crew.new(ground: [Height]) -> Crew {
   size = Member.all.size
-  lines = [lineup_x, lineup_x + lineup_gap].map(
-    x => tide.way_across(estuary.mud.heights, grid.column_under(x))
-  )
+  lines = [lineup_x, lineup_x + lineup_gap].map(x => tide.way_across(ground, grid.column_under(x)))
   surfers = List.filled_by(size, member => {
     slot = (member + 1) % size
-    Surfer(waiting_place(estuary, lines[slot % 2], (F64(slot) + 1.5) / F64(size + 2)))
+    Surfer(waiting_place(ground, lines[slot % 2], (F64(slot) + 1.5) / F64(size + 2)))
   })
 
   Crew { surfers }
 }
 
 // The place that's this share of the way across the water, or the lowest if there's none.
-fn waiting_place(estuary: Estuary, across: [Cell], share: F64) -> Place {
-  deep = across.filter(cell => grid.to_meters(estuary.mud.heights[cell]) < -0.4)
+fn waiting_place(ground: [Height], across: [Cell], share: F64) -> Place {
+  deep = across.filter(cell => grid.to_meters(ground[cell]) < -0.4)
   chosen = deep.get((share * F64(deep.size)).to_int_clamped())
-    else across.min_by(cell => estuary.mud.heights[cell])
+    else across.min_by(cell => ground[cell])
     else panic("the tide has some way across every column")
   grid.center(chosen)
 }

@@ -1,4 +1,3 @@
-import ./mud { Height }
 import ./terrain { Chart, Section }
 
 // A straight river whose width goes from `mouth` to `head` in its first kilometer.
@@ -12,7 +11,7 @@ fn channel(mouth: F64, head: F64, depth: F64) -> List<Height> {
 // At every step, this checks each rider against the water's own levels, and not by front.stet.
 fn surf(ground: List<Height>, steps: Int) -> Crew {
   var river = Estuary(ground)
-  var team = Crew(river)
+  var team = Crew(ground)
   expect river.let_sea_in()
   for _ in 0..steps {
     river.step()
@@ -66,7 +65,7 @@ test "with no river to wait in, the surfers wait on the lowest ground" {
     300_000
   }))
 
-  expect Crew(dry).surfers.all(member => member.place.y == 305)
+  expect Crew(dry.mud.heights).surfers.all(member => member.place.y == 305)
 }
 
 // The ground is in decimeters. A straight river fills rows 60 to 79, and has a bar across it
@@ -90,7 +89,7 @@ fn lineup(bed: Bed, bar: Bed, ponds: [Pond]) -> List<Place> {
     }
   }
 
-  Crew(Estuary(ground)).surfers.map(member => member.place)
+  Crew(ground).surfers.map(member => member.place)
 }
 
 test "the surfers wait in the river, however it's shoaled and whatever ponds lie beside it" (

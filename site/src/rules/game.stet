@@ -17,6 +17,7 @@ pub type Game {
   claim every member in @crew.surfers {
     @estuary.phase is not :low_water or member.stance is :waiting
   }
+  claim @estuary.phase is not :low_water or identical(@crew, Crew(@estuary.mud.heights))
   claim @estuary.mud.natural == @river.chart().heights()
   claim every index, entry in @entries { entry.number == index + 1 }
   claim every entry in @entries { entry.counts_finishers() }
@@ -49,7 +50,7 @@ pub spec fn Game.continues(self, earlier: Game) -> Bool {
 
 pub fn Game.new(river: River) -> Game {
   untouched = Estuary(river.chart().heights())
-  Game { river, crew: Crew(untouched), estuary: untouched }
+  Game { river, crew: Crew(untouched.mud.heights), estuary: untouched }
 }
 
 // The tide that's running, or at low water the one to come.
@@ -83,14 +84,14 @@ pub fn Game.reshape(edit self, stroke: Stroke) {
 
   // The surfers line up again, in case they've just been buried.
   @estuary.reshape(stroke)
-  @crew = Crew(@estuary)
+  @crew = Crew(@estuary.mud.heights)
 }
 
 pub fn Game.restore(edit self, take earlier: Mud) {
   if @estuary.phase is not :low_water { return }
 
   @estuary.restore(earlier)
-  @crew = Crew(@estuary)
+  @crew = Crew(@estuary.mud.heights)
 }
 
 pub fn Game.let_sea_in(edit self) {
@@ -137,6 +138,36 @@ pub fn Game.step(edit self) {
     @crew.step(@estuary)
   } else if was_ebbing {
     @entries.push(Entry(@entries, @crew, @estuary.mud))
-    @crew = Crew(@estuary)
+    @crew = Crew(@estuary.mud.heights)
   }
+}
+
+// This is only here for its claim. Any two games with the same ground log the same rides, whatever
+// came before. Only `step` changes a running tide, so it can't matter when the steps are taken.
+pub fn log_same_tide(take one: Game, take other: Game) -> ProofOnly<Bool> {
+  require one.estuary.phase is :low_water and other.estuary.phase is :low_water
+  require one.river == other.river and one.estuary.mud.heights == other.estuary.mud.heights
+  require one.estuary.mud.barge == 0
+  claim result
+
+  (number, other_number) = (one.tide_number(), other.tide_number())
+  one.let_sea_in()
+  other.let_sea_in()
+  while one.estuary.phase is not :low_water {
+    invariant identical(one.estuary, other.estuary)
+    invariant if one.estuary.phase is :low_water {
+      one.entries.size == number
+        and other.entries.size == other_number
+        and one.entries[number - 1].has_rides_of(other.entries[other_number - 1])
+    } else {
+      identical(one.crew, other.crew)
+        and one.entries.size == number - 1
+        and other.entries.size == other_number - 1
+    }
+
+    one.step()
+    other.step()
+  }
+
+  proof_only(one.entries[number - 1].has_rides_of(other.entries[other_number - 1]))
 }

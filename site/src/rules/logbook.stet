@@ -27,6 +27,11 @@ pub data Entry {
 
 pub spec fn Entry.counts_finishers(self) -> Bool {
   @finishers == @tracks.count(track => track.last() is some(end) and end.x >= 3100)
+    and @finishers == @endings.count(ended => ended is :finished)
+}
+
+pub spec fn Entry.has_rides_of(self, other: Entry) -> Bool {
+  identical(@tracks, other.tracks) and @endings == other.endings
 }
 
 // Whether a tide is marked just if an earlier one had its ground, and with the earliest of those.
