@@ -105,7 +105,7 @@ td .badge { margin-left: 0.5rem; white-space: normal; }
 .tides th:first-child button { flex-direction: row; }
 
 /* The table gives way to the picked tide's rides, so that they're in sight even on a phone. */
-dialog:has(.tides) { display: flex; flex-direction: column; }
+dialog:has(.tides) { display: flex; flex-direction: column; width: min(58rem, 94vw); }
 .tides { max-height: 60vh; }
 dialog:has(.picked) .tides { min-height: 5rem; }
 .picked { outline: none; font-size: 0.875rem; }

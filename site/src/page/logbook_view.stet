@@ -49,10 +49,10 @@ pub fn picked(game: Game, tide_number: Int?) -> Picked? {
 pub view Logbook(rows: List<Line>, chosen: Picked?, on.choose: Command) {
   live columns = [
     column("tide", "Tide", cell_class: "tide"),
-    column("total", "All rides (m)", width: 115, numeric: true),
-    column("longest", "Longest (m)", width: 115, numeric: true),
-    column("surfer", "By", width: 120),
-    column("finishers", "Finishers", width: 95, numeric: true),
+    column("total", "All rides (m)", width: 125, numeric: true),
+    column("longest", "Longest (m)", width: 125, numeric: true),
+    column("surfer", "By", width: 130),
+    column("finishers", "Finishers", width: 110, numeric: true),
     column("mud", "Mud moved (m³)", width: 140, numeric: true),
   ]
   live tides = data_table.table(rows.reversed(), line => "{line.tide}", @columns, is_paged: false)
