@@ -1,4 +1,4 @@
-// Where all of the mud is. It can only be dredged into the barge or dumped out of it, so whatever
+// Where all of the mud is. It can only be lifted into the barge or dropped out of it, so whatever
 // leaves one place has to turn up in another.
 import ./grid { Cell, cell_count }
 
@@ -54,6 +54,43 @@ pub fn Mud.dump(edit self, cell: Cell, liters: Load) {
   moved = min(liters, min(room, @barge))
   @heights[cell] += moved
   @barge -= moved
+}
+
+// Brings these cells back to their natural heights. The barge takes what's lowered and gives what's
+// filled, so a hollow is only left if it's empty, and a heap if it's full.
+pub fn Mud.restore(edit self, cells: Set<Cell>) {
+  claim @is_restored_from(old self)
+  claim every cell: Cell { cells.has(cell) or @heights[cell] == (old @heights)[cell] }
+  claim every cell in cells { @is_done_with(cell) }
+
+  // A heap may fill a hollow that came before it, which makes room for another heap.
+  while cells.any(cell => @surplus_to_load(cell) != 0) {
+    for cell in cells {
+      moved = @surplus_to_load(cell)
+      @heights[cell] -= moved
+      @barge += moved
+    }
+  }
+}
+
+// As much of a heap as the barge has room for. For a hollow, it's minus what the barge can give.
+fn Mud.surplus_to_load(self, cell: Cell) -> i32 {
+  (@heights[cell] - @natural[cell]).clamp(-@barge, barge_liters - @barge)
+}
+
+// No cell has gone further from its natural height, or past it.
+pub spec fn Mud.is_restored_from(self, earlier: Mud) -> Bool {
+  @natural == earlier.natural and every cell: Cell {
+    earlier.heights[cell] <= @heights[cell] <= @natural[cell]
+      or @natural[cell] <= @heights[cell] <= earlier.heights[cell]
+  }
+}
+
+// The cell is at its natural height, or else it's a hollow and the barge is empty, or a heap and
+// the barge is full.
+pub spec fn Mud.is_done_with(self, cell: Cell) -> Bool {
+  (@heights[cell] >= @natural[cell] or @barge == 0)
+    and (@heights[cell] <= @natural[cell] or @barge == barge_liters)
 }
 
 spec fn is_same_elsewhere(now: Mud, before: Mud, cell: Cell) -> Bool {
