@@ -5,7 +5,7 @@ import extra/gestures { Motion }
 import ./rules/changes { Changes }
 import ./rules/flow
 import ./rules/game { Game }
-import ./rules/grid { Place }
+import ./rules/grid { Cell, Place }
 import ./rules/logbook { Entry }
 import ./rules/mud { Mud }
 import ./rules/rivers { River }
@@ -50,7 +50,15 @@ pub data Settings { radius: F64 = 45.0, follows: Bool = true }
 
 // The tool went down at `start`, and was at `from` when it last did some work. `before` is the mud
 // as the stroke found it, and `is_line` says that it has gone further than a finger slips.
-data Grip { tool: Tool, start: Place, from: Place, before: Mud, is_line: Bool = false }
+// `unfinished` has the cells that Restore has passed over, and that are waiting on the barge.
+data Grip {
+  tool: Tool,
+  start: Place,
+  from: Place,
+  before: Mud,
+  is_line: Bool = false,
+  unfinished: Set<Cell> = Set(),
+}
 
 // A river that the player has left, with the changes there that can still be undone.
 data Left { game: Game, strokes: Changes = Changes.new() }
@@ -158,6 +166,8 @@ pub fn Session.aim(self) -> Place? {
   @camera.place_under(try @pointer)
 }
 
+pub fn Session.held_tool(self) -> Tool? { @grip?.tool }
+
 // Anything but a passing pointer shows that someone is playing. Pause and Hurry need no picture.
 fn Session.notice(edit self, command: Command) {
   if command is not :point(_) | :leave { @unattended_for = none }
@@ -264,7 +274,12 @@ pub fn Session.obey(edit self, command: Command, settings: Settings) {
 
   @notice(command)
   match command {
-    :point(pixel) => @pointer = pixel
+    :point(pixel) => {
+      @pointer = pixel
+
+      // Restore doesn't wait for a frame, which would cut the corners of a quick drag.
+      if @held_tool() is some(:restore) { @work(0, settings) }
+    }
     :press(tool) => {
       @end_stroke()
       if @aim() is some(from) {
@@ -382,14 +397,17 @@ fn Session.work(edit self, seconds: F64, settings: Settings) {
   edit grip = @grip else return
   passes = min((to - grip.from).length() / (settings.radius * 1.4), 1.0)
   effort = max(seconds, passes * pass_seconds)
-  @game.reshape(Stroke {
+  movement = Stroke {
     tool: grip.tool,
     from: grip.from,
     to,
     radius: settings.radius,
     seconds: effort,
-  })
+    unfinished: grip.unfinished,
+  }
 
+  @game.reshape(movement)
+  grip.unfinished = movement.left_to_restore(@game.estuary.mud)
   grip.from = to
   if (to - grip.start).length() > slip_pixels * @camera.meters_per_pixel() { grip.is_line = true }
 }

@@ -259,6 +259,15 @@ test "each undo that's offered changes the mud and loses none, back to the untou
 test "undo is right whatever cuts into a stroke" {
   interruption = each(Event.undo, :start_over, :let_sea_in, :press(:dump), :pinch, :visit(:sabrina))
   expect_honest_undo([:press(:dredge), :frame, interruption, :frame, :lift])
+  expect_honest_undo([
+    :press(:dredge),
+    :lift,
+    :press(:restore),
+    :frame,
+    interruption,
+    :frame,
+    :lift,
+  ])
 }
 
 // However the pointer wanders, it's at some time more than a fingertip from where it went down.
@@ -284,6 +293,141 @@ test "whatever cuts into a line that's being drawn, only Undo throws the work aw
     :frame | :lift => expect session.ground().barge >= drawn.barge
     else => expect session.ground() == drawn
   }
+}
+
+// ## Restore
+
+// A path through these pixels, with a frame after each or with none at all.
+fn Session.restore_along(edit self, path: [Vec2<F64>], radius: F64, has_frames: Bool) {
+  settings = Settings { radius }
+  for command in [Command.point(path[0]), :press(:restore)] { @obey(command, settings) }
+  for pixel in path {
+    @obey(:point(pixel), settings)
+    if has_frames { _ = @advance(0.01, settings) }
+  }
+
+  @obey(:lift, settings)
+}
+
+fn Session.restored_cells(self, before: Mud) -> List<Cell> {
+  mud = @ground()
+  changed = List<Cell>
+    .filled_by(grid.cell_count, cell => cell)
+    .filter(cell => mud.heights[cell] != before.heights[cell])
+  expect changed.all(cell => mud.heights[cell] == mud.natural[cell])
+  changed
+}
+
+// The tap is on the middle of a cell, so four more have their centers right on the ring.
+test "a tap of Restore does just the cells whose centers are inside the ring, and does them fully" {
+  var session = start()
+  session.swipe(:dredge, vec2(950.0, 102.5), vec2(1050.0, 102.5))
+  dug = session.ground()
+  session.restore_along([vec2(1002.5, 102.5)], 30, false)
+  expect session.restored_cells(dug)
+    == List<Cell>.filled_by(25, k => grid.cell_at(198 + k % 5, 18 + k / 5))
+}
+
+test "a drag of Restore that's over within a frame goes round its corner" {
+  var session = start()
+  (first, corner, last) = (vec2(900.0, 50.0), vec2(1200.0, 50.0), vec2(1200.0, 250.0))
+  shortcut = (first + last) / 2.0
+  for pixel in [corner, shortcut] { session.swipe(:dredge, pixel, pixel) }
+  session.restore_along([first, corner, last], 60, false)
+  expect session.change_at(2400, 100) == 0 and session.change_at(2100, 300) < 0
+}
+
+test "one drag of Restore does a pit and its heap, in either order and at any speed" {
+  (pit, heap) = (vec2(900.0, 100.0), vec2(1300.0, 100.0))
+  (path, has_frames) = (each([pit, heap], [heap, pit]), each(true, false))
+  var session = start()
+  session.swipe(:dredge, pit, pit)
+  session.swipe(:dump, heap, heap)
+  heaped = session.ground()
+  expect heaped.barge == 0 and heaped != start().ground()
+
+  session.restore_along(path, 50, has_frames)
+  expect session.ground() == start().ground()
+  session.hear(:undo)
+  expect session.ground() == heaped
+}
+
+test "a pit that Restore had no mud for isn't filled by a later stroke elsewhere" {
+  (pit, heap) = (vec2(900.0, 100.0), vec2(1300.0, 100.0))
+  var session = start()
+  session.swipe(:dredge, pit, pit)
+  session.swipe(:dump, heap, heap)
+  heaped = session.ground()
+  session.swipe(:restore, pit, pit)
+  expect session.ground() == heaped
+
+  session.swipe(:restore, heap, heap)
+  expect session.change_at(2600, 200) == 0 and session.change_at(1800, 200) < 0
+}
+
+test "Restore changes nothing on an untouched river, and leaves nothing to undo" {
+  var session = start()
+  for spot in Spot.all { session.make(:tap(:restore, spot)) }
+  session.swipe(:restore, vec2(0.0, 360.0), vec2(1600.0, 100.0))
+  expect session.ground() == start().ground() and not session.can_undo()
+}
+
+// A pixel in the northeast of the map, where strokes often cross.
+data Nearby { x: u8, y: u8 }
+
+fn Nearby.pixel(self) -> Vec2<F64> { vec2(1000 + F64(@x), F64(@y)) }
+
+type Earthworks = List<(Bool, Nearby, Nearby)> where it.size <= 6
+type Turns = List<Nearby> where it.size <= 4
+
+// The model's own geometry: the nearest point is an end of the line, or else square to it.
+fn gap_to_line(place: Place, from: Place, to: Place) -> F64 {
+  (span, offset) = (to - from, place - from)
+  if 0 < offset.dot(span) < span.dot(span) {
+    return (offset.x * span.y - offset.y * span.x).abs() / span.length()
+  }
+
+  min(offset.length(), (place - to).length())
+}
+
+// The radius isn't a round number, so that rounding never decides whether a cell is inside.
+test "Restore agrees with a plain model, whatever was dug and however it's dragged" (
+  works: Earthworks,
+  first: Nearby,
+  turns: Turns,
+  reach: u8,
+  has_frames: Bool,
+) {
+  set_time_limit(5m)
+  var session = start()
+  for (is_dug, from, to) in works {
+    session.swipe(if is_dug { :dredge } else { :dump }, from.pixel(), to.pixel())
+  }
+
+  (before, radius) = (session.ground(), 25.0123 + F64(reach) / 3)
+  path = ([first, first] + turns).map(turn => turn.pixel())
+  session.restore_along(path, radius, has_frames)
+
+  after = session.ground()
+  var wanted_load = Int(before.barge), is_all_natural = true
+  for cell, was in before.heights {
+    (now, natural) = (after.heights[cell], before.natural[cell])
+    is_passed = was != natural
+      and List
+        .filled_by(
+          path.size - 1,
+          k => gap_to_line(grid.center(cell), path[k] * 2.0, path[k + 1] * 2.0),
+        )
+        .any(gap => gap < radius)
+    expect if is_passed { min(was, natural) <= now <= max(was, natural) } else { now == was }
+    if is_passed {
+      wanted_load += was - natural
+      if now != natural { is_all_natural = false }
+    }
+  }
+
+  expect after.barge == wanted_load.clamp(0, 300_000_000)
+  expect is_all_natural == (after.barge == wanted_load)
 }
 
 // ## The map and the panels
