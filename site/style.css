@@ -1,7 +1,7 @@
 @import "stet/look";
 @palette { color: #35c4cf; gray: cool }
 
-:root { --radius: 10px; --mud: #e0a060; }
+:root { --radius: 10px; --mud: #e0a060; --restore: #ff8ae6; }
 html, body { height: 100%; overflow: hidden; background: #10303c; }
 canvas { position: fixed; inset: 0; width: 100%; height: 100%; touch-action: none; cursor: crosshair; outline: none; }
 
@@ -42,6 +42,16 @@ canvas { position: fixed; inset: 0; width: 100%; height: 100%; touch-action: non
   justify-content: center;
   pointer-events: auto;
 }
+/* Each name is under its icon, and the group's rim lies in the gaps around it. A toolbar that was
+   any wider or taller would cover the lineup in more short windows. */
+.tools { display: grid; grid-template-columns: repeat(3, 1fr); width: 10.75rem; margin-block: -3px; }
+.tools button { flex-direction: column; gap: 1px; height: 2rem; padding: 0; font-size: 0.75rem; line-height: 1; }
+.tools svg { width: 1rem; height: 1rem; }
+@media (pointer: coarse) {
+  .tools { width: 12.25rem; }
+  .tools button { gap: 3px; height: 2.75rem; font-size: 0.8125rem; }
+  .tools svg { width: 1.25rem; height: 1.25rem; }
+}
 .gauge { display: grid; grid-template-rows: auto 16px; gap: 0; align-items: center; width: 5rem; font-size: 0.75rem; font-weight: 400; }
 .gauge input { width: 100%; min-height: 0; height: 16px; margin: 0; }
 .barge { width: 7.4rem; white-space: nowrap; }
@@ -71,6 +81,7 @@ canvas { position: fixed; inset: 0; width: 100%; height: 100%; touch-action: non
 .show-all { width: 0; min-width: 100%; }
 .show-all button { width: 100%; }
 .toolbar [aria-pressed=true] { color: var(--primary-text); }
+.toolbar .restore[aria-pressed=true] { color: var(--restore); }
 dialog { width: min(54rem, 94vw); max-width: none; pointer-events: auto; }
 dialog h2 { outline: none; }
 

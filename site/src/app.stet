@@ -101,14 +101,15 @@ fn show_frame(edit playing: Session, edit picture: Scene, canvas: HTMLCanvasElem
   )
   picture.draw(canvas, playing.camera, ring(playing))
 
-  // A tide leaves the barge empty, so dredging always comes next.
+  // A tide leaves the barge empty, so there's nothing to dump.
   if playing.game.estuary.phase is :ebb and controls.tool is :dump { controls.choose(:dredge) }
   @shown = Readout.of(playing, controls.tool, controls.picked_tide)
 }
 
 fn ring(playing: Session) -> Cursor? {
   load = F32(playing.game.estuary.mud.barge) / F32(mud.barge_liters)
-  Cursor { at: (try playing.aim()).to_f32(), radius: F32(controls.settings.radius), load }
+  color = cursor.color_of(playing.held_tool() else controls.tool)
+  Cursor { at: (try playing.aim()).to_f32(), radius: F32(controls.settings.radius), load, color }
 }
 
 table phase_name(phase: Phase) -> Str {
@@ -124,7 +125,7 @@ view Page() {
       id="map"
       tabindex="-1"
       role="img"
-      aria-label="An estuary, seen from above. At low water, drag to dredge mud or to dump it."
+      aria-label="An estuary, seen from above. At low water, drag to dredge, dump or restore."
       on.mount={@screen = element}
       on.pointerdown={controls.press(event)}
       on.pointermove={controls.move(event)}

@@ -546,7 +546,7 @@ test "no shortcut but Undo does anything when its key repeats" {
   set_time_limit(15m)
   tab = open_ready(800, 800)
   shortcuts = keys.commands.filter(command => command.id is not :undo)
-  for button in ["Dredge", "Dump", "Let the sea in"] {
+  for button in ["Dredge", "Dump", "Restore", "Let the sea in"] {
     tab.click(button)
     tab.click("How to play")
     for command in shortcuts { tab.key_down(command.keys) }
@@ -1236,11 +1236,111 @@ test "a tide is shown on the map until all are asked for, with the course in sig
   }
 }
 
-test "the help explains the endings and the two buttons, and opens at its top on a phone" {
+test "the help explains Restore, the endings and the two buttons, and opens at its top on a phone" {
   set_time_limit(15m)
   tab = open_ready(320, 568)
   tab.click("How to play")
-  expect tab.texts(css("dialog b"))
-    == ["No ride", "Finished", "Hit the bank", "Wave faded", "Show on map", "Use this ground"]
+  expect tab.texts(css("dialog b")) == [
+    "Restore", "No ride", "Finished", "Hit the bank", "Wave faded", "Show on map",
+    "Use this ground",
+  ]
   expect is_inside(tab.bounding_box(css("dialog h2")), tab.bounding_box(css("dialog")))
+}
+
+// ## Restore
+
+fn chosen_tool(tab: BrowserTab) -> Text { tab.texts(css(".tools [aria-pressed=true]")).join(" ") }
+
+test "Restore fills a pit however it's pressed, but not in a pinch, and Shift still dumps" {
+  set_time_limit(15m)
+  (tab, pit, map) = (open_ready(800, 800), vec2(325.0, 470.0), css("canvas"))
+  press_keys(tab, "3")
+  Press.mouse.make(tab, pit, pit)
+  Press.mouse.make(tab, vec2(20.0, 400.0), vec2(700.0, 500.0))
+  expect chosen_tool(tab) == "Restore" and is_untouched(tab)
+
+  press_keys(tab, "1")
+  Press.mouse.make(tab, pit, pit + 10.0)
+  loaded = barge(tab)
+  tab.click("Restore")
+  tab.type("Reach", "110")
+  for press in Press.all {
+    press.make(tab, pit, pit)
+    expect barge(tab) == "Barge: 0 m³" and barge(tab) != loaded
+
+    // An empty barge could also mean that the mud was dumped, and then Restore would move some.
+    Press.mouse.make(tab, pit, pit + 10.0)
+    undo(tab)
+    expect barge(tab) == loaded
+  }
+
+  tab.finger_down(map, pit.x, pit.y)
+  wait(250ms)
+  tab.finger_down(map, 400, 470, finger: 2)
+  tab.finger_up(finger: 2)
+  tab.finger_up()
+  wait(250ms)
+  expect barge(tab) == loaded
+
+  press_keys(tab, "1")
+  Press.shifted.make(tab, vec2(500.0, 270.0), vec2(700.0, 270.0))
+  expect barge(tab) == "Barge: 0 m³"
+  press_keys(tab, "2")
+  Press.right_button.make(tab, pit, pit)
+  expect barge(tab) != "Barge: 0 m³"
+}
+
+fn is_pink(color: TestColor) -> Bool { min(color.r, color.b) > color.g + 70 }
+
+// Whether there's some pink, and some white, this many pixels from the pointer.
+fn ring_colors(tab: BrowserTab, pixel: Vec2<F64>, radius: F64) -> (Bool, Bool) {
+  look(tab)
+  tab.set_gpu_drawing(false)
+  colors = colors_around(tab, pixel + vec2(radius, 0.0), 1)
+  (colors.any(is_pink), colors.any(is_foam))
+}
+
+test "Restore's ring is pink and as wide as the reach, for as long as it's chosen or held" {
+  set_time_limit(15m)
+  (tab, field) = (open_ready(800, 800), vec2(325.0, 470.0))
+  tab.type("Reach", "100")
+  tab.click("Restore")
+  move_to(tab, field)
+  expect ring_colors(tab, field, 25) == (true, false)
+  tab.pointer_down()
+  press_keys(tab, "1")
+  expect ring_colors(tab, field, 25) == (true, false)
+  tab.pointer_up()
+  expect ring_colors(tab, field, 25) == (false, true)
+}
+
+test "each tool is named and easy to tap on a phone, with the course in sight" {
+  set_time_limit(15m)
+  (width, height) = each((320, 568), (390, 800))
+  tab = open_unseen(width, height, has_touch: true)
+  wait(500ms)
+  for name in ["Restore", "Dump", "Dredge"] {
+    tab.tap(name)
+    wait(250ms)
+    box = tab.bounding_box(role(:button, name))
+    expect chosen_tool(tab) == name and box.width >= 44 and box.height >= 44
+    expect is_inside(box, tab.bounding_box(css("canvas")))
+    expect not tab.overflows_horizontally(css("html, .hud, .toolbar, .tools, .tools button"))
+    expect not is_course_hidden(tab, Game(:sabrina)) and is_untouched(tab)
+  }
+}
+
+// Each is about as short or as narrow as it could be with two tools, without hiding the course.
+test "the third tool hides the course in no more windows" {
+  set_time_limit(15m)
+  (has_touch, windows) = each(
+    (true, [(440, 300), (568, 320), (720, 280), (760, 601)]),
+    (false, [(320, 320), (360, 320), (375, 280), (701, 601)]),
+  )
+  tab = open_unseen(has_touch: has_touch)
+  expect windows.filter(((width, height)) => {
+    tab.resize(width, height)
+    wait(500ms)
+    is_course_hidden(tab, Game(:sabrina))
+  }) == []
 }

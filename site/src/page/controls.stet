@@ -25,7 +25,13 @@ pub fn toggle_follow() { @settings.follows = not @settings.follows }
 
 var pointers = gestures.Pointers.new()
 
-// The right button, or Shift, uses the tool that isn't chosen. The middle one only pans.
+table swapped(chosen: Tool) -> Tool {
+  :dredge  => :dump
+  :dump    => :dredge
+  :restore => :restore
+}
+
+// The right button, or Shift, swaps the tool. The middle one only pans.
 pub fn press(event: PointerEvent) {
   @pointers.press(event)
 
@@ -39,7 +45,7 @@ pub fn press(event: PointerEvent) {
 
   is_swapped = event.button == 2 or event.shift
   send(:point(vec2(event.x, event.y)))
-  send(:press(if (@tool is :dredge) != is_swapped { :dredge } else { :dump }))
+  send(:press(if is_swapped { swapped(@tool) } else { @tool }))
 }
 
 pub fn move(event: PointerEvent) {

@@ -2,11 +2,12 @@
 import widgets/shortcuts { Command, Listener }
 import ./controls
 
-pub type Action = dredge | dump | undo | let_sea_in | pause | hurry | follow
+pub type Action = dredge | dump | restore | undo | let_sea_in | pause | hurry | follow
 
 pub const commands: List<Command<Action>> = [
   Command { id: Action.dredge, label: "Dredge", keys: "1" },
   Command { id: Action.dump, label: "Dump", keys: "2" },
+  Command { id: Action.restore, label: "Restore", keys: "3" },
   Command { id: Action.undo, label: "Undo a stroke", keys: "mod+z" },
   Command { id: Action.let_sea_in, label: "Let the sea in", keys: "s" },
   Command { id: Action.pause, label: "Pause", keys: "p" },
@@ -24,6 +25,7 @@ pub fn press(event: KeyEvent) {
   match chosen {
     :dredge => controls.choose(:dredge)
     :dump => controls.choose(:dump)
+    :restore => controls.choose(:restore)
     :undo => controls.send(:undo)
     :let_sea_in => controls.send(:let_sea_in)
     :pause => controls.send(:toggle_pause)

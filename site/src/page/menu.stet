@@ -88,7 +88,12 @@ view Help() {
   <p>
     "A smooth funnel feeds the wave. Pools, creeks, deep holes and sharp bends starve it. "
     "Drag to cut a channel or raise a bank, and tap for a shoal. "
-    "Shift or the right button swaps tools. Scroll or pinch to zoom."
+    "Shift or the right button swaps Dredge and Dump. Scroll or pinch to zoom."
+  </p>
+  <p>
+    <b>"Restore"</b> " puts the ground inside its pink ring back as nature left it, at a tap or "
+    "along a drag. What it lowers goes into the barge, and what it fills comes out of it. So it "
+    "can't fill while the barge is empty, or lower while it's full."
   </p>
   <p>
     "Each ride has an ending. " <b>"No ride"</b> " means that the surfer never got up, and "

@@ -25,7 +25,7 @@ pub view Toolbar(readout: Readout) {
 }
 
 view Tools() {
-  <div class="segmented" role="group" aria-label="Tool">
+  <div class="segmented tools" role="group" aria-label="Tool">
     <button aria-pressed={controls.tool is :dredge} on.click={controls.choose(:dredge)}>
       <Icon name={icons.shovel}/>
       "Dredge"
@@ -33,6 +33,14 @@ view Tools() {
     <button aria-pressed={controls.tool is :dump} on.click={controls.choose(:dump)}>
       <Icon name={icons.mountain}/>
       "Dump"
+    </button>
+    <button
+      class="restore"
+      aria-pressed={controls.tool is :restore}
+      on.click={controls.choose(:restore)}
+    >
+      <Icon name={icons.sprout}/>
+      "Restore"
     </button>
   </div>
   <label class="gauge">

@@ -8,8 +8,8 @@ pub type Tool = dredge | dump | restore
 // passes a certain height. So dredging all but stops at a depth that suits a bore, and dumping goes
 // slowly enough under water to stop at a shoal.
 table Scoop | first_rate: F64 | turning_height: F64 | later_rate: F64 {
-  dredge       | 11.0            | -1.0                | 0.4
-  dump         | 6.0             | 0.0                 | 18.0
+  dredge    | 11.0            | -1.0                | 0.4
+  dump      | 6.0             | 0.0                 | 18.0
 }
 
 // `unfinished` has the cells that Restore passed over earlier in the same drag, when the barge was

@@ -1,13 +1,19 @@
 // The ring that shows where the tool will work, with the ground's contours around it.
 import gpu
 import graphics { RenderPass }
-import shading { Quad, Vec2, abs, black, fract, rgb, smoothstep, transparent, white }
+import shading { Quad, Rgb, Vec2, abs, black, fract, rgb, smoothstep, transparent, white }
+import ../rules/stroke { Tool }
 import ./light { Light }
 import ./patterns { paint }
 import ./survey { Survey }
 
 // `load` is how full the barge is, from 0.0 to 1.0.
-pub data Cursor { at: Vec2, radius: F32, load: F32 }
+pub data Cursor { at: Vec2, radius: F32, load: F32, color: Rgb }
+
+// Nothing else on the ground or the water is as pink as Restore's ring.
+pub fn color_of(tool: Tool) -> Rgb {
+  if tool is :restore { rgb(1.5, 0.12, 1.0) } else { white * 1.5 }
+}
 
 pub fn draw(edit pass: RenderPass, shown: Cursor, survey: Survey, light: Light) {
   pass.draw_quads(
@@ -24,7 +30,7 @@ pub fn draw(edit pass: RenderPass, shown: Cursor, survey: Survey, light: Light) 
         contours(pixel.position_2d(), survey, light) * smoothstep(150, 0, outside) * 0.3,
       )
       paint(edit color, black, smoothstep(light.dot * 4, 0, abs(outside)) * 0.35)
-      paint(edit color, white * 1.5, light.cover(abs(outside) - light.dot * 0.8))
+      paint(edit color, cursor.color, light.cover(abs(outside) - light.dot * 0.8))
 
       // An arc around the ring fills clockwise as the barge does.
       turn = 0.5 - offset.x.atan2(offset.y + 0.001) / 6.2832
