@@ -72,6 +72,10 @@ fn advice(game: Game, tool: Tool, shown: read Entry?) -> Text {
     return "Showing tide {entry.number}: {total} m in all, {entry.finishers} finished."
   }
 
+  if game.lacks_mud {
+    return "The barge is empty. To fill that, restore a heap or dredge first."
+  }
+
   if tool is :dump {
     return "The barge is empty. Dredge more mud, or let the sea in."
   }

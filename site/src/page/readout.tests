@@ -1,5 +1,6 @@
 // Whole tides, played through the session and read back as the page would give them.
 import vectors { vec2 }
+import ../rules/grid
 import ../rules/logbook { Entry }
 import ../session { Command, Settings }
 
@@ -36,9 +37,11 @@ fn endings(playing: Session) -> List<Str> {
 }
 
 // A straight stroke, between places in meters.
-fn swipe(edit playing: Session, tool: Tool, from: (F64, F64), to: (F64, F64)) {
+fn swipe(edit playing: Session, tool: Tool, from: (F64, F64), to: (F64, F64), radius: F64 = 45) {
   (press, lift) = (vec2(from.0, from.1) / 2.0, vec2(to.0, to.1) / 2.0)
-  send(edit playing, [:point(press), :press(tool), :point(lift), :lift])
+  for command in [Command.point(press), :press(tool), :point(lift), :lift] {
+    playing.obey(command, Settings { ..usual, radius })
+  }
 }
 
 // The mud comes from the fields along the southern edge, and what's left over goes to the north.
@@ -216,4 +219,100 @@ test "using a tide's ground ends a stroke, and lines the surfers up again" {
   expect playing.game.crew == lineup and playing.game.estuary.mud.barge == 0
   send(edit playing, [:lift, :undo])
   expect playing.game.estuary.mud == mid_stroke
+}
+
+// ## Restore
+
+fn ground(playing: Session) -> mud.Mud { playing.game.estuary.mud }
+
+// The tool rests in one place for this long.
+fn hold(edit playing: Session, tool: Tool, at: (F64, F64), radius: F64, seconds: F64) {
+  send(edit playing, [:point(vec2(at.0, at.1) / 2.0), :press(tool)])
+  settings = Settings { ..usual, radius }
+  _ = playing.advance(seconds, settings)
+  playing.obey(:lift, settings)
+}
+
+fn tap_restore(edit playing: Session, at: (F64, F64)) {
+  swipe(edit playing, :restore, at, at, radius: 110)
+}
+
+test "a tap of Restore takes out a pit, or a shoal where the sea is too deep to dredge" {
+  set_time_limit(10m)
+  var playing = start(:sabrina)
+  untouched = ground(playing)
+  field = (1400.0, 1050.0)
+  sea = (5.0, 720.0)
+  run_tide(edit playing)
+  hold(edit playing, :dredge, field, 25, 0.5)
+  expect picked(playing, 1).can_use
+  tap_restore(edit playing, field)
+  expect ground(playing) == untouched and not picked(playing, 1).can_use
+  run_tide(edit playing)
+
+  hold(edit playing, :dredge, field, 25, 0.5)
+  hold(edit playing, :dump, sea, 25, 1)
+  shoaled = ground(playing)
+  shoal = List
+    .filled_by(grid.cell_count, cell => cell)
+    .filter(cell => shoaled.heights[cell] > untouched.heights[cell])
+  expect shoaled.barge == 0 and shoal.any(cell => untouched.heights[cell] < -300_000)
+  for at in [sea, field] { tap_restore(edit playing, at) }
+  run_tide(edit playing)
+  expect read_out(playing).logbook.map(line => (line.total, line.same_ground_as))
+    == [(7348, none), (7348, 1), (7348, 1)]
+}
+
+test "Restore takes out a dam and its trench and leaves older work, and Undo brings each back" {
+  set_time_limit(20m)
+  var playing = start(:sabrina)
+  run_tide(edit playing)
+  hold(edit playing, :dredge, (2000, 150), 45, 0.5)
+  hold(edit playing, :dump, (2600, 150), 110, 1)
+  northern = ground(playing)
+  run_tide(edit playing)
+  swipe(edit playing, :dredge, (1300, 1150), (1550, 1150))
+  for _ in 0..2 { swipe(edit playing, :dump, (1400, 500), (1400, 820)) }
+  dammed = ground(playing)
+  run_tide(edit playing)
+  three_tides = copy playing.game.entries
+
+  swipe(edit playing, :restore, (1400, 500), (1400, 820), radius: 60)
+  trenched = ground(playing)
+  swipe(edit playing, :restore, (1300, 1150), (1550, 1150), radius: 60)
+  expect ground(playing) == northern and northern.moved_liters() > 0
+  run_tide(edit playing)
+  fourth = playing.game.entries[3]
+  expect is_same_tide(fourth, three_tides[1]) and not is_same_tide(fourth, three_tides[2])
+  expect read_out(playing).logbook.map(line => line.same_ground_as) == [none, none, none, 2]
+
+  send(edit playing, [:undo])
+  expect ground(playing) == trenched and trenched.barge > 0 and picked(playing, 3).can_use
+  send(edit playing, [:undo])
+  expect ground(playing) == dammed and not picked(playing, 3).can_use
+  expect playing.game.entries[..3] == three_tides
+}
+
+test "the heading says when Restore has no mud to fill with, until the next change or tide" {
+  set_time_limit(5m)
+  var playing = start(:sabrina)
+  pit = (2000.0, 150.0)
+  hold(edit playing, :dredge, pit, 45, 0.5)
+  hold(edit playing, :dump, (2600, 150), 100, 1)
+  advice = read_out(playing).status
+  tap_restore(edit playing, pit)
+  expect read_out(playing).status
+    == "The barge is empty. To fill that, restore a heap or dredge first."
+
+  tap_restore(edit playing, (1400, 1050))
+  expect read_out(playing).status == advice
+
+  tap_restore(edit playing, pit)
+  send(edit playing, [:start_over])
+  expect read_out(playing).status == advice
+
+  send(edit playing, [:undo])
+  tap_restore(edit playing, pit)
+  run_tide(edit playing)
+  expect read_out(playing).status.ends_with(River.sabrina.advice)
 }

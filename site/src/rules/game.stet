@@ -7,11 +7,13 @@ import ./mud { Mud }
 import ./rivers { River }
 import ./stroke { Stroke }
 
+// `lacks_mud` says that Restore has just left a hollow unfilled, because the barge was empty.
 pub type Game {
   pub readonly river: River,
   pub readonly estuary: Estuary,
   pub readonly crew: Crew,
   pub readonly entries: List<Entry> = [],
+  pub readonly lacks_mud: Bool = false,
 }
   claim every member in @crew.surfers { member.is_fairly_up(@estuary) }
   claim every member in @crew.surfers {
@@ -85,6 +87,7 @@ pub fn Game.reshape(edit self, stroke: Stroke) {
   // The surfers line up again, in case they've just been buried.
   @estuary.reshape(stroke)
   @crew = Crew(@estuary.mud.heights)
+  @lacks_mud = @estuary.mud.barge == 0 and not stroke.left_to_restore(@estuary.mud).is_empty()
 }
 
 pub fn Game.restore(edit self, take earlier: Mud) {
@@ -92,6 +95,7 @@ pub fn Game.restore(edit self, take earlier: Mud) {
 
   @estuary.restore(earlier)
   @crew = Crew(@estuary.mud.heights)
+  @lacks_mud = false
 }
 
 pub fn Game.let_sea_in(edit self) {
@@ -100,7 +104,7 @@ pub fn Game.let_sea_in(edit self) {
     (@estuary.phase is :flood) == (@estuary.mud.barge == 0)
   }
 
-  _ = @estuary.let_sea_in()
+  if @estuary.let_sea_in() { @lacks_mud = false }
 }
 
 pub fn Game.step(edit self) {
