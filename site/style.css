@@ -119,6 +119,7 @@ td .badge { margin-left: 0.5rem; white-space: normal; }
 dialog:has(.tides) { display: flex; flex-direction: column; width: min(58rem, 94vw); }
 .tides { max-height: 60vh; }
 dialog:has(.picked) .tides { min-height: 5rem; }
+.tides .row-link { scroll-margin-bottom: 6px; }
 .picked { outline: none; font-size: 0.875rem; }
 .picked button { padding-inline: 10px; font-size: inherit; }
 .picked + footer { margin-top: 0; padding-top: 8px; }

@@ -1190,6 +1190,53 @@ test "an old tide can be picked on a phone, and its ground used by the keyboard 
   expect tab.is_disabled("Use this ground") and tab.is_disabled("Show on map")
 }
 
+// In a wide list, the header stays at the top and may lie over a row. `point_at` fails if it does.
+fn expect_picked_in_sight(tab: BrowserTab, number: Int) {
+  marked_number = css(".tides [aria-current=true]")
+  (box, list) = (tab.bounding_box(marked_number), tab.bounding_box(css(".tides")))
+  expect tab.texts(marked_number) == ["{number}"]
+  expect is_inside(box, list) and is_inside(box, tab.bounding_box(css("dialog")))
+  tab.point_at(marked_number, box.width / 2, box.height / 2)
+  expect tab.texts(css(".picked h3")) == ["The rides of tide {number}"]
+}
+
+fn expect_rides_in_sight(tab: BrowserTab) {
+  (boxes, sheet) =
+    (tab.bounding_boxes(css(".picked :is(li, button)")), tab.bounding_box(css("dialog")))
+  expect boxes.size == 6 + 2 and boxes.all(box => is_inside(box, sheet))
+  expect is_inside(sheet, tab.bounding_box(css("canvas")))
+}
+
+test "a picked tide's number stays in sight on a phone, as the list shrinks, grows or turns" {
+  set_time_limit(40m)
+  tab = open_unseen(320, 568, has_touch: true)
+  wait(500ms)
+  for _ in 0..4 { hurry_tide(tab) }
+  for (width, height, scroll, number) in [(320, 568, 0.0, 3), (390, 800, 2000.0, 1)] {
+    tab.resize(width, height)
+    tab.tap(role(:button, "Logbook"))
+    tab.scroll_by(css(".tides"), 0, scroll)
+    wait(250ms)
+    tab.tap("Tide {number}")
+    wait(500ms)
+    expect_picked_in_sight(tab, number)
+    expect_rides_in_sight(tab)
+
+    tab.resize(height, width)
+    wait(500ms)
+    expect_picked_in_sight(tab, number)
+    tab.click("Close")
+    wait(250ms)
+  }
+
+  tab.resize(320, 568)
+  press_keys(tab, "s h")
+  pick_tide(tab, 4)
+  expect becomes_true(1m, () => phase(tab) == "Tide 6, low water")
+  wait(500ms)
+  expect_picked_in_sight(tab, 4)
+}
+
 // How many of thirty points on a track are drawn, in the water beyond the dam, and whether the flag
 // is where that tide reached.
 fn traces_of(tab: BrowserTab, entry: Entry) -> (Int, Bool) {

@@ -56,8 +56,25 @@ pub view Logbook(rows: List<Line>, chosen: Picked?, on.choose: Command) {
     column("mud", "Mud moved (m³)", width: 140, numeric: true),
   ]
   live tides = data_table.table(rows.reversed(), line => "{line.tide}", @columns, is_paged: false)
+  live picked_tide = chosen?.tide
+  live tide_count = rows.size
+
+  // The list shrinks to make room for the rides, and its rows move when they're sorted or added to.
+  task keep_picked_in_sight {
+    run while @picked_tide is some(number)
+    restart on @picked_tide, @tide_count, @tides.sorts
+
+    loop {
+      Window.reveal_row("tides", "{number}")
+
+      // On a phone the row is a card, which may be taller than the list.
+      Window.scroll_into_view("tide-{number}")
+      await Window.wait_for(["resize"])
+    }
+  }
 
   <data_table.Table
+    id="tides"
     table={@tides}
     label="Tides"
     empty="No tide has come and gone yet."
@@ -81,6 +98,7 @@ pub view Logbook(rows: List<Line>, chosen: Picked?, on.choose: Command) {
 
 view TideCell(line: Line, is_picked: Bool) {
   <button
+    id="tide-{line.tide}"
     class="link row-link"
     aria-label="Tide {line.tide}"
     aria-current={if is_picked { "true" } else { none }}
