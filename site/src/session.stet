@@ -86,6 +86,10 @@ pub type Session {
       and @unattended_for is none
       and grip.before.natural == @game.estuary.mud.natural
   }
+  // However long Restore is held, no cell gets further from its natural height, or passes it.
+  claim if @grip is some(grip) and grip.tool is :restore {
+    @game.estuary.mud.is_restored_from(grip.before)
+  }
   claim @strokes.lead_to(@grip?.before else @game.estuary.mud)
   claim every river, left in @elsewhere {
     left.game.river == river and left.strokes.lead_to(left.game.estuary.mud)
@@ -134,6 +138,37 @@ pub spec fn Session.continues(self, earlier: Session) -> Bool {
   (@is_attended() or not earlier.is_attended()) and every river: River {
     if earlier.on(river) is some(was) { @on(river) is some(now) and now.game.continues(was.game) }
   }
+}
+
+// If Restore was held, its ring has gone straight to the pointer. It has done what it passed over
+// and nothing else, and only remembers those cells that the barge kept it from finishing.
+spec fn Session.has_restored(self, earlier: Session, radius: F64) -> Bool {
+  grip = earlier.grip else return true
+  if grip.tool is not :restore { return true }
+
+  mud = @game.estuary.mud
+  pixel = @pointer
+    else return mud == earlier.game.estuary.mud
+      and (@grip is none or identical(@grip, earlier.grip))
+  to = earlier.camera.place_under(pixel)
+  ring = Stroke {
+    tool: :restore,
+    from: grip.from,
+    to,
+    radius,
+    seconds: 0,
+    unfinished: grip.unfinished,
+  }
+
+  ring.restores(earlier.game.estuary.mud, mud)
+    and if @grip is some(now) {
+      now.tool is :restore and identical(now.from, to) and every cell: Cell {
+        now.unfinished.has(cell)
+          == (ring.has_passed(cell) and mud.heights[cell] != mud.natural[cell])
+      }
+    } else {
+      true
+    }
 }
 
 pub fn Session.new(river: River) -> Session { Session { game: Game(river) } }
@@ -218,6 +253,18 @@ pub fn Session.obey(edit self, command: Command, settings: Settings) {
       == (@game.estuary.phase is :low_water and @pointer is not none and not @is_over_panel())
   } else {
     @grip is none or old @grip is not none
+  }
+
+  // A stroke starts under the pointer, with nothing left over from an earlier one. Restore then
+  // keeps up with each move of the pointer, and no other command moves a tool.
+  claim match command {
+    :press(tool) => if @grip is some(grip) {
+      grip.tool == tool and identical(@aim(), some(grip.from)) and grip.unfinished.is_empty()
+    } else {
+      true
+    }
+    :point(_) | :lift => @has_restored(old self, settings.radius)
+    else => @grip is none or (identical(@grip, old @grip) and identical(@game, old @game))
   }
 
   // With no stroke under way, the pointer moves no mud and leaves nothing to undo.
@@ -367,6 +414,7 @@ pub fn Session.advance(edit self, seconds: F64, settings: Settings) -> F64 {
   // Nor does it move any mud, unless a tool is held, or take away anything to undo.
   claim old @grip is not none or identical(@game.estuary.mud, old @game.estuary.mud)
   claim @strokes == old @strokes and identical(@elsewhere, old @elsewhere)
+  claim @has_restored(old self, settings.radius)
 
   @work(seconds, settings)
   @wait_for_player(seconds)
@@ -376,6 +424,7 @@ pub fn Session.advance(edit self, seconds: F64, settings: Settings) -> F64 {
   while @steps_due >= 1 {
     // Without these, the proofs take a long search.
     invariant @game.continues(old @game)
+    invariant @has_restored(old self, settings.radius)
     invariant if @is_attended() and old @game.estuary.phase is :low_water {
       @game.estuary.phase is :low_water
     }
@@ -393,6 +442,8 @@ pub fn Session.advance(edit self, seconds: F64, settings: Settings) -> F64 {
 }
 
 fn Session.work(edit self, seconds: F64, settings: Settings) {
+  claim @has_restored(old self, settings.radius)
+
   to = @aim() else return
   edit grip = @grip else return
   passes = min((to - grip.from).length() / (settings.radius * 1.4), 1.0)
@@ -406,7 +457,9 @@ fn Session.work(edit self, seconds: F64, settings: Settings) {
     unfinished: grip.unfinished,
   }
 
+  spec found = @game.estuary.mud
   @game.reshape(movement)
+  proof if grip.tool is :restore { mud.restoring_adds_up(grip.before, found, @game.estuary.mud) }
   grip.unfinished = movement.left_to_restore(@game.estuary.mud)
   grip.from = to
   if (to - grip.start).length() > slip_pixels * @camera.meters_per_pixel() { grip.is_line = true }

@@ -82,6 +82,10 @@ pub fn Game.can_use_ground(self, tide_number: Int) -> Bool {
 }
 
 pub fn Game.reshape(edit self, stroke: Stroke) {
+  claim if @estuary.phase is :low_water and stroke.tool is :restore {
+    stroke.restores(old @estuary.mud, @estuary.mud)
+  }
+
   if @estuary.phase is not :low_water { return }
 
   // The surfers line up again, in case they've just been buried.

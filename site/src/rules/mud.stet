@@ -86,6 +86,11 @@ pub spec fn Mud.is_restored_from(self, earlier: Mud) -> Bool {
   }
 }
 
+pub proof fn restoring_adds_up(first: Mud, second: Mud, third: Mud) {
+  require second.is_restored_from(first) and third.is_restored_from(second)
+  claim third.is_restored_from(first)
+}
+
 // The cell is at its natural height, or else it's a hollow and the barge is empty, or a heap and
 // the barge is full.
 pub spec fn Mud.is_done_with(self, cell: Cell) -> Bool {

@@ -60,6 +60,11 @@ pub fn Stroke.left_to_restore(self, mud: Mud) -> Set<Cell> {
   if @tool is not :restore { return left }
 
   for cell in 0..grid.cell_count {
+    invariant every other: Cell {
+      left.has(other)
+        == (other < cell and @has_passed(other) and mud.heights[other] != mud.natural[other])
+    }
+
     if mud.heights[cell] == mud.natural[cell] { continue }
     if @meters_from(cell) < @radius or @unfinished.has(cell) { left.add(cell) }
   }
