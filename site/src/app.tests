@@ -1391,3 +1391,61 @@ test "the third tool hides the course in no more windows" {
     is_course_hidden(tab, Game(:sabrina))
   }) == []
 }
+
+// ## One pointer to a stroke
+
+const near_field = vec2(560.0, 492.0)
+const far_field = vec2(1040.0, 152.0)
+
+fn open_touch(width: Int = 1280, height: Int = 720) -> BrowserTab {
+  tab = open_unseen(width, height, has_touch: true)
+  wait(500ms)
+  tab
+}
+
+fn put_finger(tab: BrowserTab, pixel: Vec2<F64>, finger: Int = 1) {
+  tab.finger_down(css("body"), pixel.x, pixel.y, finger: finger)
+}
+
+// A finger rests on one field for half a second, and the mouse begins on the other.
+fn rest_finger(tab: BrowserTab, meanwhile: fn()) {
+  move_to(tab, far_field)
+  put_finger(tab, near_field)
+  wait(250ms)
+  meanwhile()
+  wait(250ms)
+  tab.finger_up()
+  wait(250ms)
+}
+
+test "a resting finger digs the same pit, whether the mouse lies still, moves or leaves the map" {
+  set_time_limit(15m)
+  tab = open_touch()
+  toolbar = middle(tab.bounding_box(css(".barge")))
+  mouse_moves: List<List<Vec2<F64>>> = [[], [far_field + vec2(1.0, 0.0)], [toolbar]]
+  loads = mouse_moves.map(path => {
+    rest_finger(tab, () => {
+      for pixel in path { move_to(tab, pixel) }
+    })
+
+    loaded = barge(tab)
+    undo(tab)
+    loaded
+  })
+
+  expect loads == List<Text>.filled(3, "Barge: 18,191 m³")
+}
+
+test "a finger's Restore leaves the pit that the mouse is hovering over" {
+  set_time_limit(15m)
+  tab = open_touch()
+  Press.mouse.make(tab, far_field, far_field)
+  far_load = barge(tab)
+  Press.mouse.make(tab, near_field, near_field)
+  expect barge(tab) != far_load
+
+  press_keys(tab, "3")
+  tab.type("Reach", "110")
+  rest_finger(tab, () => move_to(tab, far_field + vec2(1.0, 0.0)))
+  expect barge(tab) == far_load and far_load != "Barge: 0 m³"
+}
