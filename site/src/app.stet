@@ -128,10 +128,10 @@ view Page() {
       aria-label="An estuary, seen from above. At low water, drag to dredge, dump or restore."
       on.mount={@screen = element}
       on.pointerdown={controls.press(event)}
-      on.pointermove={controls.move(event)}
-      on.pointerup={controls.lift(event)}
-      on.pointercancel={controls.lift(event)}
-      on.pointerleave={controls.send(:leave)}
+      on.pointermove={controls.hear(:move, event)}
+      on.pointerup={controls.hear(:lift, event)}
+      on.pointercancel={controls.hear(:lift, event)}
+      on.pointerleave={controls.hear(:leave, event)}
       on.wheel={controls.turn_wheel(event)}
       on.contextmenu={event.prevent_default()}
     ></canvas>

@@ -46,6 +46,10 @@ pub type Command =
   | show_all
   | visit(River)
 
+pub spec fn Command.ends_stroke(self) -> Bool {
+  self is :lift or (self is :drag(motion) and motion.pointer_count > 1)
+}
+
 pub data Settings { radius: F64 = 45.0, follows: Bool = true }
 
 // The tool went down at `start`, and was at `from` when it last did some work. `before` is the mud
@@ -254,6 +258,14 @@ pub fn Session.obey(edit self, command: Command, settings: Settings) {
   } else {
     @grip is none or old @grip is not none
   }
+
+  // Letting go ends a stroke, and so does a pinch. The pointer is where it was last said to be.
+  claim not command.ends_stroke() or @grip is none
+  claim identical(@pointer, match command {
+    :point(pixel) => some(pixel)
+    :leave => none
+    else => old @pointer
+  })
 
   // A stroke starts under the pointer, with nothing left over from an earlier one. Restore then
   // keeps up with each move of the pointer, and no other command moves a tool.

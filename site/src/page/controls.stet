@@ -1,8 +1,8 @@
 // What the player has chosen and asked for. The game takes the commands at its next frame.
-import vectors { vec2 }
 import extra/gestures
 import ../rules/stroke { Tool }
 import ../session { Command, Settings }
+import ./hands { Hands, Signal }
 
 pub var tool = Tool.dredge
 pub var settings = Settings {}
@@ -23,7 +23,9 @@ pub fn toggle_follow() { @settings.follows = not @settings.follows }
 
 // ## The pointer
 
-var pointers = gestures.Pointers.new()
+var pointers = Hands()
+
+pub fn hear(signal: Signal, event: PointerEvent) { @commands.append(@pointers.hear(signal, event)) }
 
 table swapped(chosen: Tool) -> Tool {
   :dredge  => :dump
@@ -31,31 +33,10 @@ table swapped(chosen: Tool) -> Tool {
   :restore => :restore
 }
 
-// The right button, or Shift, swaps the tool. The middle one only pans.
+// The right button, or Shift, swaps the tool.
 pub fn press(event: PointerEvent) {
-  @pointers.press(event)
-
-  // A pinch begins when its second finger lands, though neither may move for a while.
-  if @pointers.count() > 1 {
-    send(:drag(gestures.Motion { x: event.x, y: event.y, pointer_count: @pointers.count() }))
-    return
-  }
-
-  if event.button == 1 { return }
-
   is_swapped = event.button == 2 or event.shift
-  send(:point(vec2(event.x, event.y)))
-  send(:press(if is_swapped { swapped(@tool) } else { @tool }))
-}
-
-pub fn move(event: PointerEvent) {
-  if @pointers.move(event) is some(motion) { send(:drag(motion)) }
-  if @pointers.count() <= 1 { send(:point(vec2(event.x, event.y))) }
-}
-
-pub fn lift(event: PointerEvent) {
-  @pointers.lift(event)
-  send(:lift)
+  hear(:press(if is_swapped { swapped(@tool) } else { @tool }), event)
 }
 
 pub fn turn_wheel(event: PointerEvent) {

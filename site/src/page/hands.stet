@@ -1,0 +1,74 @@
+// Turns the events of all the fingers, mice and pens into commands for the session's one tool.
+import vectors { vec2 }
+import extra/gestures { Motion, Pointers }
+import ../rules/stroke { Tool }
+import ../session { Command }
+
+const middle_button = 1
+
+// What a pointer has done on the map.
+pub type Signal = press(Tool) | move | lift | leave
+
+// `holder` is the pointer that began the stroke, until the session has been told to end it.
+pub type Hands { on_map: Pointers = Pointers.new(), holder: Int? = none }
+
+pub fn Hands.new() -> Hands { Hands {} }
+
+pub fn Hands.hear(edit self, signal: Signal, event: PointerEvent) -> List<Command> {
+  // A stroke belongs to the pointer that began it, for as long as it lasts.
+  claim if result.any(command => command is :press(_)) {
+    @holder == event.id
+  } else {
+    @holder == old @holder or result.any(command => command.ends_stroke())
+  }
+
+  // No other pointer can move the tool, lift it or take it over.
+  claim if old @holder is some(id) and id != event.id {
+    every command in result { command is :drag(_) }
+  }
+
+  // The tool goes where its own pointer is, and is let go with it.
+  spec here = Command.point(vec2(event.x, event.y))
+  claim every command in result { command is not :point(_) or identical(command, here) }
+  claim old @holder != event.id or match signal {
+    :move => result.any(command => identical(command, here))
+    :lift => result.any(command => command is :lift)
+    else => true
+  }
+
+  match signal {
+    :press(tool) => @press(tool, event)
+    :move => @move(event)
+    :lift => @lift(event)
+    :leave => [:leave]
+  }
+}
+
+fn Hands.press(edit self, tool: Tool, event: PointerEvent) -> List<Command> {
+  @on_map.press(event)
+
+  // A pinch begins when its second finger lands, though neither may move for a while.
+  if @on_map.count() > 1 {
+    @holder = none
+    return [:drag(Motion { x: event.x, y: event.y, pointer_count: 2 })]
+  }
+
+  // The middle button only pans.
+  if event.button == middle_button { return [] }
+
+  @holder = event.id
+  [:point(vec2(event.x, event.y)), :press(tool)]
+}
+
+fn Hands.move(edit self, event: PointerEvent) -> List<Command> {
+  var commands = List<Command>()
+  if @on_map.move(event) is some(motion) { commands.push(:drag(motion)) }
+  if @on_map.count() <= 1 { commands.push(:point(vec2(event.x, event.y))) }
+  commands
+}
+
+fn Hands.lift(edit self, event: PointerEvent) -> List<Command> {
+  @on_map.lift(event)
+  @holder = none
+  [:lift]
+}
