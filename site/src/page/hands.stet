@@ -40,15 +40,17 @@ pub fn Hands.hear(edit self, signal: Signal, event: PointerEvent) -> List<Comman
     :press(tool) => @press(tool, event)
     :move => @move(event)
     :lift => @lift(event)
-    :leave => [:leave]
+    :leave => if @is_bystander(event) { [] } else { [:leave] }
   }
 }
+
+fn Hands.is_bystander(self, event: PointerEvent) -> Bool { @holder is some(id) and id != event.id }
 
 fn Hands.press(edit self, tool: Tool, event: PointerEvent) -> List<Command> {
   @on_map.press(event)
 
   // A pinch begins when its second finger lands, though neither may move for a while.
-  if @on_map.count() > 1 {
+  if @on_map.count() > 1 or @is_bystander(event) {
     @holder = none
     return [:drag(Motion { x: event.x, y: event.y, pointer_count: 2 })]
   }
@@ -63,12 +65,15 @@ fn Hands.press(edit self, tool: Tool, event: PointerEvent) -> List<Command> {
 fn Hands.move(edit self, event: PointerEvent) -> List<Command> {
   var commands = List<Command>()
   if @on_map.move(event) is some(motion) { commands.push(:drag(motion)) }
-  if @on_map.count() <= 1 { commands.push(:point(vec2(event.x, event.y))) }
+  is_aiming = if @holder is some(id) { id == event.id } else { @on_map.count() <= 1 }
+  if is_aiming { commands.push(:point(vec2(event.x, event.y))) }
   commands
 }
 
 fn Hands.lift(edit self, event: PointerEvent) -> List<Command> {
   @on_map.lift(event)
+  if @is_bystander(event) { return [] }
+
   @holder = none
   [:lift]
 }
