@@ -1449,3 +1449,80 @@ test "a finger's Restore leaves the pit that the mouse is hovering over" {
   rest_finger(tab, () => move_to(tab, far_field + vec2(1.0, 0.0)))
   expect barge(tab) == far_load and far_load != "Barge: 0 m³"
 }
+
+// ## Double clicks
+
+// The second press lands on whatever is there once the first has done its work.
+fn press_twice(tab: BrowserTab, button: Str, press: Press = :mouse) {
+  pixel = middle(tab.bounding_box(role(:button, button)))
+  for _ in 0..2 { press.make(tab, pixel, pixel) }
+}
+
+test "a double click or tap on a button that goes away digs nothing" {
+  set_time_limit(30m)
+  tab = open_touch()
+  press_keys(tab, "f")
+  hurry_tide(tab)
+  Press.mouse.make(tab, near_field, near_field)
+  pick_tide(tab, 1)
+  tab.double_click("Use this ground")
+  wait(250ms)
+  expect barge(tab) == "Barge: 0 m³"
+
+  hurry_tide(tab)
+  pick_tide(tab, 1)
+  expect tab.texts(css("td"))[..2] == ["2 Same ground as tide 1", "7,348"]
+
+  // The map is zoomed in until it lies under each button.
+  tab.click("Close")
+  for _ in 0..12 { tab.scroll_by(css("canvas"), 0, -120) }
+  pick_tide(tab, 1)
+  for button in ["Show on map", "Show all tides"] {
+    press_twice(tab, button)
+    expect barge(tab) == "Barge: 0 m³" and not tab.is_visible(button)
+  }
+
+  for (width, height, press) in [(1280, 720, Press.mouse), (390, 800, Press.finger)] {
+    tab.resize(width, height)
+    for sheet in ["Logbook", "How to play"] {
+      tab.click(role(:button, sheet))
+      tab.focus("Close")
+      wait(1s)
+      press_twice(tab, "Close", press: press)
+      expect barge(tab) == "Barge: 0 m³" and tab.count(css("dialog")) == 0
+    }
+  }
+}
+
+// Returns where the button was.
+fn close_logbook(tab: BrowserTab) -> Vec2<F64> {
+  tab.click(role(:button, "Logbook"))
+  pixel = middle(tab.bounding_box("Close"))
+  tab.click("Close")
+  pixel
+}
+
+fn expect_one_stroke(tab: BrowserTab) {
+  expect not is_untouched(tab)
+  undo(tab)
+  expect is_untouched(tab)
+}
+
+test "a press digs if it's later than a click on a button or further away, or on the open map" {
+  set_time_limit(15m)
+  tab = open_ready()
+  spot = close_logbook(tab)
+  wait(1s)
+  Press.mouse.make(tab, spot, spot)
+  expect_one_stroke(tab)
+
+  field = close_logbook(tab) - vec2(100.0, 0.0)
+  Press.mouse.make(tab, field, field - vec2(30.0, 0.0))
+  expect_one_stroke(tab)
+
+  move_to(tab, near_field)
+  tab.double_click(css("body"))
+  wait(250ms)
+  undo(tab)
+  expect_one_stroke(tab)
+}

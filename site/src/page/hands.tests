@@ -1,4 +1,3 @@
-import vectors { vec2 }
 import ../rules/mud { Mud }
 import ../session { Session, Settings }
 
