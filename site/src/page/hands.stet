@@ -1,5 +1,5 @@
 // Turns the events of all the fingers, mice and pens into commands for the session's one tool.
-import vectors { vec2 }
+import vectors { Vec2, vec2 }
 import extra/gestures { Motion, Pointers }
 import ../rules/stroke { Tool }
 import ../session { Command }
@@ -9,10 +9,15 @@ const middle_button = 1
 // What a pointer has done on the map.
 pub type Signal = press(Tool) | move | lift | leave
 
+// A click or a tap on a button, in the window's pixels and the events' milliseconds.
+pub data Click { pixel: Vec2<F64>, time_stamp: F64 }
+
 // `holder` is the pointer that began the stroke, until the session has been told to end it.
-pub type Hands { on_map: Pointers = Pointers.new(), holder: Int? = none }
+pub type Hands { on_map: Pointers = Pointers.new(), holder: Int? = none, last_click: Click? = none }
 
 pub fn Hands.new() -> Hands { Hands {} }
+
+pub fn Hands.note_click(edit self, click: Click) { @last_click = click }
 
 pub fn Hands.hear(edit self, signal: Signal, event: PointerEvent) -> List<Command> {
   // A stroke belongs to the pointer that began it, for as long as it lasts.
@@ -34,6 +39,18 @@ pub fn Hands.hear(edit self, signal: Signal, event: PointerEvent) -> List<Comman
     :move => result.any(command => identical(command, here))
     :lift => result.any(command => command is :lift)
     else => true
+  }
+
+  // A press by itself begins a stroke, unless it's within half a second and twenty pixels of a
+  // click on a button.
+  spec is_double = old @last_click is some(click)
+    and event.time_stamp - click.time_stamp <= 500
+    and (vec2(event.x, event.y) - click.pixel).length() <= 20
+  claim if result.any(command => command is :press(_)) {
+    signal is :press(_) and not is_double
+  } else {
+    is_alone = old @holder is none and @on_map.count() <= 1
+    signal is not :press(_) or is_double or not is_alone or event.button == middle_button
   }
 
   match signal {

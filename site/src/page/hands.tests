@@ -1,3 +1,4 @@
+import vectors { vec2 }
 import ../rules/mud { Mud }
 import ../session { Session, Settings }
 
@@ -56,4 +57,20 @@ test "a stroke moves the same mud, whatever other pointers pass by" (
     crowded.hear(:move, turn.to.event(3))
     expect crowded.ground().barge == alone.ground().barge and crowded.ground() == alone.ground()
   }
+}
+
+// Whether a drag digs, if it begins this long after a click on a button, and this far from it.
+fn digs_after_click(milliseconds: Int, dx: Int, dy: Int) -> Bool {
+  var player = start()
+  player.hands.note_click(Click { pixel: vec2(1000.0, 100.0), time_stamp: 9000 })
+  press = PointerEvent { x: F64(1000 + dx), y: F64(100 + dy), time_stamp: F64(9000 + milliseconds) }
+  later = PointerEvent { x: 1100, y: 100, time_stamp: 20_000 }
+  player.hear(:press(:dredge), press)
+  for signal in [Signal.move, :lift] { player.hear(signal, later) }
+  player.playing.can_undo()
+}
+
+test "a press within half a second and twenty pixels of a click moves no mud, even if it's dragged" {
+  expect not digs_after_click(0, 0, 0) and not digs_after_click(500, -12, 16)
+  expect digs_after_click(501, 0, 0) and digs_after_click(0, 21, 0) and digs_after_click(0, 15, -15)
 }
