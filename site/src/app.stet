@@ -120,7 +120,12 @@ table phase_name(phase: Phase) -> Str {
 
 view Page() {
   // Presses, clicks and inputs bubble up, so a control needn't say for itself that it was touched.
-  <main class="dark" on.keydown={keys.press(event)} on.pointerdown={controls.send(:attend)}>
+  <main
+    class="dark"
+    on.keydown={keys.press(event)}
+    on.pointerdown={controls.send(:attend)}
+    on.pointerup={controls.note_release(event)}
+  >
     <canvas
       id="map"
       tabindex="-1"
@@ -138,7 +143,10 @@ view Page() {
     <div
       class="hud"
       role="presentation"
-      on.click={controls.send(:attend)}
+      on.click={
+        controls.send(:attend)
+        controls.note_click(event)
+      }
       on.input={controls.send(:attend)}
     >
       <header class="heading panel">

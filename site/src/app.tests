@@ -1455,7 +1455,9 @@ test "a finger's Restore leaves the pit that the mouse is hovering over" {
 // The second press lands on whatever is there once the first has done its work.
 fn press_twice(tab: BrowserTab, button: Str, press: Press = :mouse) {
   pixel = middle(tab.bounding_box(role(:button, button)))
-  for _ in 0..2 { press.make(tab, pixel, pixel) }
+  if press is :finger { tab.tap(button) } else { tab.click(button) }
+  wait(250ms)
+  press.make(tab, pixel, pixel)
 }
 
 test "a double click or tap on a button that goes away digs nothing" {
@@ -1524,5 +1526,22 @@ test "a press digs if it's later than a click on a button or further away, or on
   tab.double_click(css("body"))
   wait(250ms)
   undo(tab)
+  expect_one_stroke(tab)
+}
+
+// The toolbar's rim is narrow, so the open map is within twenty pixels of its buttons.
+test "a click on a button that's off holds back a press too, and a key on a button doesn't" {
+  set_time_limit(15m)
+  tab = open_ready()
+  for _ in 0..12 { tab.scroll_by(css("canvas"), 0, -120) }
+  (button, toolbar) = (tab.bounding_box("Undo"), tab.bounding_box(css(".toolbar")))
+  on_button = vec2(button.x + button.width / 2, button.y + 2)
+  on_map = vec2(on_button.x, toolbar.y - 2)
+  for pixel in [on_button, on_map] { Press.mouse.make(tab, pixel, pixel) }
+  expect is_untouched(tab)
+
+  // The browser says that a key's click was in the window's corner.
+  tab.press_in("Dredge", "enter")
+  Press.mouse.make(tab, vec2(2.0, 2.0), vec2(2.0, 2.0))
   expect_one_stroke(tab)
 }

@@ -1,8 +1,10 @@
 // What the player has chosen and asked for. The game takes the commands at its next frame.
+import browser
+import vectors { vec2 }
 import extra/gestures
 import ../rules/stroke { Tool }
 import ../session { Command, Settings }
-import ./hands { Hands, Signal }
+import ./hands { Click, Hands, Signal }
 
 pub var tool = Tool.dredge
 pub var settings = Settings {}
@@ -37,6 +39,20 @@ table swapped(chosen: Tool) -> Tool {
 pub fn press(event: PointerEvent) {
   is_swapped = event.button == 2 or event.shift
   hear(:press(if is_swapped { swapped(@tool) } else { @tool }), event)
+}
+
+// A tap that just misses a button may still click it. A click that a key made has no place.
+pub fn note_click(event: PointerEvent) {
+  if event.click_count > 0 { note_release(event) }
+}
+
+// A button that's off gets no click, but it does see the pointer let go.
+pub fn note_release(event: PointerEvent) {
+  target = browser.event_of(event.handle)?.target?.as<browser.Element>()
+  if target?.closest("button") is none { return }
+
+  pixel = vec2(event.client_x, event.client_y)
+  @pointers.note_click(Click { pixel, time_stamp: event.time_stamp })
 }
 
 pub fn turn_wheel(event: PointerEvent) {

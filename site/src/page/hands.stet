@@ -6,11 +6,21 @@ import ../session { Command }
 
 const middle_button = 1
 
+// A press that's this soon after a click on a button, and this near it, may be the second half of a
+// double click. The button may have gone by then, and left the map under the pointer.
+const double_click_ms = 500.0
+const double_click_pixels = 20.0
+
 // What a pointer has done on the map.
 pub type Signal = press(Tool) | move | lift | leave
 
 // A click or a tap on a button, in the window's pixels and the events' milliseconds.
 pub data Click { pixel: Vec2<F64>, time_stamp: F64 }
+
+fn Click.is_doubled_by(self, press: PointerEvent) -> Bool {
+  press.time_stamp - @time_stamp <= double_click_ms
+    and (vec2(press.x, press.y) - @pixel).length() <= double_click_pixels
+}
 
 // `holder` is the pointer that began the stroke, until the session has been told to end it.
 pub type Hands { on_map: Pointers = Pointers.new(), holder: Int? = none, last_click: Click? = none }
@@ -74,6 +84,7 @@ fn Hands.press(edit self, tool: Tool, event: PointerEvent) -> List<Command> {
 
   // The middle button only pans.
   if event.button == middle_button { return [] }
+  if @last_click is some(click) and click.is_doubled_by(event) { return [] }
 
   @holder = event.id
   [:point(vec2(event.x, event.y)), :press(tool)]

@@ -66,7 +66,8 @@ pub view Menu(readout: Readout) {
   </div>
   if @open_sheet is some(sheet) {
     title = if sheet is :help { "Making a bore" } else { "Tides on the {readout.river.title}" }
-    <Dialog aria-label={title} on.close={close()}>
+    // A dialog's clicks don't bubble up to the page.
+    <Dialog aria-label={title} on.close={close()} on.click={controls.note_click(event)}>
       // The help is taller than a phone, and would otherwise open at its foot, where Close is.
       <h2 tabindex="-1" autofocus={sheet is :help}>{title}</h2>
       if sheet is :help {
