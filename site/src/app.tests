@@ -1545,3 +1545,49 @@ test "a click on a button that's off holds back a press too, and a key on a butt
   Press.mouse.make(tab, vec2(2.0, 2.0), vec2(2.0, 2.0))
   expect_one_stroke(tab)
 }
+
+// ## Pinches
+
+// The finger on the map slides once both have landed.
+fn pinch_from(tab: BrowserTab, panel: Vec2<F64>, is_map_first: Bool) {
+  landings = [(panel, 1), (vec2(195.0, 520.0), 2)]
+  for (pixel, finger) in if is_map_first { landings.reversed() } else { landings.list() } {
+    put_finger(tab, pixel, finger: finger)
+    wait(250ms)
+  }
+
+  tab.finger_move(css("body"), 195, 460, finger: 2)
+  for finger in [1, 2] { tab.finger_up(finger: finger) }
+  wait(250ms)
+}
+
+test "a pinch with a finger on the barge's gauge or the menu's edge digs nothing" {
+  set_time_limit(15m)
+  tab = open_touch(390, 800)
+  for panel in [
+    middle(tab.bounding_box(css(".barge"))),
+    sides(tab.bounding_box(css(".menu")), 2)[0],
+  ] {
+    for is_map_first in [false, true] {
+      pinch_from(tab, panel, is_map_first)
+      expect is_untouched(tab)
+    }
+  }
+
+  Press.finger.make(tab, vec2(195.0, 520.0), vec2(195.0, 520.0))
+  expect_one_stroke(tab)
+}
+
+test "a line is kept when another finger lands on the barge's gauge, even within the same frame" {
+  set_time_limit(15m)
+  tab = open_touch(390, 800)
+  for pause in [250ms, 0ms] {
+    put_finger(tab, vec2(195.0, 520.0))
+    tab.finger_move(css("body"), 195, 440)
+    wait(pause)
+    put_finger(tab, middle(tab.bounding_box(css(".barge"))), finger: 2)
+    for finger in [2, 1] { tab.finger_up(finger: finger) }
+    wait(250ms)
+    expect_one_stroke(tab)
+  }
+}
