@@ -1591,3 +1591,26 @@ test "a line is kept when another finger lands on the barge's gauge, even within
     expect_one_stroke(tab)
   }
 }
+
+// The panels and controls are found on the page, so that a new one is tried too.
+test "two fingers dig nothing, whatever the other one is on, and whichever lands first" {
+  set_time_limit(30m)
+  (tab, field) = (open_touch(390, 800), vec2(195.0, 400.0))
+  rims = tab.bounding_boxes(css(".panel")).map(box => sides(box, 2)[0])
+  buttons = tab.bounding_boxes(css("button, input, select")).map(middle)
+  expect rims.size >= 3 and buttons.size >= 10
+
+  for pixel in rims + buttons {
+    for (first, second) in [(pixel, field), (field, pixel)] {
+      put_finger(tab, first)
+      put_finger(tab, second, finger: 2)
+      wait(250ms)
+      for finger in [1, 2] { tab.finger_up(finger: finger) }
+      wait(250ms)
+      expect is_untouched(tab)
+    }
+  }
+
+  Press.finger.make(tab, field, field)
+  expect_one_stroke(tab)
+}
