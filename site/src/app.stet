@@ -123,7 +123,7 @@ view Page() {
   <main
     class="dark"
     on.keydown={keys.press(event)}
-    on.pointerdown={controls.send(:attend)}
+    on.pointerdown={controls.note_press(event)}
     on.pointerup={controls.note_release(event)}
   >
     <canvas

@@ -46,9 +46,9 @@ pub type Command =
   | show_all
   | visit(River)
 
-pub spec fn Command.ends_stroke(self) -> Bool {
-  self is :lift or (self is :drag(motion) and motion.pointer_count > 1)
-}
+pub spec fn Command.is_pinch(self) -> Bool { self is :drag(motion) and motion.pointer_count > 1 }
+
+pub spec fn Command.ends_stroke(self) -> Bool { self is :lift or @is_pinch() }
 
 pub data Settings { radius: F64 = 45.0, follows: Bool = true }
 
@@ -267,6 +267,11 @@ pub fn Session.obey(edit self, command: Command, settings: Settings) {
     else => old @pointer
   })
 
+  // A pinch takes back all that its first finger did, unless that was a line.
+  claim if command.is_pinch() and old @grip is some(grip) and not (old self).is_drawing_line() {
+    @game.estuary.mud == grip.before
+  }
+
   // A stroke starts under the pointer, with nothing left over from an earlier one. Restore then
   // keeps up with each move of the pointer, and no other command moves a tool.
   claim match command {
@@ -351,7 +356,7 @@ pub fn Session.obey(edit self, command: Command, settings: Settings) {
       @end_stroke()
     }
     :leave => @pointer = none
-    :drag(motion) => @drag(motion)
+    :drag(motion) => @drag(motion, settings)
     :attend | :toggle_pause | :toggle_hurry => {}
     :let_sea_in => @let_sea_in()
     :undo => @undo()
@@ -368,14 +373,27 @@ fn Session.end_stroke(edit self) {
 }
 
 // A pinch begins with one finger, so the mark that this made is taken back. A line was meant, and
-// is kept.
-fn Session.drag(edit self, motion: Motion) {
+// is kept, with any part that was drawn since the last frame.
+fn Session.drag(edit self, motion: Motion, settings: Settings) {
   if motion.pointer_count > 1 {
-    if @grip is some(grip) and not grip.is_line { @game.restore(grip.before) }
+    if @is_drawing_line() {
+      @work(0, settings)
+    } else if @grip is some(grip) {
+      @game.restore(grip.before)
+    }
+
     @end_stroke()
   }
 
   if @grip is none { @camera.move(motion) }
+}
+
+// Whether the tool is further from where it went down than a finger slips, or has been.
+fn Session.is_drawing_line(self) -> Bool {
+  grip = @grip else return false
+  grip.is_line
+    or (@aim() is some(at)
+      and (at - grip.start).length() > slip_pixels * @camera.meters_per_pixel())
 }
 
 fn Session.let_sea_in(edit self) {
@@ -457,6 +475,7 @@ fn Session.work(edit self, seconds: F64, settings: Settings) {
   claim @has_restored(old self, settings.radius)
 
   to = @aim() else return
+  is_line = @is_drawing_line()
   edit grip = @grip else return
   passes = min((to - grip.from).length() / (settings.radius * 1.4), 1.0)
   effort = max(seconds, passes * pass_seconds)
@@ -474,7 +493,7 @@ fn Session.work(edit self, seconds: F64, settings: Settings) {
   proof if grip.tool is :restore { mud.restoring_adds_up(grip.before, found, @game.estuary.mud) }
   grip.unfinished = movement.left_to_restore(@game.estuary.mud)
   grip.from = to
-  if (to - grip.start).length() > slip_pixels * @camera.meters_per_pixel() { grip.is_line = true }
+  grip.is_line = is_line
 }
 
 fn Session.wait_for_player(edit self, seconds: F64) {

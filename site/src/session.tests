@@ -106,6 +106,16 @@ test "a pinch digs nothing though its first finger slips" {
   expect session.ground() == start().ground() and not session.can_undo()
 }
 
+test "a pinch keeps a line that was drawn since the last frame" {
+  var session = start()
+  end = Spot.field.pixel() + vec2(80.0, 0.0)
+  for command in [Command.point(Spot.field.pixel()), :press(:dredge), :point(end), two_fingers] {
+    session.obey(command, usual)
+  }
+
+  expect session.change_at(2160, 200) < -3.5 and session.can_undo()
+}
+
 test "the map can't be dragged out of sight" {
   var session = start()
   session.obey(:drag(Motion { x: 0, y: 0, dx: 9000, dy: 9000, scale: 2, pointer_count: 2 }), usual)

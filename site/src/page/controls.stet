@@ -41,6 +41,14 @@ pub fn press(event: PointerEvent) {
   hear(:press(if is_swapped { swapped(@tool) } else { @tool }), event)
 }
 
+// The toolbar and the menu keep their fingers from the map, but the browser knows of them all. It
+// only calls a finger primary if no other was down when it landed.
+pub fn note_press(event: PointerEvent) {
+  send(:attend)
+  is_primary = browser.event_of(event.handle)?.as<browser.PointerEvent>()?.is_primary
+  if event.touch and is_primary == false { hear(:second_finger, event) }
+}
+
 // A tap that just misses a button may still click it. A click that a key made has no place.
 pub fn note_click(event: PointerEvent) {
   if event.click_count > 0 { note_release(event) }

@@ -11,8 +11,9 @@ const middle_button = 1
 const double_click_ms = 500.0
 const double_click_pixels = 20.0
 
-// What a pointer has done on the map.
-pub type Signal = press(Tool) | move | lift | leave
+// What a pointer has done on the map. `second_finger` is one that has landed anywhere on the page
+// while another was down, and follows its `press` if it has one.
+pub type Signal = press(Tool) | move | lift | leave | second_finger
 
 // A click or a tap on a button, in the window's pixels and the events' milliseconds.
 pub data Click { pixel: Vec2<F64>, time_stamp: F64 }
@@ -63,11 +64,17 @@ pub fn Hands.hear(edit self, signal: Signal, event: PointerEvent) -> List<Comman
     signal is not :press(_) or is_double or not is_alone or event.button == middle_button
   }
 
+  // A second finger makes a pinch of any stroke.
+  claim if signal is :second_finger {
+    @holder is none and every command in result { command.is_pinch() }
+  }
+
   match signal {
     :press(tool) => @press(tool, event)
     :move => @move(event)
     :lift => @lift(event)
     :leave => if @is_bystander(event) { [] } else { [:leave] }
+    :second_finger => if @holder is none { [] } else { @pinch(event) }
   }
 }
 
@@ -75,12 +82,7 @@ fn Hands.is_bystander(self, event: PointerEvent) -> Bool { @holder is some(id) a
 
 fn Hands.press(edit self, tool: Tool, event: PointerEvent) -> List<Command> {
   @on_map.press(event)
-
-  // A pinch begins when its second finger lands, though neither may move for a while.
-  if @on_map.count() > 1 or @is_bystander(event) {
-    @holder = none
-    return [:drag(Motion { x: event.x, y: event.y, pointer_count: 2 })]
-  }
+  if @on_map.count() > 1 or @is_bystander(event) { return @pinch(event) }
 
   // The middle button only pans.
   if event.button == middle_button { return [] }
@@ -88,6 +90,12 @@ fn Hands.press(edit self, tool: Tool, event: PointerEvent) -> List<Command> {
 
   @holder = event.id
   [:point(vec2(event.x, event.y)), :press(tool)]
+}
+
+// A pinch begins when its second finger lands, though neither may move for a while.
+fn Hands.pinch(edit self, event: PointerEvent) -> List<Command> {
+  @holder = none
+  [:drag(Motion { x: event.x, y: event.y, pointer_count: 2 })]
 }
 
 fn Hands.move(edit self, event: PointerEvent) -> List<Command> {
