@@ -1614,3 +1614,23 @@ test "two fingers dig nothing, whatever the other one is on, and whichever lands
   Press.finger.make(tab, field, field)
   expect_one_stroke(tab)
 }
+
+// ## Dams and pits
+
+// The bed's height in the side view, this many meters from the sea.
+fn bed_shown_at(tab: BrowserTab, meters: Int) -> F64? {
+  points = try tab.attribute(css(".side-view .bed"), "points")
+  y = try points.words().list().filter_map(point => point.strip_prefix("{meters / 10},")).first()
+  (38 - try y.to_float()) / 9
+}
+
+test "the side view shows a dam, wherever its mud was dug" {
+  set_time_limit(15m)
+  trench_x = each(520.0, 600.0)
+  tab = open_ready()
+  expect bed_shown_at(tab, 1400) is some(height) and height < 0
+  Press.mouse.make(tab, vec2(trench_x, 552.0), vec2(trench_x + 160, 552.0))
+  press_keys(tab, "2")
+  Press.mouse.make(tab, vec2(560.0, 250.0), vec2(560.0, 430.0))
+  expect bed_shown_at(tab, 1400) == 5
+}
