@@ -1,4 +1,5 @@
 // The river seen from the side, where the tide can be watched as it steepens into a step.
+import ../rules/channels { Channel }
 import ../rules/estuary { Estuary }
 import ../rules/grid { Column, Row }
 import ../rules/mud { Height }
@@ -10,9 +11,10 @@ const columns_apart = 2
 pub data Sounding { bed: F64, level: F64 }
 
 pub fn soundings(estuary: Estuary) -> List<Sounding> {
+  river = channels.of_river(estuary.mud.heights, estuary.mud.natural)
   var all = List<Sounding>(), row: Row = grid.rows / 2
   for column in 0..grid.columns by columns_apart {
-    row = midstream(estuary, column, row)
+    row = midstream(river[column], row) else nearest_dry_row(estuary, column, row)
     cell = grid.cell_at(column, row)
     all.push(Sounding {
       bed: grid.to_meters(estuary.mud.heights[cell]),
@@ -24,20 +26,15 @@ pub fn soundings(estuary: Estuary) -> List<Sounding> {
 }
 
 // The middle of a column's main channel, which is a wide one that's near the last column's.
-fn midstream(estuary: Estuary, column: Column, last: Row) -> Row {
-  var width = 0, best = last, best_score = -2 * grid.rows
-  for row in 0..=grid.rows {
-    if row < grid.rows and estuary.mud.heights[grid.cell_at(column, row)] < 0 {
-      width += 1
-    } else if width > 0 {
-      middle = row - 1 - width / 2
-      score = width - 2 * (middle - last).abs()
-      if score > best_score { (best, best_score) = (middle, score) }
-      width = 0
-    }
-  }
+fn midstream(across: [Channel], last: Row) -> Row? {
+  across.min_by(channel => 2 * (channel.middle() - last).abs() - channel.width())?.middle()
+}
 
-  best
+// Where the river is dammed, the view carries straight on, but steps around any pit.
+fn nearest_dry_row(estuary: Estuary, column: Column, last: Row) -> Row {
+  rows = List<Row>.filled_by(grid.rows, row => row)
+  dry = rows.filter(row => estuary.mud.heights[grid.cell_at(column, row)] >= 0)
+  dry.min_by(row => (row - last).abs()) else last
 }
 
 test "the side view keeps to the river, and not to a wider pool that has been banked off" {
