@@ -1634,3 +1634,32 @@ test "the side view shows a dam, wherever its mud was dug" {
   Press.mouse.make(tab, vec2(560.0, 250.0), vec2(560.0, 430.0))
   expect bed_shown_at(tab, 1400) == 5
 }
+
+test "behind a dam, the surfers wait in the river and not in a pond" {
+  set_time_limit(15m)
+  dam: List<Vec2<F64>> = each(
+    [vec2(300.0, 220.0), vec2(300.0, 540.0)],
+    [vec2(280.0, 92.0), vec2(280.0, 64.0), vec2(280.0, 656.0)],
+  )
+  tab = open_ready()
+  tab.type("Reach", "110")
+  move_to(tab, vec2(340.0, 116.0))
+  tab.pointer_down()
+  wait(1.5s)
+  tab.pointer_up()
+  Press.mouse.make(tab, vec2(600.0, 592.0), vec2(760.0, 592.0))
+
+  press_keys(tab, "2")
+  tab.type("Reach", "25")
+  move_to(tab, dam[0])
+  tab.pointer_down()
+  for pixel in dam[1..] {
+    move_to(tab, pixel)
+    wait(250ms)
+  }
+
+  tab.pointer_up()
+  wait(5s)
+  expect [700, 740].any(meters => bed_shown_at(tab, meters) is some(height) and height > 2)
+  expect_course_is_drawn(tab, Game(:sabrina))
+}
