@@ -1,4 +1,5 @@
 import vectors { vec2 }
+import ./earthworks { Works, pit_floor }
 import ./grid { Place }
 import ./surfer
 
@@ -61,6 +62,30 @@ test "nobody lines up in a pit that was dug in a field beside the lineup" {
   game.drag(:dredge, [vec2(700.0, 200.0), vec2(1000.0, 200.0)], 70, 0.5)
   expect game.crew.surfers.map(member => member.place)
     == Game(:sabrina).crew.surfers.map(member => member.place)
+}
+
+fn Game.lineup(self) -> List<Place> { @crew.surfers.map(member => member.place) }
+
+test "nobody lines up in a pit, and dams elsewhere move nobody, wherever they are" (works: Works) {
+  set_time_limit(10m)
+  var game = Game(works.river)
+  (usual, ground) = (game.lineup(), works.build(grid.column_under(crew.lineup_x)))
+  game.restore(ground)
+  for member, place in game.lineup() {
+    expect ground.heights[grid.cell_under(place)] != pit_floor
+
+    across = grid.cells_across(grid.column_under(place.x))
+    is_bed_untouched =
+      across.all(cell => ground.natural[cell] >= 0 or ground.heights[cell] == ground.natural[cell])
+    if is_bed_untouched { expect place == usual[member] }
+  }
+}
+
+test "behind a dam, the surfers still line up in a channel that's cut from the sea" {
+  var game = Game(:sabrina)
+  game.drag(:dredge, [vec2(100.0, 250.0), vec2(1000.0, 250.0)], 45, 0.5)
+  game.drag(:dump, [vec2(700.0, 400.0), vec2(700.0, 1200.0)], 25, 1)
+  expect game.lineup().all(place => 205 < place.y < 295)
 }
 
 // The tide takes three minutes to reach the lineup.
