@@ -29,9 +29,11 @@ pub type Crew { pub readonly surfers: List<Surfer> }
   claim @surfers.size == Member.all.size
 
 // Each has their own place in the lineup. `surfers` is in the order of `Member.all`.
-pub fn Crew.new(ground: [Height]) -> Crew {
+pub fn Crew.new(ground: [Height], natural: [Height]) -> Crew {
   size = Member.all.size
-  lines = [lineup_x, lineup_x + lineup_gap].map(x => tide.way_across(ground, grid.column_under(x)))
+  lines = [lineup_x, lineup_x + lineup_gap].map(
+    x => tide.way_across(ground, natural, grid.column_under(x))
+  )
   surfers = List.filled_by(size, member => {
     slot = (member + 1) % size
     Surfer(waiting_place(ground, lines[slot % 2], (F64(slot) + 1.5) / F64(size + 2)))

@@ -11,7 +11,7 @@ fn channel(mouth: F64, head: F64, depth: F64) -> List<Height> {
 // At every step, this checks each rider against the water's own levels, and not by front.stet.
 fn surf(ground: List<Height>, steps: Int) -> Crew {
   var river = Estuary(ground)
-  var team = Crew(ground)
+  var team = Crew(ground, ground)
   expect river.let_sea_in()
   for _ in 0..steps {
     river.step()
@@ -65,7 +65,7 @@ test "with no river to wait in, the surfers wait on the lowest ground" {
     300_000
   }))
 
-  expect Crew(dry.mud.heights).surfers.all(member => member.place.y == 305)
+  expect Crew(dry.mud.heights, dry.mud.natural).surfers.all(member => member.place.y == 305)
 }
 
 // The ground is in decimeters. A straight river fills rows 60 to 79, and has a bar across it
@@ -80,6 +80,7 @@ fn lineup(bed: Bed, bar: Bed, ponds: [Pond]) -> List<Place> {
     i32(10_000 * (if not is_river { 35 } else if cell % grid.columns == 40 { bar } else { bed }))
   })
 
+  natural = ground
   for pond in ponds {
     for row in pond.row..=min(pond.row + Int(pond.breadth), 58) {
       for column in 70..100 {
@@ -89,7 +90,7 @@ fn lineup(bed: Bed, bar: Bed, ponds: [Pond]) -> List<Place> {
     }
   }
 
-  Crew(ground).surfers.map(member => member.place)
+  Crew(ground, natural).surfers.map(member => member.place)
 }
 
 test "the surfers wait in the river, however it's shoaled and whatever ponds lie beside it" (

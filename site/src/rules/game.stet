@@ -19,7 +19,8 @@ pub type Game {
   claim every member in @crew.surfers {
     @estuary.phase is not :low_water or member.stance is :waiting
   }
-  claim @estuary.phase is not :low_water or identical(@crew, Crew(@estuary.mud.heights))
+  claim @estuary.phase is not :low_water
+    or identical(@crew, Crew(@estuary.mud.heights, @estuary.mud.natural))
   claim @estuary.mud.natural == @river.chart().heights()
   claim every index, entry in @entries { entry.number == index + 1 }
   claim every entry in @entries { entry.counts_finishers() }
@@ -52,7 +53,7 @@ pub spec fn Game.continues(self, earlier: Game) -> Bool {
 
 pub fn Game.new(river: River) -> Game {
   untouched = Estuary(river.chart().heights())
-  Game { river, crew: Crew(untouched.mud.heights), estuary: untouched }
+  Game { river, crew: Crew(untouched.mud.heights, untouched.mud.natural), estuary: untouched }
 }
 
 // The tide that's running, or at low water the one to come.
@@ -90,7 +91,7 @@ pub fn Game.reshape(edit self, stroke: Stroke) {
 
   // The surfers line up again, in case they've just been buried.
   @estuary.reshape(stroke)
-  @crew = Crew(@estuary.mud.heights)
+  @crew = Crew(@estuary.mud.heights, @estuary.mud.natural)
   @lacks_mud = @estuary.mud.barge == 0 and not stroke.left_to_restore(@estuary.mud).is_empty()
 }
 
@@ -98,7 +99,7 @@ pub fn Game.restore(edit self, take earlier: Mud) {
   if @estuary.phase is not :low_water { return }
 
   @estuary.restore(earlier)
-  @crew = Crew(@estuary.mud.heights)
+  @crew = Crew(@estuary.mud.heights, @estuary.mud.natural)
   @lacks_mud = false
 }
 
@@ -146,7 +147,7 @@ pub fn Game.step(edit self) {
     @crew.step(@estuary)
   } else if was_ebbing {
     @entries.push(Entry(@entries, @crew, @estuary.mud))
-    @crew = Crew(@estuary.mud.heights)
+    @crew = Crew(@estuary.mud.heights, @estuary.mud.natural)
   }
 }
 

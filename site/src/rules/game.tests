@@ -81,6 +81,14 @@ test "nobody lines up in a pit, and dams elsewhere move nobody, wherever they ar
   }
 }
 
+test "when a dam buries one row of the lineup, nobody waits in a pond or on its sides" {
+  var game = Game(:sabrina)
+  game.drag(:dredge, [vec2(700.0, 150.0), vec2(1000.0, 150.0)], 70, 0.5)
+  game.drag(:dump, [vec2(835.0, 300.0), vec2(835.0, 1400.0)], 25, 1)
+  expect game.lineup().all(place => place.y > 220)
+  expect game.lineup().count(place => game.estuary.mud.heights[grid.cell_under(place)] < 0) == 3
+}
+
 test "behind a dam, the surfers still line up in a channel that's cut from the sea" {
   var game = Game(:sabrina)
   game.drag(:dredge, [vec2(100.0, 250.0), vec2(1000.0, 250.0)], 45, 0.5)

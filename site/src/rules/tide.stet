@@ -1,6 +1,7 @@
 // The sea's level through one tide, and the water that this brings to the map or takes from it.
 // Times are the river's own seconds since the sea was let in.
 import math { pi }
+import ./channels
 import ./flow
 import ./grid { Cell, Column, to_liters, to_meters }
 import ./mud { Height }
@@ -56,21 +57,30 @@ pub fn settle(edit water: Water, ground: [Height]) {
   }
 }
 
-// The cells of a column that the sea reaches first as it rises, a meter at a time, which leaves out
-// any landlocked pond. If it can't get that far, they're the whole column.
-pub fn way_across(ground: [Height], column: Column) -> List<Cell> {
-  across = List.filled_by(grid.rows, row => grid.cell_at(column, row))
-  for meters in [0.0, 1.0, 2.0, high_meters] {
-    is_reached = reach(ground, to_liters(meters))
-    way = across.filter(cell => is_reached[cell])
+// Where a column is crossed by the water that joins the sea, or else by the river behind a dam.
+// With neither, any water there is a landlocked pit. So it's then the dry ground that the sea
+// reaches first as it rises, a meter at a time, or all of it if the sea can't get that far.
+pub fn way_across(ground: [Height], natural: [Height], column: Column) -> List<Cell> {
+  across = grid.cells_across(column)
+  open = covered(across, ground, 0)
+  if not open.is_empty() { return open }
+
+  dammed = channels.of_river(ground, natural)[column].flat_map(channel => channel.cells())
+  if not dammed.is_empty() { return dammed }
+
+  // A pit's dug sides are dry, and would otherwise be the lowest ground.
+  has_pit = across.any(cell => ground[cell] < 0)
+  dry = across.filter(cell => not has_pit or ground[cell] >= max(natural[cell], 0))
+  for meters in [1.0, 2.0, high_meters] {
+    way = covered(dry, ground, to_liters(meters))
     if not way.is_empty() { return way }
   }
 
-  across
+  if dry.is_empty() { across } else { dry }
 }
 
-// For each cell, whether a sea that stood at this level would cover it.
-fn reach(ground: [Height], level: i32) -> List<Bool> {
+// Those of `cells` that a sea would cover, if it stood at this level.
+fn covered(cells: [Cell], ground: [Height], level: i32) -> List<Cell> {
   var is_reached = List.filled(grid.cell_count, false)
   var to_try = List.filled_by(grid.rows, row => (0, row))
   while to_try.pop() is some((column, row)) {
@@ -82,5 +92,5 @@ fn reach(ground: [Height], level: i32) -> List<Bool> {
     to_try.extend([(column - 1, row), (column + 1, row), (column, row - 1), (column, row + 1)])
   }
 
-  is_reached
+  cells.filter(cell => is_reached[cell])
 }
