@@ -25,6 +25,7 @@ fn Click.is_doubled_by(self, press: PointerEvent) -> Bool {
 
 // `holder` is the pointer that began the stroke, until the session has been told to end it.
 pub type Hands { on_map: Pointers = Pointers.new(), holder: Int? = none, last_click: Click? = none }
+  claim @holder is none or @on_map.count() <= 1
 
 pub fn Hands.new() -> Hands { Hands {} }
 
@@ -38,14 +39,18 @@ pub fn Hands.hear(edit self, signal: Signal, event: PointerEvent) -> List<Comman
     @holder == old @holder or result.any(command => command.ends_stroke())
   }
 
-  // No other pointer can move the tool, lift it or take it over.
+  // No other pointer can move the tool or take it over, and it takes a press to cut the stroke
+  // short.
   claim if old @holder is some(id) and id != event.id {
-    every command in result { command is :drag(_) }
+    every command in result {
+      command is :drag(_) and (signal is :press(_) | :second_finger or not command.is_pinch())
+    }
   }
 
-  // The tool goes where its own pointer is, and is let go with it.
+  // The tool goes down where its own pointer is, follows it, and is let go with it.
   spec here = Command.point(vec2(event.x, event.y))
   claim every command in result { command is not :point(_) or identical(command, here) }
+  claim not result.any(command => command is :press(_)) or identical(result[0], here)
   claim old @holder != event.id or match signal {
     :move => result.any(command => identical(command, here))
     :lift => result.any(command => command is :lift)
@@ -64,6 +69,8 @@ pub fn Hands.hear(edit self, signal: Signal, event: PointerEvent) -> List<Comman
     signal is not :press(_) or is_double or not is_alone or event.button == middle_button
   }
 
+  claim identical(@last_click, old @last_click)
+
   // A second finger makes a pinch of any stroke.
   claim if signal is :second_finger {
     @holder is none and every command in result { command.is_pinch() }
@@ -74,15 +81,19 @@ pub fn Hands.hear(edit self, signal: Signal, event: PointerEvent) -> List<Comman
     :move => @move(event)
     :lift => @lift(event)
     :leave => if @is_bystander(event) { [] } else { [:leave] }
-    :second_finger => if @holder is none { [] } else { @pinch(event) }
+    :second_finger => if @holder.take() is none { [] } else { [pinch_at(event)] }
   }
 }
 
 fn Hands.is_bystander(self, event: PointerEvent) -> Bool { @holder is some(id) and id != event.id }
 
 fn Hands.press(edit self, tool: Tool, event: PointerEvent) -> List<Command> {
+  is_second = @is_bystander(event)
   @on_map.press(event)
-  if @on_map.count() > 1 or @is_bystander(event) { return @pinch(event) }
+  if is_second or @on_map.count() > 1 {
+    @holder = none
+    return [pinch_at(event)]
+  }
 
   // The middle button only pans.
   if event.button == middle_button { return [] }
@@ -93,9 +104,8 @@ fn Hands.press(edit self, tool: Tool, event: PointerEvent) -> List<Command> {
 }
 
 // A pinch begins when its second finger lands, though neither may move for a while.
-fn Hands.pinch(edit self, event: PointerEvent) -> List<Command> {
-  @holder = none
-  [:drag(Motion { x: event.x, y: event.y, pointer_count: 2 })]
+fn pinch_at(event: PointerEvent) -> Command {
+  :drag(Motion { x: event.x, y: event.y, pointer_count: 2 })
 }
 
 fn Hands.move(edit self, event: PointerEvent) -> List<Command> {

@@ -20,7 +20,9 @@ pub type Place = Vec2<F64>
 
 pub fn cell_at(column: Column, row: Row) -> Cell { row * columns + column }
 
-pub fn cells_across(column: Column) -> List<Cell> { List.filled_by(rows, row => cell_at(column, row)) }
+pub fn cells_across(column: Column) -> List<Cell> {
+  List.filled_by(rows, row => cell_at(column, row))
+}
 
 // Whether two cells share a side. The end of one row isn't beside the start of the next.
 pub spec fn are_neighbors(a: Int, b: Int) -> Bool {
