@@ -40,7 +40,7 @@ pub type Command =
   | toggle_pause
   | toggle_hurry
   | undo
-  | start_over
+  | put_all_back
   | use_ground(tide_number: Int)
   | show(tide_number: Int)
   | show_all
@@ -285,7 +285,7 @@ pub fn Session.obey(edit self, command: Command, settings: Settings) {
   }
 
   // With no stroke under way, the pointer moves no mud and leaves nothing to undo.
-  claim if old @grip is none and command is not :undo | :start_over | :use_ground(_) | :visit(_) {
+  claim if old @grip is none and command is not :undo | :put_all_back | :use_ground(_) | :visit(_) {
     identical(@game.estuary.mud, old @game.estuary.mud) and @strokes == old @strokes
   }
 
@@ -360,8 +360,8 @@ pub fn Session.obey(edit self, command: Command, settings: Settings) {
     :attend | :toggle_pause | :toggle_hurry => {}
     :let_sea_in => @let_sea_in()
     :undo => @undo()
-    :start_over => @put_back(Mud(@game.estuary.mud.natural))
-    :use_ground(number) => if @game.entry(number) is some(entry) { @put_back(entry.ground.value) }
+    :put_all_back => @revert_to(Mud(@game.estuary.mud.natural))
+    :use_ground(number) => if @game.entry(number) is some(entry) { @revert_to(entry.ground.value) }
     :show(number) => if @game.can_show(number) { @shown_tide = number }
     :show_all => @shown_tide = none
     :visit(river) => @visit(river)
@@ -379,7 +379,7 @@ fn Session.drag(edit self, motion: Motion, settings: Settings) {
     if @is_drawing_line() {
       @work(0, settings)
     } else if @grip is some(grip) {
-      @game.restore(grip.before)
+      @game.revert_to(grip.before)
     }
 
     @end_stroke()
@@ -408,13 +408,13 @@ fn Session.undo(edit self) {
   if not @can_undo() { return }
 
   @end_stroke()
-  if @strokes.take_back() is some(ground) { @game.restore(ground) }
+  if @strokes.take_back() is some(ground) { @game.revert_to(ground) }
 }
 
-fn Session.put_back(edit self, take ground: Mud) {
+fn Session.revert_to(edit self, take ground: Mud) {
   @end_stroke()
   before = @game.estuary.mud
-  @game.restore(ground)
+  @game.revert_to(ground)
   @strokes.record(before, @game.estuary.mud)
 }
 

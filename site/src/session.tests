@@ -60,12 +60,12 @@ test "a tide can be paused and hurried" {
   expect session.game.estuary.seconds.round() == 60
 }
 
-test "undo takes back one stroke at a time, barge and all, and can take back starting over" {
+test "undo takes back one stroke at a time, barge and all, and can take back putting it all back" {
   var session = start()
   session.swipe(:dredge, vec2(1000.0, 100.0), vec2(1100.0, 100.0))
   loaded = copy session.game.estuary.mud
   session.swipe(:dump, vec2(1000.0, 600.0), vec2(1400.0, 600.0))
-  session.obey(:start_over, usual)
+  session.obey(:put_all_back, usual)
   expect session.game.estuary.mud == start().game.estuary.mud
 
   session.obey(:undo, usual)
@@ -81,7 +81,7 @@ test "a river waits as it was left, and its mud can't be carried to another" {
   session.swipe(:dredge, vec2(1000.0, 100.0), vec2(1100.0, 100.0))
   loaded = copy session.game.estuary.mud
   session.obey(:visit(:braids), usual)
-  session.game.restore(loaded)
+  session.game.revert_to(loaded)
   expect session.game.river is :braids and session.game.estuary.mud.barge == 0
   session.obey(:visit(:sabrina), usual)
   expect session.game.estuary.mud == loaded
@@ -150,7 +150,7 @@ fn Spot.pixel(self) -> Vec2<F64> { vec2(@x, @y) }
 // The fingers keep their distance, so that each spot stays where it is.
 const two_fingers = Command.drag(Motion { x: 800, y: 360, pointer_count: 2 })
 
-type Gesture = tap(Tool, Spot) | pinch(Tool, Spot) | start_over | undo | visit(River)
+type Gesture = tap(Tool, Spot) | pinch(Tool, Spot) | put_all_back | undo | visit(River)
 
 fn Session.make(edit self, gesture: Gesture) {
   match gesture {
@@ -160,7 +160,7 @@ fn Session.make(edit self, gesture: Gesture) {
       _ = @advance(0.01, usual)
       for command in [two_fingers, :lift, :lift] { @obey(command, usual) }
     }
-    :start_over => @obey(:start_over, usual)
+    :put_all_back => @obey(:put_all_back, usual)
     :undo => @obey(:undo, usual)
     :visit(river) => @obey(:visit(river), usual)
   }
@@ -219,7 +219,7 @@ type Event =
   | frame
   | pinch
   | undo
-  | start_over
+  | put_all_back
   | let_sea_in
   | visit(River)
 
@@ -230,7 +230,7 @@ fn Session.hear(edit self, event: Event) {
     :lift => :lift
     :pinch => two_fingers
     :undo => :undo
-    :start_over => :start_over
+    :put_all_back => :put_all_back
     :let_sea_in => :let_sea_in
     :visit(river) => :visit(river)
     :frame => {
@@ -267,7 +267,8 @@ test "each undo that's offered changes the mud and loses none, back to the untou
 }
 
 test "undo is right whatever cuts into a stroke" {
-  interruption = each(Event.undo, :start_over, :let_sea_in, :press(:dump), :pinch, :visit(:sabrina))
+  interruption =
+    each(Event.undo, :put_all_back, :let_sea_in, :press(:dump), :pinch, :visit(:sabrina))
   expect_honest_undo([:press(:dredge), :frame, interruption, :frame, :lift])
   expect_honest_undo([
     :press(:dredge),
@@ -297,7 +298,7 @@ test "whatever cuts into a line that's being drawn, only Undo throws the work aw
 
   drawn = session.ground()
   for event in [interruption, :visit(:sabrina)] { session.hear(event) }
-  if interruption is :start_over { session.hear(:undo) }
+  if interruption is :put_all_back { session.hear(:undo) }
   match interruption {
     :undo => expect session.ground() == start().ground()
     :frame | :lift => expect session.ground().barge >= drawn.barge

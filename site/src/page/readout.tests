@@ -194,7 +194,7 @@ test "mud that has all been put back is the same ground as before" {
   swipe(edit playing, :dredge, (1300, 1000), (1600, 1000))
   swipe(edit playing, :dump, (2000, 200), (2900, 200))
   expect read_out(playing).barge_liters == 0 and picked(playing, 1).can_use
-  send(edit playing, [:start_over])
+  send(edit playing, [:put_all_back])
   expect not picked(playing, 1).can_use
 
   run_tide(edit playing)
@@ -308,7 +308,7 @@ test "the heading says when Restore has no mud to fill with, until the next chan
   expect read_out(playing).status == advice
 
   tap_restore(edit playing, pit)
-  send(edit playing, [:start_over])
+  send(edit playing, [:put_all_back])
   expect read_out(playing).status == advice
 
   send(edit playing, [:undo])

@@ -6,7 +6,7 @@ import ../rules/stroke { Stroke, Tool }
 
 fn beds_shown(ground: Mud) -> List<Height> {
   var river = Estuary(ground.natural)
-  river.restore(ground)
+  river.revert_to(ground)
   soundings(river).map(sounding => i32((sounding.bed * 100_000).round().to_int_clamped()))
 }
 

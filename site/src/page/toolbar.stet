@@ -78,7 +78,7 @@ view Amends(can_undo: Bool) {
       class="ghost icon"
       aria-label="Put all the mud back"
       data-tip="Put all the mud back"
-      on.click={controls.send(:start_over)}
+      on.click={controls.send(:put_all_back)}
     >
       <Icon name={icons.eraser}/>
     </button>

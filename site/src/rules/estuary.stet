@@ -62,8 +62,8 @@ pub fn Estuary.reshape(edit self, stroke: Stroke) {
   if @phase is :low_water { stroke.work(edit @mud) }
 }
 
-// Puts the mud back as it was at some earlier time. Another river's mud is refused.
-pub fn Estuary.restore(edit self, take earlier: Mud) {
+// Gives the mud the shape that it had at some earlier time. Another river's mud is refused.
+pub fn Estuary.revert_to(edit self, take earlier: Mud) {
   claim identical(@water, old @water) and @phase == old @phase
   claim @mud.natural == old @mud.natural
   claim @phase is :low_water or identical(@mud, old @mud)

@@ -95,10 +95,10 @@ pub fn Game.reshape(edit self, stroke: Stroke) {
   @lacks_mud = @estuary.mud.barge == 0 and not stroke.left_to_restore(@estuary.mud).is_empty()
 }
 
-pub fn Game.restore(edit self, take earlier: Mud) {
+pub fn Game.revert_to(edit self, take earlier: Mud) {
   if @estuary.phase is not :low_water { return }
 
-  @estuary.restore(earlier)
+  @estuary.revert_to(earlier)
   @crew = Crew(@estuary.mud.heights, @estuary.mud.natural)
   @lacks_mud = false
 }

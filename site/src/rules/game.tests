@@ -70,7 +70,7 @@ test "nobody lines up in a pit, and dams elsewhere move nobody, wherever they ar
   set_time_limit(10m)
   var game = Game(works.river)
   (usual, ground) = (game.lineup(), works.build(grid.column_under(crew.lineup_x)))
-  game.restore(ground)
+  game.revert_to(ground)
   for member, place in game.lineup() {
     expect ground.heights[grid.cell_under(place)] != pit_floor
 
