@@ -9,7 +9,7 @@ import ./rules/grid { Cell, Place }
 import ./rules/logbook { Entry }
 import ./rules/mud { Mud }
 import ./rules/rivers { River }
-import ./rules/stroke { Stroke, Tool }
+import ./rules/tools { Sweep, Tool }
 import ./scene/camera { Camera }
 
 const steps_per_second = 30.0
@@ -55,7 +55,7 @@ pub data Settings { radius: F64 = 45.0, follows: Bool = true }
 // The tool went down at `start`, and was at `from` when it last did some work. `before` is the mud
 // as the stroke found it, and `is_line` says that it has gone further than a finger slips.
 // `unfinished` has the cells that Restore has passed over, and that are waiting on the barge.
-data Grip {
+data Stroke {
   tool: Tool,
   start: Place,
   from: Place,
@@ -65,7 +65,7 @@ data Grip {
 }
 
 // A river that the player has left, with the changes there that can still be undone.
-data Left { game: Game, strokes: Changes = Changes.new() }
+data Left { game: Game, changes: Changes = Changes.new() }
 
 // `steps_due` is the fraction of a step that has passed since the last one. `elsewhere` has the
 // games on the other rivers, which wait as they were left. `panels` are the parts of the window
@@ -79,33 +79,33 @@ pub type Session {
   pub readonly shown_tide: Int? = none,
   pointer: Vec2<F64>? = none,
   panels: List<Rect> = [],
-  grip: Grip? = none,
-  strokes: Changes = Changes.new(),
+  stroke: Stroke? = none,
+  changes: Changes = Changes.new(),
   elsewhere: Map<River, Left> = Map(),
   unattended_for: F64? = 0.0,
 }
   // A tool is only held at low water, by someone who's known to be playing.
-  claim if @grip is some(grip) {
+  claim if @stroke is some(stroke) {
     @game.estuary.phase is :low_water
       and @unattended_for is none
-      and grip.before.natural == @game.estuary.mud.natural
+      and stroke.before.natural == @game.estuary.mud.natural
   }
   // However long Restore is held, no cell gets further from its natural height, or passes it.
-  claim if @grip is some(grip) and grip.tool is :restore {
-    @game.estuary.mud.is_restored_from(grip.before)
+  claim if @stroke is some(stroke) and stroke.tool is :restore {
+    @game.estuary.mud.is_restored_from(stroke.before)
   }
-  claim @strokes.lead_to(@grip?.before else @game.estuary.mud)
+  claim @changes.lead_to(@stroke?.before else @game.estuary.mud)
   claim every river, left in @elsewhere {
-    left.game.river == river and left.strokes.lead_to(left.game.estuary.mud)
+    left.game.river == river and left.changes.lead_to(left.game.estuary.mud)
   }
   claim every pub method { @continues(old self) }
   // The map holds still under a stroke, so a tool only goes where the pointer takes it.
   claim every pub method {
-    old @grip is none or @grip is none or identical(@camera, old @camera)
+    old @stroke is none or @stroke is none or identical(@camera, old @camera)
   }
   // A stroke never begins on a panel.
   claim every pub method {
-    old @grip is not none or @grip is none or not old @is_over_panel()
+    old @stroke is not none or @stroke is none or not old @is_over_panel()
   }
   // Only a command changes Pause or Hurry.
   claim every pub method except [obey, miss] {
@@ -134,7 +134,7 @@ pub type Session {
 
 // The game on a river and its changes, if the player has been there.
 spec fn Session.on(self, river: River) -> Left? {
-  if river == @game.river { Left { game: @game, strokes: @strokes } } else { @elsewhere.get(river) }
+  if river == @game.river { Left { game: @game, changes: @changes } } else { @elsewhere.get(river) }
 }
 
 // No river's game has been dropped or swapped for another, and a player hasn't been forgotten.
@@ -147,25 +147,25 @@ pub spec fn Session.continues(self, earlier: Session) -> Bool {
 // If Restore was held, its ring has gone straight to the pointer. It has done what it passed over
 // and nothing else, and only remembers those cells that the barge kept it from finishing.
 spec fn Session.has_restored(self, earlier: Session, radius: F64) -> Bool {
-  grip = earlier.grip else return true
-  if grip.tool is not :restore { return true }
+  stroke = earlier.stroke else return true
+  if stroke.tool is not :restore { return true }
 
   mud = @game.estuary.mud
   pixel = @pointer
     else return mud == earlier.game.estuary.mud
-      and (@grip is none or identical(@grip, earlier.grip))
+      and (@stroke is none or identical(@stroke, earlier.stroke))
   to = earlier.camera.place_under(pixel)
-  ring = Stroke {
+  ring = Sweep {
     tool: :restore,
-    from: grip.from,
+    from: stroke.from,
     to,
     radius,
     seconds: 0,
-    unfinished: grip.unfinished,
+    unfinished: stroke.unfinished,
   }
 
   ring.restores(earlier.game.estuary.mud, mud)
-    and if @grip is some(now) {
+    and if @stroke is some(now) {
       now.tool is :restore and identical(now.from, to) and every cell: Cell {
         now.unfinished.has(cell)
           == (ring.has_passed(cell) and mud.heights[cell] != mud.natural[cell])
@@ -183,7 +183,7 @@ pub fn Session.resize(edit self, width: F64, height: F64) {
 }
 
 pub fn Session.fit_between(edit self, top: F64, bottom: F64) {
-  if @grip is none { @camera.fit_between(top, bottom) }
+  if @stroke is none { @camera.fit_between(top, bottom) }
 }
 
 pub fn Session.place_panels(edit self, take panels: List<Rect>) { @panels = panels }
@@ -198,14 +198,14 @@ pub fn Session.aim(self) -> Place? {
   claim (result is not none)
     == (@game.estuary.phase is :low_water
       and @pointer is not none
-      and (@grip is not none or not @is_over_panel()))
+      and (@stroke is not none or not @is_over_panel()))
 
-  if @game.estuary.phase is not :low_water or (@grip is none and @is_over_panel()) { return none }
+  if @game.estuary.phase is not :low_water or (@stroke is none and @is_over_panel()) { return none }
 
   @camera.place_under(try @pointer)
 }
 
-pub fn Session.held_tool(self) -> Tool? { @grip?.tool }
+pub fn Session.held_tool(self) -> Tool? { @stroke?.tool }
 
 // Anything but a passing pointer shows that someone is playing. Pause and Hurry need no picture.
 fn Session.notice(edit self, command: Command) {
@@ -228,7 +228,7 @@ pub fn Session.miss(edit self, command: Command) {
   claim @keeps_pace_of(old self, command)
 
   // It may have been the end of a stroke, so no tool is left working.
-  claim identical(@game, old @game) and @grip is none
+  claim identical(@game, old @game) and @stroke is none
 
   @notice(command)
   @end_stroke()
@@ -253,14 +253,14 @@ pub fn Session.obey(edit self, command: Command, settings: Settings) {
 
   // Only a press begins a stroke, and at low water any press on the open map does.
   claim if command is :press(_) {
-    (@grip is not none)
+    (@stroke is not none)
       == (@game.estuary.phase is :low_water and @pointer is not none and not @is_over_panel())
   } else {
-    @grip is none or old @grip is not none
+    @stroke is none or old @stroke is not none
   }
 
   // Letting go ends a stroke, and so does a pinch. The pointer is where it was last said to be.
-  claim not command.ends_stroke() or @grip is none
+  claim not command.ends_stroke() or @stroke is none
   claim identical(@pointer, match command {
     :point(pixel) => some(pixel)
     :leave => none
@@ -268,25 +268,26 @@ pub fn Session.obey(edit self, command: Command, settings: Settings) {
   })
 
   // A pinch takes back all that its first finger did, unless that was a line.
-  claim if command.is_pinch() and old @grip is some(grip) and not (old self).is_drawing_line() {
-    @game.estuary.mud == grip.before
+  claim if command.is_pinch() and old @stroke is some(stroke) and not (old self).is_drawing_line() {
+    @game.estuary.mud == stroke.before
   }
 
   // A stroke starts under the pointer, with nothing left over from an earlier one. Restore then
   // keeps up with each move of the pointer, and no other command moves a tool.
   claim match command {
-    :press(tool) => if @grip is some(grip) {
-      grip.tool == tool and identical(@aim(), some(grip.from)) and grip.unfinished.is_empty()
+    :press(tool) => if @stroke is some(stroke) {
+      stroke.tool == tool and identical(@aim(), some(stroke.from)) and stroke.unfinished.is_empty()
     } else {
       true
     }
     :point(_) | :lift => @has_restored(old self, settings.radius)
-    else => @grip is none or (identical(@grip, old @grip) and identical(@game, old @game))
+    else => @stroke is none or (identical(@stroke, old @stroke) and identical(@game, old @game))
   }
 
   // With no stroke under way, the pointer moves no mud and leaves nothing to undo.
-  claim if old @grip is none and command is not :undo | :put_all_back | :use_ground(_) | :visit(_) {
-    identical(@game.estuary.mud, old @game.estuary.mud) and @strokes == old @strokes
+  claim if old @stroke is none
+      and command is not :undo | :put_all_back | :use_ground(_) | :visit(_) {
+    identical(@game.estuary.mud, old @game.estuary.mud) and @changes == old @changes
   }
 
   // A visit leaves every river as it was, and with no stroke to end, all that it had to undo.
@@ -294,7 +295,7 @@ pub fn Session.obey(edit self, command: Command, settings: Settings) {
     if command is :visit(_) and (old self).on(river) is some(was) {
       @on(river) is some(now)
         and identical(now.game, was.game)
-        and (old @grip is not none or now.strokes == was.strokes)
+        and (old @stroke is not none or now.changes == was.changes)
     }
   }
 
@@ -308,9 +309,9 @@ pub fn Session.obey(edit self, command: Command, settings: Settings) {
   }
 
   // Between strokes at low water, it goes back by exactly one change, if there's one to go back by.
-  claim if command is :undo and old @grip is none and old @game.estuary.phase is :low_water {
-    (old @strokes.earlier).is_empty()
-      or old @strokes.earlier == @strokes.earlier + [@game.estuary.mud]
+  claim if command is :undo and old @stroke is none and old @game.estuary.phase is :low_water {
+    (old @changes.earlier).is_empty()
+      or old @changes.earlier == @changes.earlier + [@game.estuary.mud]
   }
 
   // Using a tide's ground gives just that ground and an empty barge, and moves no water. Between
@@ -321,10 +322,10 @@ pub fn Session.obey(edit self, command: Command, settings: Settings) {
       and if (old @game).can_use_ground(number) {
         @game.estuary.mud.heights == @game.entries[number - 1].ground.heights
           and @game.estuary.mud.barge == 0
-          and (old @grip is not none or @strokes.follow(old @strokes, old @game.estuary.mud))
+          and (old @stroke is not none or @changes.follow(old @changes, old @game.estuary.mud))
       } else {
         @game.estuary.mud == old @game.estuary.mud
-          and (old @grip is not none or @strokes == old @strokes)
+          and (old @stroke is not none or @changes == old @changes)
       }
   }
 
@@ -347,7 +348,7 @@ pub fn Session.obey(edit self, command: Command, settings: Settings) {
     :press(tool) => {
       @end_stroke()
       if @aim() is some(from) {
-        @grip = Grip { tool, start: from, from, before: @game.estuary.mud }
+        @stroke = Stroke { tool, start: from, from, before: @game.estuary.mud }
       }
     }
     :lift => {
@@ -369,7 +370,7 @@ pub fn Session.obey(edit self, command: Command, settings: Settings) {
 }
 
 fn Session.end_stroke(edit self) {
-  if @grip.take() is some(grip) { @strokes.record(grip.before, @game.estuary.mud) }
+  if @stroke.take() is some(stroke) { @changes.record(stroke.before, @game.estuary.mud) }
 }
 
 // A pinch begins with one finger, so the mark that this made is taken back. A line was meant, and
@@ -378,22 +379,22 @@ fn Session.drag(edit self, motion: Motion, settings: Settings) {
   if motion.pointer_count > 1 {
     if @is_drawing_line() {
       @work(0, settings)
-    } else if @grip is some(grip) {
-      @game.revert_to(grip.before)
+    } else if @stroke is some(stroke) {
+      @game.revert_to(stroke.before)
     }
 
     @end_stroke()
   }
 
-  if @grip is none { @camera.move(motion) }
+  if @stroke is none { @camera.move(motion) }
 }
 
 // Whether the tool is further from where it went down than a finger slips, or has been.
 fn Session.is_drawing_line(self) -> Bool {
-  grip = @grip else return false
-  grip.is_line
+  stroke = @stroke else return false
+  stroke.is_line
     or (@aim() is some(at)
-      and (at - grip.start).length() > slip_pixels * @camera.meters_per_pixel())
+      and (at - stroke.start).length() > slip_pixels * @camera.meters_per_pixel())
 }
 
 fn Session.let_sea_in(edit self) {
@@ -408,21 +409,21 @@ fn Session.undo(edit self) {
   if not @can_undo() { return }
 
   @end_stroke()
-  if @strokes.take_back() is some(ground) { @game.revert_to(ground) }
+  if @changes.take_back() is some(ground) { @game.revert_to(ground) }
 }
 
 fn Session.revert_to(edit self, take ground: Mud) {
   @end_stroke()
   before = @game.estuary.mud
   @game.revert_to(ground)
-  @strokes.record(before, @game.estuary.mud)
+  @changes.record(before, @game.estuary.mud)
 }
 
 fn Session.visit(edit self, river: River) {
   @end_stroke()
-  @elsewhere[@game.river] = Left { game: @game, strokes: @strokes }
+  @elsewhere[@game.river] = Left { game: @game, changes: @changes }
   found = @elsewhere.swap_remove(river) else Left { game: Game(river) }
-  (@game, @strokes, @shown_tide) = (found.game, found.strokes, none)
+  (@game, @changes, @shown_tide) = (found.game, found.changes, none)
 }
 
 pub fn Session.shown_entry(self) -> read Entry? { @game.entry(try @shown_tide) }
@@ -430,7 +431,8 @@ pub fn Session.shown_entry(self) -> read Entry? { @game.entry(try @shown_tide) }
 pub fn Session.can_undo(self) -> Bool {
   if @game.estuary.phase is not :low_water { return false }
 
-  not @strokes.earlier.is_empty() or (@grip is some(grip) and grip.before != @game.estuary.mud)
+  not @changes.earlier.is_empty()
+    or (@stroke is some(stroke) and stroke.before != @game.estuary.mud)
 }
 
 // Returns how many of the river's seconds have passed.
@@ -442,8 +444,8 @@ pub fn Session.advance(edit self, seconds: F64, settings: Settings) -> F64 {
   }
 
   // Nor does it move any mud, unless a tool is held, or take away anything to undo.
-  claim old @grip is not none or identical(@game.estuary.mud, old @game.estuary.mud)
-  claim @strokes == old @strokes and identical(@elsewhere, old @elsewhere)
+  claim old @stroke is not none or identical(@game.estuary.mud, old @game.estuary.mud)
+  claim @changes == old @changes and identical(@elsewhere, old @elsewhere)
   claim @has_restored(old self, settings.radius)
 
   @work(seconds, settings)
@@ -467,7 +469,7 @@ pub fn Session.advance(edit self, seconds: F64, settings: Settings) -> F64 {
     @steps_due -= 1
   }
 
-  if @grip is none { @steer_camera(seconds, settings) }
+  if @stroke is none { @steer_camera(seconds, settings) }
   steps * flow.step_seconds
 }
 
@@ -476,24 +478,27 @@ fn Session.work(edit self, seconds: F64, settings: Settings) {
 
   to = @aim() else return
   is_line = @is_drawing_line()
-  edit grip = @grip else return
-  passes = min((to - grip.from).length() / (settings.radius * 1.4), 1.0)
+  edit stroke = @stroke else return
+  passes = min((to - stroke.from).length() / (settings.radius * 1.4), 1.0)
   effort = max(seconds, passes * pass_seconds)
-  movement = Stroke {
-    tool: grip.tool,
-    from: grip.from,
+  sweep = Sweep {
+    tool: stroke.tool,
+    from: stroke.from,
     to,
     radius: settings.radius,
     seconds: effort,
-    unfinished: grip.unfinished,
+    unfinished: stroke.unfinished,
   }
 
   spec found = @game.estuary.mud
-  @game.reshape(movement)
-  proof if grip.tool is :restore { mud.restoring_adds_up(grip.before, found, @game.estuary.mud) }
-  grip.unfinished = movement.left_to_restore(@game.estuary.mud)
-  grip.from = to
-  grip.is_line = is_line
+  @game.reshape(sweep)
+  proof if stroke.tool is :restore {
+    mud.restoring_adds_up(stroke.before, found, @game.estuary.mud)
+  }
+
+  stroke.unfinished = sweep.left_to_restore(@game.estuary.mud)
+  stroke.from = to
+  stroke.is_line = is_line
 }
 
 fn Session.wait_for_player(edit self, seconds: F64) {

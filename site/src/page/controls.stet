@@ -2,7 +2,7 @@
 import browser
 import vectors { vec2 }
 import extra/gestures
-import ../rules/stroke { Tool }
+import ../rules/tools { Tool }
 import ../session { Command, Settings }
 import ./hands { Click, Hands, Signal }
 

@@ -1,7 +1,7 @@
 // Turns the events of all the fingers, mice and pens into commands for the session's one tool.
 import vectors { Vec2, vec2 }
 import extra/gestures { Motion, Pointers }
-import ../rules/stroke { Tool }
+import ../rules/tools { Tool }
 import ../session { Command }
 
 const middle_button = 1

@@ -4,7 +4,7 @@ import ../rules/game { Game }
 import ../rules/logbook { Entry }
 import ../rules/mud
 import ../rules/rivers { River }
-import ../rules/stroke { Tool }
+import ../rules/tools { Tool }
 import ../rules/tally { Tally }
 import ../session { Session }
 import ./logbook_view { Line, Picked }

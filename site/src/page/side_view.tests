@@ -2,7 +2,7 @@ import vectors { vec2 }
 import ../rules/earthworks { Dam, Pit, Works, pit_floor }
 import ../rules/mud { Mud }
 import ../rules/rivers { River }
-import ../rules/stroke { Stroke, Tool }
+import ../rules/tools { Sweep, Tool }
 
 fn beds_shown(ground: Mud) -> List<Height> {
   var river = Estuary(ground.natural)
@@ -43,7 +43,7 @@ test "the side view shows each dam and the open river, and never a pit, wherever
 
 // One slow pass of a tool, between places in meters. The mud is found or left along the map's edge.
 fn work(edit ground: Mud, tool: Tool, from: (F64, F64), to: (F64, F64), radius: F64 = 45) {
-  edge = Stroke {
+  edge = Sweep {
     tool: if tool is :dump { :dredge } else { :dump },
     from: vec2(900.0, 1400.0),
     to: vec2(3100.0, 1400.0),
@@ -52,7 +52,7 @@ fn work(edit ground: Mud, tool: Tool, from: (F64, F64), to: (F64, F64), radius: 
   }
 
   edge.work(edit ground)
-  Stroke { tool, from: vec2(from.0, from.1), to: vec2(to.0, to.1), radius, seconds: 1 }.work(
+  Sweep { tool, from: vec2(from.0, from.1), to: vec2(to.0, to.1), radius, seconds: 1 }.work(
     edit ground
   )
 }

@@ -3,7 +3,7 @@
 import ./flow { Flow }
 import ./grid { Cell, cell_count }
 import ./mud { Height, Mud }
-import ./stroke { Stroke }
+import ./tools { Sweep }
 import ./tide
 import ./water { Depth, Water }
 
@@ -54,12 +54,12 @@ pub fn Estuary.new(ground: List<Height>) -> Estuary {
 pub fn Estuary.level(self, cell: Cell) -> i32 { @mud.heights[cell] + @water.depths[cell] }
 
 // The water stays in its cells, so mud that's dumped in the river lifts it, and it runs off.
-pub fn Estuary.reshape(edit self, stroke: Stroke) {
+pub fn Estuary.reshape(edit self, sweep: Sweep) {
   claim identical(@water, old @water) and @phase == old @phase
   claim @mud.natural == old @mud.natural
   claim @phase is :low_water or identical(@mud, old @mud)
 
-  if @phase is :low_water { stroke.work(edit @mud) }
+  if @phase is :low_water { sweep.work(edit @mud) }
 }
 
 // Gives the mud the shape that it had at some earlier time. Another river's mud is refused.

@@ -53,11 +53,11 @@ test "a flood doesn't reach a basin that's walled off from the western edge" {
   }
 }
 
-fn Estuary.dab(edit self, tool: stroke.Tool, x: F64, y: F64, seconds: F64) {
-  @reshape(Stroke { tool, from: vec2(x, y), to: vec2(x + 100, y), radius: 40, seconds })
+fn Estuary.dab(edit self, tool: tools.Tool, x: F64, y: F64, seconds: F64) {
+  @reshape(Sweep { tool, from: vec2(x, y), to: vec2(x + 100, y), radius: 40, seconds })
 }
 
-test "a stroke digs along its line, and no further than its radius" {
+test "a sweep digs along its line, and no further than its radius" {
   var estuary = Estuary(List.filled(cell_count, 300_000))
   estuary.dab(:dredge, 1005, 505, 0.1)
   expect (estuary.meters_at(1005, 505), estuary.meters_at(1105, 505)) == (1.9, 1.9)
@@ -65,7 +65,7 @@ test "a stroke digs along its line, and no further than its radius" {
   expect (estuary.meters_at(1055, 545), estuary.meters_at(1145, 505)) == (3.0, 3.0)
 }
 
-test "a stroke that's off the map does nothing" {
+test "a sweep that's off the map does nothing" {
   var estuary = Estuary(List.filled(cell_count, 300_000))
   estuary.dab(:dredge, 1000, -60, 1)
   expect estuary.mud.barge == 0
@@ -84,7 +84,7 @@ test "the sea waits until the mud has been put somewhere, and then the dredger w
   expect estuary.meters_at(2055, 505) == 4.8
 }
 
-data Dab { tool: stroke.Tool, column: u8, row: u8, tenths: u8 }
+data Dab { tool: tools.Tool, column: u8, row: u8, tenths: u8 }
 type Dabs = List<Dab> where it.size <= 12
 
 test "whatever is dug, the tide neither blows up nor loses water or mud" (dabs: Dabs) {
@@ -98,7 +98,7 @@ test "whatever is dug, the tide neither blows up nor loses water or mud" (dabs: 
     estuary.dab(dab.tool, F64(dab.column) - 50, F64(dab.row) * 6 - 20, F64(dab.tenths) / 10)
   }
 
-  estuary.reshape(Stroke {
+  estuary.reshape(Sweep {
     tool: :dump,
     from: vec2(3000.0, 700.0),
     to: vec2(3000.0, 700.0),

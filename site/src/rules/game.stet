@@ -5,7 +5,7 @@ import ./estuary { Estuary }
 import ./logbook { Entry }
 import ./mud { Mud }
 import ./rivers { River }
-import ./stroke { Stroke }
+import ./tools { Sweep }
 
 // `lacks_mud` says that Restore has just left a hollow unfilled, because the barge was empty.
 pub type Game {
@@ -82,17 +82,17 @@ pub fn Game.can_use_ground(self, tide_number: Int) -> Bool {
   @estuary.phase is :low_water and entry.ground.value != @estuary.mud
 }
 
-pub fn Game.reshape(edit self, stroke: Stroke) {
-  claim if @estuary.phase is :low_water and stroke.tool is :restore {
-    stroke.restores(old @estuary.mud, @estuary.mud)
+pub fn Game.reshape(edit self, sweep: Sweep) {
+  claim if @estuary.phase is :low_water and sweep.tool is :restore {
+    sweep.restores(old @estuary.mud, @estuary.mud)
   }
 
   if @estuary.phase is not :low_water { return }
 
   // The surfers line up again, in case they've just been buried.
-  @estuary.reshape(stroke)
+  @estuary.reshape(sweep)
   @crew = Crew(@estuary.mud.heights, @estuary.mud.natural)
-  @lacks_mud = @estuary.mud.barge == 0 and not stroke.left_to_restore(@estuary.mud).is_empty()
+  @lacks_mud = @estuary.mud.barge == 0 and not sweep.left_to_restore(@estuary.mud).is_empty()
 }
 
 pub fn Game.revert_to(edit self, take earlier: Mud) {

@@ -2,7 +2,7 @@
 import gpu
 import graphics { RenderPass }
 import shading { Quad, Rgb, Vec2, abs, black, fract, rgb, smoothstep, transparent, white }
-import ../rules/stroke { Tool }
+import ../rules/tools { Tool }
 import ./light { Light }
 import ./patterns { paint }
 import ./survey { Survey }

@@ -1,4 +1,4 @@
-// One short movement of a tool.
+// The three tools, and what one short sweep of each does to the mud.
 import ./grid { Cell, Place }
 import ./mud { Mud }
 
@@ -12,9 +12,10 @@ table Scoop | first_rate: F64 | turning_height: F64 | later_rate: F64 {
   dump      | 6.0             | 0.0                 | 18.0
 }
 
-// `unfinished` has the cells that Restore passed over earlier in the same drag, when the barge was
-// too empty or too full to do them.
-pub data Stroke {
+// A tool goes straight from one place to the next, and a stroke is made of many such sweeps.
+// `unfinished` has the cells that Restore passed over earlier in the same stroke, when the barge
+// was too empty or too full to do them.
+pub data Sweep {
   tool: Tool,
   from: Place,
   to: Place,
@@ -23,7 +24,7 @@ pub data Stroke {
   unfinished: Set<Cell> = Set(),
 }
 
-pub fn Stroke.work(self, edit mud: Mud) {
+pub fn Sweep.work(self, edit mud: Mud) {
   claim mud.natural == old mud.natural
   claim @tool is not :restore or @restores(old mud, mud)
 
@@ -36,7 +37,7 @@ pub fn Stroke.work(self, edit mud: Mud) {
 
 // The cells that the ring has passed over are done, as far as the barge allows, and no other has
 // changed.
-pub spec fn Stroke.restores(self, before: Mud, after: Mud) -> Bool {
+pub spec fn Sweep.restores(self, before: Mud, after: Mud) -> Bool {
   after.is_restored_from(before) and every cell: Cell {
     if @has_passed(cell) {
       after.is_done_with(cell)
@@ -46,11 +47,11 @@ pub spec fn Stroke.restores(self, before: Mud, after: Mud) -> Bool {
   }
 }
 
-pub spec fn Stroke.has_passed(self, cell: Cell) -> Bool {
+pub spec fn Sweep.has_passed(self, cell: Cell) -> Bool {
   grid.distance_to_line(grid.center(cell), @from, @to) < @radius or @unfinished.has(cell)
 }
 
-pub fn Stroke.left_to_restore(self, mud: Mud) -> Set<Cell> {
+pub fn Sweep.left_to_restore(self, mud: Mud) -> Set<Cell> {
   claim every cell: Cell {
     result.has(cell)
       == (@tool is :restore and @has_passed(cell) and mud.heights[cell] != mud.natural[cell])
@@ -72,11 +73,11 @@ pub fn Stroke.left_to_restore(self, mud: Mud) -> Set<Cell> {
   left
 }
 
-fn Stroke.meters_from(self, cell: Cell) -> F64 {
+fn Sweep.meters_from(self, cell: Cell) -> F64 {
   grid.distance_to_line(grid.center(cell), @from, @to)
 }
 
-fn Stroke.scoop(self, edit mud: Mud, scoop: Scoop) {
+fn Sweep.scoop(self, edit mud: Mud, scoop: Scoop) {
   claim mud.natural == old mud.natural
 
   (corner, far_corner) = (@from.min(@to) - @radius, @from.max(@to) + @radius)
@@ -87,7 +88,7 @@ fn Stroke.scoop(self, edit mud: Mud, scoop: Scoop) {
   }
 }
 
-fn Stroke.scoop_cell(self, edit mud: Mud, scoop: Scoop, cell: Cell) {
+fn Sweep.scoop_cell(self, edit mud: Mud, scoop: Scoop, cell: Cell) {
   off_center = @meters_from(cell) / @radius
   seconds = @seconds * max(1 - off_center.powi(4), 0.0).powi(2)
   liters = max(grid.to_liters(scoop.meters_moved(grid.to_meters(mud.heights[cell]), seconds)), 0)
@@ -97,7 +98,7 @@ fn Stroke.scoop_cell(self, edit mud: Mud, scoop: Scoop, cell: Cell) {
   }
 }
 
-// The rate may change partway, so that one long stroke does what many short ones do.
+// The rate may change partway, so that one long sweep does what many short ones do.
 fn Scoop.meters_moved(self, height: F64, seconds: F64) -> F64 {
   to_turn = if self is :dredge { height - @turning_height } else { @turning_height - height }
   first_seconds = min(seconds, max(to_turn, 0.0) / @first_rate)
