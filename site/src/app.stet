@@ -109,7 +109,7 @@ fn show_frame(edit playing: Session, edit picture: Scene, canvas: HTMLCanvasElem
 fn ring(playing: Session) -> Cursor? {
   load = F32(playing.game.estuary.mud.barge) / F32(mud.barge_liters)
   color = cursor.color_of(playing.held_tool() else controls.tool)
-  Cursor { at: (try playing.aim()).to_f32(), radius: F32(controls.settings.radius), load, color }
+  Cursor { at: (try playing.aim()).to_f32(), radius: F32(controls.settings.reach), load, color }
 }
 
 table phase_name(phase: Phase) -> Str {

@@ -222,7 +222,7 @@ test "the bore, its riders and their tracks are drawn where the rules have them"
   expect status(tab).contains(" rode {length_of(longest)}. The Great Pool")
 
   entry = twin.entries[0]
-  flag = color_at(tab, (entry.reach?.x else 0.0) + 24, (entry.reach?.y else 0.0) - 88)
+  flag = color_at(tab, (entry.furthest?.x else 0.0) + 24, (entry.furthest?.y else 0.0) - 88)
   expect flag.r > 230 and flag.g < 110
 
   tab.set_gpu_drawing(false)
@@ -1245,7 +1245,7 @@ fn traces_of(tab: BrowserTab, entry: Entry) -> (Int, Bool) {
   map = overview(tab)
   pixels = entry.tracks[Int(Member.sol)][80..110].map(place => map.pixel_of(place))
   drawn = pixels.count(at => tab.color_at(css("canvas"), at.x, at.y).r > 100)
-  (drawn, is_flag_upright(tab, map.pixel_of(entry.reach else panic("nobody rode"))))
+  (drawn, is_flag_upright(tab, map.pixel_of(entry.furthest else panic("nobody rode"))))
 }
 
 fn show_tide(tab: BrowserTab, number: Int) {

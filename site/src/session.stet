@@ -50,7 +50,8 @@ pub spec fn Command.is_pinch(self) -> Bool { self is :drag(motion) and motion.po
 
 pub spec fn Command.ends_stroke(self) -> Bool { self is :lift or @is_pinch() }
 
-pub data Settings { radius: F64 = 45.0, follows: Bool = true }
+// `reach` is the radius of the tool's ring, in meters.
+pub data Settings { reach: F64 = 45.0, follows: Bool = true }
 
 // The tool went down at `start`, and was at `from` when it last did some work. `before` is the mud
 // as the stroke found it, and `is_line` says that it has gone further than a finger slips.
@@ -146,7 +147,7 @@ pub spec fn Session.continues(self, earlier: Session) -> Bool {
 
 // If Restore was held, its ring has gone straight to the pointer. It has done what it passed over
 // and nothing else, and only remembers those cells that the barge kept it from finishing.
-spec fn Session.has_restored(self, earlier: Session, radius: F64) -> Bool {
+spec fn Session.has_restored(self, earlier: Session, reach: F64) -> Bool {
   stroke = earlier.stroke else return true
   if stroke.tool is not :restore { return true }
 
@@ -159,7 +160,7 @@ spec fn Session.has_restored(self, earlier: Session, radius: F64) -> Bool {
     tool: :restore,
     from: stroke.from,
     to,
-    radius,
+    reach,
     seconds: 0,
     unfinished: stroke.unfinished,
   }
@@ -280,7 +281,7 @@ pub fn Session.obey(edit self, command: Command, settings: Settings) {
     } else {
       true
     }
-    :point(_) | :lift => @has_restored(old self, settings.radius)
+    :point(_) | :lift => @has_restored(old self, settings.reach)
     else => @stroke is none or (identical(@stroke, old @stroke) and identical(@game, old @game))
   }
 
@@ -446,7 +447,7 @@ pub fn Session.advance(edit self, seconds: F64, settings: Settings) -> F64 {
   // Nor does it move any mud, unless a tool is held, or take away anything to undo.
   claim old @stroke is not none or identical(@game.estuary.mud, old @game.estuary.mud)
   claim @changes == old @changes and identical(@elsewhere, old @elsewhere)
-  claim @has_restored(old self, settings.radius)
+  claim @has_restored(old self, settings.reach)
 
   @work(seconds, settings)
   @wait_for_player(seconds)
@@ -456,7 +457,7 @@ pub fn Session.advance(edit self, seconds: F64, settings: Settings) -> F64 {
   while @steps_due >= 1 {
     // Without these, the proofs take a long search.
     invariant @game.continues(old @game)
-    invariant @has_restored(old self, settings.radius)
+    invariant @has_restored(old self, settings.reach)
     invariant if @is_attended() and old @game.estuary.phase is :low_water {
       @game.estuary.phase is :low_water
     }
@@ -474,18 +475,18 @@ pub fn Session.advance(edit self, seconds: F64, settings: Settings) -> F64 {
 }
 
 fn Session.work(edit self, seconds: F64, settings: Settings) {
-  claim @has_restored(old self, settings.radius)
+  claim @has_restored(old self, settings.reach)
 
   to = @aim() else return
   is_line = @is_drawing_line()
   edit stroke = @stroke else return
-  passes = min((to - stroke.from).length() / (settings.radius * 1.4), 1.0)
+  passes = min((to - stroke.from).length() / (settings.reach * 1.4), 1.0)
   effort = max(seconds, passes * pass_seconds)
   sweep = Sweep {
     tool: stroke.tool,
     from: stroke.from,
     to,
-    radius: settings.radius,
+    reach: settings.reach,
     seconds: effort,
     unfinished: stroke.unfinished,
   }

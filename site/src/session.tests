@@ -309,8 +309,8 @@ test "whatever cuts into a line that's being drawn, only Undo throws the work aw
 // ## Restore
 
 // A path through these pixels, with a frame after each or with none at all.
-fn Session.restore_along(edit self, path: [Vec2<F64>], radius: F64, has_frames: Bool) {
-  settings = Settings { radius }
+fn Session.restore_along(edit self, path: [Vec2<F64>], reach: F64, has_frames: Bool) {
+  settings = Settings { reach }
   for command in [Command.point(path[0]), :press(:restore)] { @obey(command, settings) }
   for pixel in path {
     @obey(:point(pixel), settings)
@@ -401,12 +401,12 @@ fn gap_to_line(place: Place, from: Place, to: Place) -> F64 {
   min(offset.length(), (place - to).length())
 }
 
-// The radius isn't a round number, so that rounding never decides whether a cell is inside.
+// The reach isn't a round number, so that rounding never decides whether a cell is inside.
 test "Restore agrees with a plain model, whatever was dug and however it's dragged" (
   works: Earthworks,
   first: Nearby,
   turns: Turns,
-  reach: u8,
+  extra_reach: u8,
   has_frames: Bool,
 ) {
   set_time_limit(5m)
@@ -415,9 +415,9 @@ test "Restore agrees with a plain model, whatever was dug and however it's dragg
     session.swipe(if is_dug { :dredge } else { :dump }, from.pixel(), to.pixel())
   }
 
-  (before, radius) = (session.ground(), 25.0123 + F64(reach) / 3)
+  (before, reach) = (session.ground(), 25.0123 + F64(extra_reach) / 3)
   path = ([first, first] + turns).map(turn => turn.pixel())
-  session.restore_along(path, radius, has_frames)
+  session.restore_along(path, reach, has_frames)
 
   after = session.ground()
   var wanted_load = Int(before.barge), is_all_natural = true
@@ -429,7 +429,7 @@ test "Restore agrees with a plain model, whatever was dug and however it's dragg
           path.size - 1,
           k => gap_to_line(grid.center(cell), path[k] * 2.0, path[k + 1] * 2.0),
         )
-        .any(gap => gap < radius)
+        .any(gap => gap < reach)
     expect if is_passed { min(was, natural) <= now <= max(was, natural) } else { now == was }
     if is_passed {
       wanted_load += was - natural

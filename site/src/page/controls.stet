@@ -19,15 +19,15 @@ pub fn choose(chosen: Tool) { @tool = chosen }
 
 pub fn pick(tide_number: Int?) { @picked_tide = tide_number }
 
-pub fn set_radius(meters: F64) { @settings.radius = meters.clamp(25.0, 110.0) }
+pub fn set_reach(meters: F64) { @settings.reach = meters.clamp(25.0, 110.0) }
 
 pub fn toggle_follow() { @settings.follows = not @settings.follows }
 
 // ## The pointer
 
-var pointers = Hands()
+var hands = Hands()
 
-pub fn hear(signal: Signal, event: PointerEvent) { @commands.append(@pointers.hear(signal, event)) }
+pub fn hear(signal: Signal, event: PointerEvent) { @commands.append(@hands.hear(signal, event)) }
 
 table swapped(chosen: Tool) -> Tool {
   :dredge  => :dump
@@ -51,16 +51,18 @@ pub fn note_press(event: PointerEvent) {
 
 // A tap that just misses a button may still click it. A click that a key made has no place.
 pub fn note_click(event: PointerEvent) {
-  if event.click_count > 0 { note_release(event) }
+  if event.click_count > 0 { remember_if_on_button(event) }
 }
 
 // A button that's off gets no click, but it does see the pointer let go.
-pub fn note_release(event: PointerEvent) {
+pub fn note_release(event: PointerEvent) { remember_if_on_button(event) }
+
+fn remember_if_on_button(event: PointerEvent) {
   target = browser.event_of(event.handle)?.target?.as<browser.Element>()
   if target?.closest("button") is none { return }
 
   pixel = vec2(event.client_x, event.client_y)
-  @pointers.note_click(Click { pixel, time_stamp: event.time_stamp })
+  @hands.remember(Click { pixel, time_stamp: event.time_stamp })
 }
 
 pub fn turn_wheel(event: PointerEvent) {

@@ -29,7 +29,7 @@ pub type Hands { on_map: Pointers = Pointers.new(), holder: Int? = none, last_cl
 
 pub fn Hands.new() -> Hands { Hands {} }
 
-pub fn Hands.note_click(edit self, click: Click) { @last_click = click }
+pub fn Hands.remember(edit self, click: Click) { @last_click = click }
 
 pub fn Hands.hear(edit self, signal: Signal, event: PointerEvent) -> List<Command> {
   // A stroke belongs to the pointer that began it, for as long as it lasts.

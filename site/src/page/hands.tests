@@ -62,7 +62,7 @@ test "a stroke moves the same mud, whatever other pointers pass by" (
 // Whether a drag digs, if it begins this long after a click on a button, and this far from it.
 fn digs_after_click(milliseconds: Int, dx: Int, dy: Int) -> Bool {
   var player = start()
-  player.hands.note_click(Click { pixel: vec2(1000.0, 100.0), time_stamp: 9000 })
+  player.hands.remember(Click { pixel: vec2(1000.0, 100.0), time_stamp: 9000 })
   press = PointerEvent { x: F64(1000 + dx), y: F64(100 + dy), time_stamp: F64(9000 + milliseconds) }
   later = PointerEvent { x: 1100, y: 100, time_stamp: 20_000 }
   player.hear(:press(:dredge), press)

@@ -37,10 +37,10 @@ fn endings(playing: Session) -> List<Str> {
 }
 
 // A straight stroke, between places in meters.
-fn swipe(edit playing: Session, tool: Tool, from: (F64, F64), to: (F64, F64), radius: F64 = 45) {
+fn swipe(edit playing: Session, tool: Tool, from: (F64, F64), to: (F64, F64), reach: F64 = 45) {
   (press, lift) = (vec2(from.0, from.1) / 2.0, vec2(to.0, to.1) / 2.0)
   for command in [Command.point(press), :press(tool), :point(lift), :lift] {
-    playing.obey(command, Settings { ..usual, radius })
+    playing.obey(command, Settings { ..usual, reach })
   }
 }
 
@@ -226,15 +226,15 @@ test "using a tide's ground ends a stroke, and lines the surfers up again" {
 fn ground(playing: Session) -> mud.Mud { playing.game.estuary.mud }
 
 // The tool rests in one place for this long.
-fn hold(edit playing: Session, tool: Tool, at: (F64, F64), radius: F64, seconds: F64) {
+fn hold(edit playing: Session, tool: Tool, at: (F64, F64), reach: F64, seconds: F64) {
   send(edit playing, [:point(vec2(at.0, at.1) / 2.0), :press(tool)])
-  settings = Settings { ..usual, radius }
+  settings = Settings { ..usual, reach }
   _ = playing.advance(seconds, settings)
   playing.obey(:lift, settings)
 }
 
 fn tap_restore(edit playing: Session, at: (F64, F64)) {
-  swipe(edit playing, :restore, at, at, radius: 110)
+  swipe(edit playing, :restore, at, at, reach: 110)
 }
 
 test "a tap of Restore takes out a pit, or a shoal where the sea is too deep to dredge" {
@@ -277,9 +277,9 @@ test "Restore takes out a dam and its trench and leaves older work, and Undo bri
   run_tide(edit playing)
   three_tides = copy playing.game.entries
 
-  swipe(edit playing, :restore, (1400, 500), (1400, 820), radius: 60)
+  swipe(edit playing, :restore, (1400, 500), (1400, 820), reach: 60)
   trenched = ground(playing)
-  swipe(edit playing, :restore, (1300, 1150), (1550, 1150), radius: 60)
+  swipe(edit playing, :restore, (1300, 1150), (1550, 1150), reach: 60)
   expect ground(playing) == northern and northern.moved_liters() > 0
   run_tide(edit playing)
   fourth = playing.game.entries[3]

@@ -42,17 +42,17 @@ test "the side view shows each dam and the open river, and never a pit, wherever
 }
 
 // One slow pass of a tool, between places in meters. The mud is found or left along the map's edge.
-fn work(edit ground: Mud, tool: Tool, from: (F64, F64), to: (F64, F64), radius: F64 = 45) {
+fn work(edit ground: Mud, tool: Tool, from: (F64, F64), to: (F64, F64), reach: F64 = 45) {
   edge = Sweep {
     tool: if tool is :dump { :dredge } else { :dump },
     from: vec2(900.0, 1400.0),
     to: vec2(3100.0, 1400.0),
-    radius: 110,
+    reach: 110,
     seconds: 0.2,
   }
 
   edge.work(edit ground)
-  Sweep { tool, from: vec2(from.0, from.1), to: vec2(to.0, to.1), radius, seconds: 1 }.work(
+  Sweep { tool, from: vec2(from.0, from.1), to: vec2(to.0, to.1), reach, seconds: 1 }.work(
     edit ground
   )
 }
@@ -73,7 +73,7 @@ test "the Great Pool doesn't pass for the river once it's banked off" {
 
 test "the side view follows a cut through a neck, where the old bend has been filled" {
   var ground = Mud(River.serpent.chart().heights())
-  work(edit ground, :dredge, (1690, 740), (2010, 740), radius: 90)
+  work(edit ground, :dredge, (1690, 740), (2010, 740), reach: 90)
   work(edit ground, :dump, (1840, 280), (1840, 560))
   expect shows_water(ground, [1740, 1840, 1940]) == [true, true, true]
 }

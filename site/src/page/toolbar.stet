@@ -49,8 +49,8 @@ view Tools() {
       type="range"
       min="25"
       max="110"
-      value={controls.settings.radius}
-      on.input={controls.set_radius(value)}
+      value={controls.settings.reach}
+      on.input={controls.set_reach(value)}
     />
   </label>
 }

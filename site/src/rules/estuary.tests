@@ -54,10 +54,10 @@ test "a flood doesn't reach a basin that's walled off from the western edge" {
 }
 
 fn Estuary.dab(edit self, tool: tools.Tool, x: F64, y: F64, seconds: F64) {
-  @reshape(Sweep { tool, from: vec2(x, y), to: vec2(x + 100, y), radius: 40, seconds })
+  @reshape(Sweep { tool, from: vec2(x, y), to: vec2(x + 100, y), reach: 40, seconds })
 }
 
-test "a sweep digs along its line, and no further than its radius" {
+test "a sweep digs along its line, and no further than its reach" {
   var estuary = Estuary(List.filled(cell_count, 300_000))
   estuary.dab(:dredge, 1005, 505, 0.1)
   expect (estuary.meters_at(1005, 505), estuary.meters_at(1105, 505)) == (1.9, 1.9)
@@ -102,7 +102,7 @@ test "whatever is dug, the tide neither blows up nor loses water or mud" (dabs: 
     tool: :dump,
     from: vec2(3000.0, 700.0),
     to: vec2(3000.0, 700.0),
-    radius: 300,
+    reach: 300,
     seconds: 9,
   })
 

@@ -10,10 +10,10 @@ fn Game.run_tide(edit self) -> Entry {
   @entries.last() else panic("the tide wasn't logged")
 }
 
-fn Game.drag(edit self, tool: tools.Tool, path: [Place], radius: F64, seconds: F64) {
+fn Game.drag(edit self, tool: tools.Tool, path: [Place], reach: F64, seconds: F64) {
   for k in 1..path.size {
     for _ in 0..10 {
-      @reshape(Sweep { tool, from: path[k - 1], to: path[k], radius, seconds: seconds / 10 })
+      @reshape(Sweep { tool, from: path[k - 1], to: path[k], reach, seconds: seconds / 10 })
     }
   }
 }
@@ -109,17 +109,18 @@ test "nobody wastes a ride on the splash of mud that was dumped just before the 
 }
 
 // One pass of a tool, with the mud found or left along the edges of the map.
-fn Game.engineer(edit self, tool: tools.Tool, from: (F64, F64), to: (F64, F64), radius: F64) {
+fn Game.engineer(edit self, tool: tools.Tool, from: (F64, F64), to: (F64, F64), reach: F64) {
   pit = Sweep {
     tool: :dredge,
     from: vec2(700.0, 1380.0),
     to: vec2(3100.0, 1380.0),
-    radius: 110,
+    reach: 110,
     seconds: 2,
   }
 
   if tool is :dump { @reshape(pit) }
-  @reshape(Sweep { tool, from: vec2(from.0, from.1), to: vec2(to.0, to.1), radius, seconds: 0.5 })
+  @reshape(Sweep { tool, from: vec2(from.0, from.1), to: vec2(to.0, to.1), reach, seconds: 0.5 })
+
   @reshape(Sweep { ..pit, tool: :dump })
   @reshape(Sweep { ..pit, tool: :dump, from: vec2(700.0, 60.0), to: vec2(3100.0, 60.0) })
   for _ in 0..60 { @step() }

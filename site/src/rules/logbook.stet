@@ -8,14 +8,14 @@ import ./surfer
 // A rider who gets this far from the sea has ridden the whole river.
 pub const finish_x = 3100.0
 
-// `tracks` and `endings` have one for each of the crew. `reach` is the furthest that anyone got
-// from the sea, and `total_meters` is all of their rides together. `same_ground_as` is the first
-// tide over this `ground`, if that was an earlier one.
+// `tracks` and `endings` have one for each of the crew. `furthest` is the end of the ride that got
+// furthest from the sea, and `total_meters` is all of their rides together. `same_ground_as` is the
+// first tide over this `ground`, if that was an earlier one.
 pub data Entry {
   key number: Int,
   tracks: List<List<Place>>,
   endings: List<Ending>,
-  reach: Place?,
+  furthest: Place?,
   best_surfer: Text,
   best_meters: Int,
   total_meters: Int,
@@ -55,7 +55,7 @@ pub fn Entry.new(earlier: [Entry], team: Crew, mud: Mud) -> Entry {
     number: earlier.size + 1,
     tracks,
     endings: team.surfers.map(member => Ending.of(member)),
-    reach: ends.max_by(end => end.x),
+    furthest: ends.max_by(end => end.x),
     best_surfer: if best_meters > 0 and rides.find(best_meters) is some(index) {
       crew.Member.all[index].title
     } else {

@@ -4,7 +4,7 @@ import ./grid { Cell, cell_count }
 
 pub const barge_liters = 300_000_000
 
-// The dredger reaches three meters below low water, and a bank can be piled five above it.
+// The dredger cuts to three meters below low water, and a bank can be piled five above it.
 pub const deepest_cut = -300_000
 pub const highest_bank = 500_000
 
@@ -26,7 +26,7 @@ pub fn Mud.new(natural: List<Height>) -> Mud {
   Mud { natural, heights: natural, barge: 0 }
 }
 
-// Takes as much of `liters` as the dredger can reach and the barge can hold.
+// Takes as much of `liters` as the dredger can cut and the barge can hold.
 pub fn Mud.dredge(edit self, cell: Cell, liters: Load) {
   claim never panics
   claim 0 <= @barge - old @barge <= liters
@@ -35,8 +35,8 @@ pub fn Mud.dredge(edit self, cell: Cell, liters: Load) {
   claim @heights[cell] == old @heights[cell] - (@barge - old @barge)
   claim is_same_elsewhere(self, old self, cell)
 
-  within_reach = max(@heights[cell] - deepest_cut, 0)
-  moved = min(liters, min(within_reach, barge_liters - @barge))
+  cuttable = max(@heights[cell] - deepest_cut, 0)
+  moved = min(liters, min(cuttable, barge_liters - @barge))
   @heights[cell] -= moved
   @barge += moved
 }

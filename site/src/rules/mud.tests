@@ -11,7 +11,7 @@ test "only mud that was dredged can be dumped" {
   expect mud.moved_liters() == 400
 }
 
-test "dredging stops at the dredger's reach, and when the barge is full" {
+test "dredging stops at the deepest cut, and when the barge is full" {
   var mud = flat()
   for cell in 0..1001 { mud.dredge(cell, barge_liters) }
   expect (mud.heights[999], mud.heights[1000], mud.barge) == (deepest_cut, 0, barge_liters)
@@ -22,7 +22,7 @@ test "dredging stops at the dredger's reach, and when the barge is full" {
 
 fn first_cells(count: Int) -> Set<Cell> { Set.of(List<Cell>.filled_by(count, cell => cell)) }
 
-test "restoring stops at the natural height, even below the dredger's reach" {
+test "restoring stops at the natural height, even below the deepest cut" {
   var mud = Mud(List.filled_by(cell_count, cell => if cell == 0 { -350_000 } else { 0 }))
   mud.dredge(1, 900)
   mud.dump(0, 700)

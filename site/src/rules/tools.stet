@@ -19,7 +19,7 @@ pub data Sweep {
   tool: Tool,
   from: Place,
   to: Place,
-  radius: F64,
+  reach: F64,
   seconds: F64,
   unfinished: Set<Cell> = Set(),
 }
@@ -48,7 +48,7 @@ pub spec fn Sweep.restores(self, before: Mud, after: Mud) -> Bool {
 }
 
 pub spec fn Sweep.has_passed(self, cell: Cell) -> Bool {
-  grid.distance_to_line(grid.center(cell), @from, @to) < @radius or @unfinished.has(cell)
+  grid.distance_to_line(grid.center(cell), @from, @to) < @reach or @unfinished.has(cell)
 }
 
 pub fn Sweep.left_to_restore(self, mud: Mud) -> Set<Cell> {
@@ -67,7 +67,7 @@ pub fn Sweep.left_to_restore(self, mud: Mud) -> Set<Cell> {
     }
 
     if mud.heights[cell] == mud.natural[cell] { continue }
-    if @meters_from(cell) < @radius or @unfinished.has(cell) { left.add(cell) }
+    if @meters_from(cell) < @reach or @unfinished.has(cell) { left.add(cell) }
   }
 
   left
@@ -80,7 +80,7 @@ fn Sweep.meters_from(self, cell: Cell) -> F64 {
 fn Sweep.scoop(self, edit mud: Mud, scoop: Scoop) {
   claim mud.natural == old mud.natural
 
-  (corner, far_corner) = (@from.min(@to) - @radius, @from.max(@to) + @radius)
+  (corner, far_corner) = (@from.min(@to) - @reach, @from.max(@to) + @reach)
   for row in grid.row_under(corner.y)..=grid.row_under(far_corner.y) {
     for column in grid.column_under(corner.x)..=grid.column_under(far_corner.x) {
       @scoop_cell(edit mud, scoop, grid.cell_at(column, row))
@@ -89,7 +89,7 @@ fn Sweep.scoop(self, edit mud: Mud, scoop: Scoop) {
 }
 
 fn Sweep.scoop_cell(self, edit mud: Mud, scoop: Scoop, cell: Cell) {
-  off_center = @meters_from(cell) / @radius
+  off_center = @meters_from(cell) / @reach
   seconds = @seconds * max(1 - off_center.powi(4), 0.0).powi(2)
   liters = max(grid.to_liters(scoop.meters_moved(grid.to_meters(mud.heights[cell]), seconds)), 0)
   match scoop {

@@ -90,11 +90,11 @@ fn Scene.update_tracks(edit self, game: Game, shown: read Entry?) {
 
   @history_of = wanted
   (segments, furthest) = if shown is some(entry) {
-    (tracks.comparison(entry, game.entries[newest - 1]), entry.reach)
+    (tracks.comparison(entry, game.entries[newest - 1]), entry.furthest)
   } else {
     (
       tracks.history(game.entries, newest),
-      game.entries.filter_map(entry => entry.reach).max_by(place => place.x),
+      game.entries.filter_map(entry => entry.furthest).max_by(place => place.x),
     )
   }
 

@@ -7,7 +7,7 @@ fn entry(number: Int, total_meters: Int) -> Entry {
     number,
     tracks: [track],
     endings: [:wave_faded],
-    reach: none,
+    furthest: none,
     best_surfer: "",
     best_meters: 0,
     total_meters,
