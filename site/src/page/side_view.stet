@@ -11,7 +11,7 @@ const columns_apart = 2
 pub data Sounding { bed: F64, level: F64 }
 
 pub fn soundings(estuary: Estuary) -> List<Sounding> {
-  river = channels.of_river(estuary.mud.heights, estuary.mud.natural)
+  river = channels.of_river(estuary.mud)
   var all = List<Sounding>(), row: Row = grid.rows / 2
   for column in 0..grid.columns by columns_apart {
     row = midstream(river[column], row) else nearest_dry_row(estuary, column, row)

@@ -2,11 +2,11 @@
 import shading
 import vectors { vec2 }
 import ./estuary { Estuary }
-import ./grid { Cell, Place }
-import ./mud { Height }
+import ./grid { Place }
+import ./lineup
+import ./mud { Mud }
 import ./steering
 import ./surfer { Surfer }
-import ./tide
 
 pub table Member | title: Str | color: u32 {
   mara           | "Mara"     | 0xff5a4a
@@ -17,10 +17,6 @@ pub table Member | title: Str | color: u32 {
   sol            | "Sol"      | 0xb58cff
 }
 
-// The surfers wait in two rows, of which the first is this many meters from the sea.
-pub const lineup_x = 840.0
-const lineup_gap = 30.0
-
 // Another seed would change every ride.
 const weaving_seed = 16
 
@@ -29,26 +25,10 @@ pub type Crew { pub readonly surfers: List<Surfer> }
   claim @surfers.size == Member.all.size
 
 // Each has their own place in the lineup. `surfers` is in the order of `Member.all`.
-pub fn Crew.new(ground: [Height], natural: [Height]) -> Crew {
-  size = Member.all.size
-  lines = [lineup_x, lineup_x + lineup_gap].map(
-    x => tide.way_across(ground, natural, grid.column_under(x))
-  )
-  surfers = List.filled_by(size, member => {
-    slot = (member + 1) % size
-    Surfer(waiting_place(ground, lines[slot % 2], (F64(slot) + 1.5) / F64(size + 2)))
-  })
+pub fn Crew.new(mud: Mud) -> Crew {
+  claim every member in result.surfers { member.stance is :waiting }
 
-  Crew { surfers }
-}
-
-// The place that's this share of the way across the water, or the lowest if there's none.
-fn waiting_place(ground: [Height], across: [Cell], share: F64) -> Place {
-  deep = across.filter(cell => grid.to_meters(ground[cell]) < -0.4)
-  chosen = deep.get((share * F64(deep.size)).to_int_clamped())
-    else across.min_by(cell => ground[cell])
-    else panic("the tide has some way across every column")
-  grid.center(chosen)
+  Crew { surfers: lineup.places(mud, Member.all.size).map(place => Surfer(place)) }
 }
 
 pub fn Crew.step(edit self, estuary: Estuary) {

@@ -1,3 +1,4 @@
+import ./mud { Height }
 import ./terrain { Chart, Section }
 
 // A straight river whose width goes from `mouth` to `head` in its first kilometer.
@@ -11,7 +12,7 @@ fn channel(mouth: F64, head: F64, depth: F64) -> List<Height> {
 // At every step, this checks each rider against the water's own levels, and not by front.stet.
 fn surf(ground: List<Height>, steps: Int) -> Crew {
   var river = Estuary(ground)
-  var team = Crew(ground, ground)
+  var team = Crew(river.mud)
   expect river.let_sea_in()
   for _ in 0..steps {
     river.step()
@@ -56,50 +57,4 @@ test "a dam ends every ride, and nobody rides its echo back" {
     expect member.stance is :fallen(_)
     expect 1070 < (member.track.last()?.x else 0.0) < 1105
   }
-}
-
-test "with no river to wait in, the surfers wait on the lowest ground" {
-  dry = Estuary(List.filled_by(grid.cell_count, cell => if cell / grid.columns == 30 {
-    100_000
-  } else {
-    300_000
-  }))
-
-  expect Crew(dry.mud.heights, dry.mud.natural).surfers.all(member => member.place.y == 305)
-}
-
-// The ground is in decimeters. A straight river fills rows 60 to 79, and has a bar across it
-// between the lineup and the sea. The fields on either side are above any tide.
-type Bed = Int where -30 <= it <= 25
-type PondRow = Int where 0 <= it < 58
-data Pond { is_south: Bool, row: PondRow, breadth: u8, floor: Bed }
-
-fn lineup(bed: Bed, bar: Bed, ponds: [Pond]) -> List<Place> {
-  var ground: List<Height> = List.filled_by(grid.cell_count, cell => {
-    is_river = 60 <= cell / grid.columns < 80
-    i32(10_000 * (if not is_river { 35 } else if cell % grid.columns == 40 { bar } else { bed }))
-  })
-
-  natural = ground
-  for pond in ponds {
-    for row in pond.row..=min(pond.row + Int(pond.breadth), 58) {
-      for column in 70..100 {
-        ground[grid.cell_at(column, if pond.is_south { row + 81 } else { row })] =
-          i32(10_000 * pond.floor)
-      }
-    }
-  }
-
-  Crew(ground, natural).surfers.map(member => member.place)
-}
-
-test "the surfers wait in the river, however it's shoaled and whatever ponds lie beside it" (
-  bed: Bed,
-  bar: Bed,
-  ponds: List<Pond>,
-) {
-  set_time_limit(5m)
-  places = lineup(bed, bar, ponds)
-  expect places.all(place => 600 < place.y < 800)
-  expect places == lineup(bed, bed, [])
 }

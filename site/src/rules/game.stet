@@ -19,8 +19,7 @@ pub type Game {
   claim every member in @crew.surfers {
     @estuary.phase is not :low_water or member.stance is :waiting
   }
-  claim @estuary.phase is not :low_water
-    or identical(@crew, Crew(@estuary.mud.heights, @estuary.mud.natural))
+  claim @estuary.phase is not :low_water or identical(@crew, Crew(@estuary.mud))
   claim @estuary.mud.natural == @river.chart().heights()
   claim every index, entry in @entries { entry.number == index + 1 }
   claim every entry in @entries { entry.counts_finishers() }
@@ -53,7 +52,7 @@ pub spec fn Game.continues(self, earlier: Game) -> Bool {
 
 pub fn Game.new(river: River) -> Game {
   untouched = Estuary(river.chart().heights())
-  Game { river, crew: Crew(untouched.mud.heights, untouched.mud.natural), estuary: untouched }
+  Game { river, crew: Crew(untouched.mud), estuary: untouched }
 }
 
 // The tide that's running, or at low water the one to come.
@@ -91,7 +90,7 @@ pub fn Game.reshape(edit self, sweep: Sweep) {
 
   // The surfers line up again, in case they've just been buried.
   @estuary.reshape(sweep)
-  @crew = Crew(@estuary.mud.heights, @estuary.mud.natural)
+  @crew = Crew(@estuary.mud)
   @lacks_mud = @estuary.mud.barge == 0 and not sweep.left_to_restore(@estuary.mud).is_empty()
 }
 
@@ -99,7 +98,7 @@ pub fn Game.revert_to(edit self, take earlier: Mud) {
   if @estuary.phase is not :low_water { return }
 
   @estuary.revert_to(earlier)
-  @crew = Crew(@estuary.mud.heights, @estuary.mud.natural)
+  @crew = Crew(@estuary.mud)
   @lacks_mud = false
 }
 
@@ -147,7 +146,7 @@ pub fn Game.step(edit self) {
     @crew.step(@estuary)
   } else if was_ebbing {
     @entries.push(Entry(@entries, @crew, @estuary.mud))
-    @crew = Crew(@estuary.mud.heights, @estuary.mud.natural)
+    @crew = Crew(@estuary.mud)
   }
 }
 

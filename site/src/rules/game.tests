@@ -1,6 +1,7 @@
 import vectors { vec2 }
 import ./earthworks { Works, pit_floor }
 import ./grid { Place }
+import ./lineup
 import ./surfer
 
 fn Game.run_tide(edit self) -> Entry {
@@ -69,7 +70,7 @@ fn Game.lineup(self) -> List<Place> { @crew.surfers.map(member => member.place) 
 test "nobody lines up in a pit, and dams elsewhere move nobody, wherever they are" (works: Works) {
   set_time_limit(10m)
   var game = Game(works.river)
-  (usual, ground) = (game.lineup(), works.build(grid.column_under(crew.lineup_x)))
+  (usual, ground) = (game.lineup(), works.build(grid.column_under(lineup.first_row_x)))
   game.revert_to(ground)
   for member, place in game.lineup() {
     expect ground.heights[grid.cell_under(place)] != pit_floor

@@ -8,7 +8,7 @@ test "each tide keeps its ground, and is marked with the earliest that had it" (
   set_time_limit(5m)
   flat = Estuary(List.filled(grid.cell_count, 100_000))
   var entries = List<Entry>()
-  team = Crew(flat.mud.heights, flat.mud.natural)
+  team = Crew(flat.mud)
   for index, nudge in nudges {
     var ground = copy flat.mud
     ground.dredge(grid.cell_count - 1, 1)

@@ -1,9 +1,8 @@
 // The sea's level through one tide, and the water that this brings to the map or takes from it.
 // Times are the river's own seconds since the sea was let in.
 import math { pi }
-import ./channels
 import ./flow
-import ./grid { Cell, Column, to_liters, to_meters }
+import ./grid { Cell, to_liters, to_meters }
 import ./mud { Height }
 import ./water { Water }
 
@@ -55,42 +54,4 @@ pub fn settle(edit water: Water, ground: [Height]) {
   for cell in 0..grid.cell_count {
     water.trade_with_sea(cell, -ground[cell] - water.depths[cell])
   }
-}
-
-// Where a column is crossed by the water that joins the sea, or else by the river behind a dam.
-// With neither, any water there is a landlocked pit. So it's then the dry ground that the sea
-// reaches first as it rises, a meter at a time, or all of it if the sea can't get that far.
-pub fn way_across(ground: [Height], natural: [Height], column: Column) -> List<Cell> {
-  across = grid.cells_across(column)
-  open = covered(across, ground, 0)
-  if not open.is_empty() { return open }
-
-  dammed = channels.of_river(ground, natural)[column].flat_map(channel => channel.cells())
-  if not dammed.is_empty() { return dammed }
-
-  // A pit's dug sides are dry, and would otherwise be the lowest ground.
-  has_pit = across.any(cell => ground[cell] < 0)
-  dry = across.filter(cell => not has_pit or ground[cell] >= max(natural[cell], 0))
-  for meters in [1.0, 2.0, high_meters] {
-    way = covered(dry, ground, to_liters(meters))
-    if not way.is_empty() { return way }
-  }
-
-  if dry.is_empty() { across } else { dry }
-}
-
-// Those of `cells` that a sea would cover, if it stood at this level.
-fn covered(cells: [Cell], ground: [Height], level: i32) -> List<Cell> {
-  var is_reached = List.filled(grid.cell_count, false)
-  var to_try = List.filled_by(grid.rows, row => (0, row))
-  while to_try.pop() is some((column, row)) {
-    if not (0 <= column < grid.columns and 0 <= row < grid.rows) { continue }
-    cell = grid.cell_at(column, row)
-    if is_reached[cell] or ground[cell] >= level { continue }
-
-    is_reached[cell] = true
-    to_try.extend([(column - 1, row), (column + 1, row), (column, row - 1), (column, row + 1)])
-  }
-
-  cells.filter(cell => is_reached[cell])
 }

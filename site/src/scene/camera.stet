@@ -3,8 +3,8 @@
 import shading { Camera2d }
 import vectors { Vec2, vec2 }
 import extra/gestures { Motion }
-import ../rules/crew
 import ../rules/grid { Place }
+import ../rules/lineup
 
 const closest_zoom = 8.0
 
@@ -59,7 +59,7 @@ fn Camera.frame(self) -> Vec2<F64> {
 pub fn Camera.meters_per_pixel(self) -> F64 {
   to_sea = max(@frame().x - @head_cover, 1.0)
   to_lineup = max(to_sea - @sea_cover - board_room, 1.0)
-  along = max(grid.width / to_sea, (grid.width - crew.lineup_x) / to_lineup)
+  along = max(grid.width / to_sea, (grid.width - lineup.first_row_x) / to_lineup)
   max(along, grid.height / @frame().y) / @zoom
 }
 
@@ -114,7 +114,7 @@ fn Camera.glide(edit self, center: Place, zoom: F64, seconds: F64) {
 
 // The corners of the map, and of the room that the panels need beyond its ends.
 fn Camera.bounds(self) -> (Place, Place) {
-  west = min(crew.lineup_x - (@sea_cover + board_room) * @meters_per_pixel(), 0.0)
+  west = min(lineup.first_row_x - (@sea_cover + board_room) * @meters_per_pixel(), 0.0)
   (vec2(west, 0.0), vec2(grid.width + @head_cover * @meters_per_pixel(), grid.height))
 }
 
