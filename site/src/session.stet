@@ -28,13 +28,16 @@ const idle_seconds = 6.0
 // By this many of the river's seconds into the flood, the wave has passed the lineup.
 const last_takeoff = 260.0
 
-// A point is in the window's pixels. `attend` only says that someone is playing.
+// A point is in the window's pixels. A `pinch` begins when its second finger lands, and whatever
+// its fingers then do is a `move_map`, as is a turn of the wheel or a drag of one pointer.
+// `attend` only says that someone is playing.
 pub type Command =
   | point(Vec2<F64>)
   | press(Tool)
   | lift
   | leave
-  | drag(Motion)
+  | pinch
+  | move_map(Motion)
   | attend
   | let_sea_in
   | toggle_pause
@@ -46,9 +49,7 @@ pub type Command =
   | show_all
   | visit(River)
 
-pub spec fn Command.is_pinch(self) -> Bool { self is :drag(motion) and motion.pointer_count > 1 }
-
-pub spec fn Command.ends_stroke(self) -> Bool { self is :lift or @is_pinch() }
+pub spec fn Command.ends_stroke(self) -> Bool { self is :lift | :pinch }
 
 // `reach` is the radius of the tool's ring, in meters.
 pub data Settings { reach: F64 = 45.0, follows: Bool = true }
@@ -269,7 +270,7 @@ pub fn Session.obey(edit self, command: Command, settings: Settings) {
   })
 
   // A pinch takes back all that its first finger did, unless that was a line.
-  claim if command.is_pinch() and old @stroke is some(stroke) and not (old self).is_drawing_line() {
+  claim if command is :pinch and old @stroke is some(stroke) and not (old self).is_drawing_line() {
     @game.estuary.mud == stroke.before
   }
 
@@ -358,7 +359,8 @@ pub fn Session.obey(edit self, command: Command, settings: Settings) {
       @end_stroke()
     }
     :leave => @pointer = none
-    :drag(motion) => @drag(motion, settings)
+    :pinch => @pinch(settings)
+    :move_map(motion) => if @stroke is none { @camera.move(motion) }
     :attend | :toggle_pause | :toggle_hurry => {}
     :let_sea_in => @let_sea_in()
     :undo => @undo()
@@ -376,18 +378,15 @@ fn Session.end_stroke(edit self) {
 
 // A pinch begins with one finger, so the mark that this made is taken back. A line was meant, and
 // is kept, with any part that was drawn since the last frame.
-fn Session.drag(edit self, motion: Motion, settings: Settings) {
-  if motion.pointer_count > 1 {
-    if @is_drawing_line() {
-      @work(0, settings)
-    } else if @stroke is some(stroke) {
-      @game.revert_to(stroke.before)
-    }
-
-    @end_stroke()
+fn Session.pinch(edit self, settings: Settings) {
+  if @is_drawing_line() {
+    @work(0, settings)
+  } else if @stroke is some(stroke) {
+    @game.revert_to(stroke.before)
   }
 
-  if @stroke is none { @camera.move(motion) }
+  @end_stroke()
+  @camera.hold()
 }
 
 // Whether the tool is further from where it went down than a finger slips, or has been.

@@ -92,7 +92,8 @@ test "a pinch zooms about the fingers, and digs nothing" {
   session.obey(:point(vec2(1000.0, 200.0)), usual)
   session.obey(:press(:dredge), usual)
   session.play(1)
-  session.obey(:drag(Motion { x: 1000, y: 200, scale: 2, pointer_count: 2 }), usual)
+  session.obey(:pinch, usual)
+  session.obey(:move_map(Motion { x: 1000, y: 200, scale: 2, pointer_count: 2 }), usual)
   session.play(1)
   expect session.game.estuary.mud.barge == 0
   expect session.camera.meters_per_pixel() == 1 and session.aim() == vec2(2000.0, 400.0)
@@ -109,7 +110,7 @@ test "a pinch digs nothing though its first finger slips" {
 test "a pinch keeps a line that was drawn since the last frame" {
   var session = start()
   end = Spot.field.pixel() + vec2(80.0, 0.0)
-  for command in [Command.point(Spot.field.pixel()), :press(:dredge), :point(end), two_fingers] {
+  for command in [Command.point(Spot.field.pixel()), :press(:dredge), :point(end), :pinch] {
     session.obey(command, usual)
   }
 
@@ -118,7 +119,10 @@ test "a pinch keeps a line that was drawn since the last frame" {
 
 test "the map can't be dragged out of sight" {
   var session = start()
-  session.obey(:drag(Motion { x: 0, y: 0, dx: 9000, dy: 9000, scale: 2, pointer_count: 2 }), usual)
+  session.obey(
+    :move_map(Motion { x: 0, y: 0, dx: 9000, dy: 9000, scale: 2, pointer_count: 2 }),
+    usual,
+  )
   expect session.camera.place_under(vec2(0.0, 0.0)) == vec2(0.0, 0.0)
 }
 
@@ -128,7 +132,7 @@ test "letting the sea in ends a stroke, so that the pointer can pan" {
     session.obey(command, usual)
   }
 
-  session.obey(:drag(Motion { x: 800, y: 100, scale: 2 }), usual)
+  session.obey(:move_map(Motion { x: 800, y: 100, scale: 2 }), usual)
   expect session.camera.meters_per_pixel() == 1
 }
 
@@ -147,9 +151,6 @@ table Spot | x: F64 | y: F64 {
 
 fn Spot.pixel(self) -> Vec2<F64> { vec2(@x, @y) }
 
-// The fingers keep their distance, so that each spot stays where it is.
-const two_fingers = Command.drag(Motion { x: 800, y: 360, pointer_count: 2 })
-
 type Gesture = tap(Tool, Spot) | pinch(Tool, Spot) | put_all_back | undo | visit(River)
 
 fn Session.make(edit self, gesture: Gesture) {
@@ -158,7 +159,7 @@ fn Session.make(edit self, gesture: Gesture) {
     :pinch(tool, spot) => {
       for command in [Command.point(spot.pixel()), :press(tool)] { @obey(command, usual) }
       _ = @advance(0.01, usual)
-      for command in [two_fingers, :lift, :lift] { @obey(command, usual) }
+      for command in [Command.pinch, :lift, :lift] { @obey(command, usual) }
     }
     :put_all_back => @obey(:put_all_back, usual)
     :undo => @obey(:undo, usual)
@@ -228,7 +229,7 @@ fn Session.hear(edit self, event: Event) {
     :point(spot) => :point(spot.pixel())
     :press(tool) => :press(tool)
     :lift => :lift
-    :pinch => two_fingers
+    :pinch => :pinch
     :undo => :undo
     :put_all_back => :put_all_back
     :let_sea_in => :let_sea_in
@@ -462,19 +463,19 @@ test "zooming out always brings the finish and the lineup clear of the panels" (
   var session = on_phone(F64(top), bottom)
   for (dx, dy, zoom) in drags {
     session.obey(
-      :drag(Motion { x: 100, y: 300, dx: F64(dx), dy: F64(dy), scale: F64(zoom) / 32 + 0.5 }),
+      :move_map(Motion { x: 100, y: 300, dx: F64(dx), dy: F64(dy), scale: F64(zoom) / 32 + 0.5 }),
       usual,
     )
   }
 
-  session.obey(:drag(Motion { x: 300, y: 700, scale: 0.01 }), usual)
+  session.obey(:move_map(Motion { x: 300, y: 700, scale: 0.01 }), usual)
   expect session.meters_upriver_at(F64(top)) > 3199 and session.meters_upriver_at(800) < 1
   expect session.meters_upriver_at(bottom - 9) < 840
 }
 
 test "a map that the player has moved is fitted again when the phone is turned" {
   var session = on_phone(160, 700)
-  session.obey(:drag(Motion { x: 100, y: 300, dy: 50 }), usual)
+  session.obey(:move_map(Motion { x: 100, y: 300, dy: 50 }), usual)
   session.resize(800, 390)
   session.fit_between(60, 330)
   expect session.camera.place_under(vec2(800.0, 195.0)) == vec2(3200.0, 720.0)
@@ -524,4 +525,15 @@ test "a resting tool digs in one place, though the camera was pulling back from 
   session.hear(:lift)
   session.play(10)
   expect session.camera.meters_per_pixel() > 1.99
+}
+
+test "a pinch stops the camera pulling back, though neither finger moves" {
+  set_time_limit(5m)
+  var session = start()
+  session.obey(:let_sea_in, usual)
+  session.play(20)
+  for event in [Event.visit(:serpent), :frame, :pinch] { session.hear(event) }
+  held = session.camera.meters_per_pixel()
+  session.play(1)
+  expect session.camera.meters_per_pixel() == held and held < 1.5
 }

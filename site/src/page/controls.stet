@@ -67,5 +67,5 @@ fn remember_if_on_button(event: PointerEvent) {
 
 pub fn turn_wheel(event: PointerEvent) {
   event.prevent_default()
-  send(:drag(gestures.wheel(event, always_zooms: true)))
+  send(:move_map(gestures.wheel(event, always_zooms: true)))
 }

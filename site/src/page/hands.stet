@@ -1,6 +1,6 @@
 // Turns the events of all the fingers, mice and pens into commands for the session's one tool.
 import vectors { Vec2, vec2 }
-import extra/gestures { Motion, Pointers }
+import extra/gestures { Pointers }
 import ../rules/tools { Tool }
 import ../session { Command }
 
@@ -43,7 +43,7 @@ pub fn Hands.hear(edit self, signal: Signal, event: PointerEvent) -> List<Comman
   // short.
   claim if old @holder is some(id) and id != event.id {
     every command in result {
-      command is :drag(_) and (signal is :press(_) | :second_finger or not command.is_pinch())
+      command is :move_map(_) or (command is :pinch and signal is :press(_) | :second_finger)
     }
   }
 
@@ -71,9 +71,13 @@ pub fn Hands.hear(edit self, signal: Signal, event: PointerEvent) -> List<Comman
 
   claim identical(@last_click, old @last_click)
 
-  // A second finger makes a pinch of any stroke.
+  // A second finger makes a pinch of any stroke, so there's none left when two fingers move.
+  claim every command in result {
+    if command is :move_map(motion) and motion.pointer_count > 1 { old @holder is none }
+  }
+
   claim if signal is :second_finger {
-    @holder is none and every command in result { command.is_pinch() }
+    @holder is none and every command in result { command is :pinch }
   }
 
   match signal {
@@ -81,7 +85,7 @@ pub fn Hands.hear(edit self, signal: Signal, event: PointerEvent) -> List<Comman
     :move => @move(event)
     :lift => @lift(event)
     :leave => if @is_bystander(event) { [] } else { [:leave] }
-    :second_finger => if @holder.take() is none { [] } else { [pinch_at(event)] }
+    :second_finger => if @holder.take() is none { [] } else { [:pinch] }
   }
 }
 
@@ -92,7 +96,7 @@ fn Hands.press(edit self, tool: Tool, event: PointerEvent) -> List<Command> {
   @on_map.press(event)
   if is_second or @on_map.count() > 1 {
     @holder = none
-    return [pinch_at(event)]
+    return [:pinch]
   }
 
   // The middle button only pans.
@@ -103,14 +107,9 @@ fn Hands.press(edit self, tool: Tool, event: PointerEvent) -> List<Command> {
   [:point(vec2(event.x, event.y)), :press(tool)]
 }
 
-// A pinch begins when its second finger lands, though neither may move for a while.
-fn pinch_at(event: PointerEvent) -> Command {
-  :drag(Motion { x: event.x, y: event.y, pointer_count: 2 })
-}
-
 fn Hands.move(edit self, event: PointerEvent) -> List<Command> {
   var commands = List<Command>()
-  if @on_map.move(event) is some(motion) { commands.push(:drag(motion)) }
+  if @on_map.move(event) is some(motion) { commands.push(:move_map(motion)) }
   is_aiming = if @holder is some(id) { id == event.id } else { @on_map.count() <= 1 }
   if is_aiming { commands.push(:point(vec2(event.x, event.y))) }
   commands

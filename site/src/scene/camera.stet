@@ -87,6 +87,13 @@ pub fn Camera.move(edit self, motion: Motion) {
   grabbed = @place_under(vec2(motion.x - motion.dx, motion.y - motion.dy))
   @zoom = (@zoom * motion.scale).clamp(1.0, closest_zoom)
   @center += grabbed - @place_under(vec2(motion.x, motion.y))
+  @hold()
+}
+
+// Stops any glide back to the whole map. A chase goes on.
+pub fn Camera.hold(edit self) {
+  if @mode is :chasing { return }
+
   @mode = :held
   @stay_on_map()
 }
