@@ -1,4 +1,5 @@
 // Turns what the player does, and the time that passes, into moves of the game and the camera.
+// Each subject has a part of its own in session/.
 import page { Rect }
 import vectors { Vec2 }
 import extra/gestures { Motion }
@@ -12,21 +13,7 @@ import ./rules/rivers { River }
 import ./rules/tools { Sweep, Tool }
 import ./scene/camera { Camera }
 
-const steps_per_second = 30.0
-const hurried_pace = 4.0
-
-// However quickly a tool is dragged over a place, it does this many seconds of work there. That's
-// enough to cut a channel through a field, or to raise a bank from the river.
-const pass_seconds = 0.5
-
-// A finger that's about to pinch may slip by this many pixels before the other one lands.
-const slip_pixels = 20.0
-
-// Until someone plays, the sea lets itself in after this many seconds of low water.
-const idle_seconds = 6.0
-
-// By this many of the river's seconds into the flood, the wave has passed the lineup.
-const last_takeoff = 260.0
+part session/old_tides, session/pace, session/strokes, session/undo, session/visits, session/window
 
 // A point is in the window's pixels. A `pinch` begins when its second finger lands, and whatever
 // its fingers then do is a `move_map`, as is a turn of the wheel or a drag of one pointer.
@@ -53,21 +40,6 @@ pub spec fn Command.ends_stroke(self) -> Bool { self is :lift | :pinch }
 
 // `reach` is the radius of the tool's ring, in meters.
 pub data Settings { reach: F64 = 45.0, follows: Bool = true }
-
-// The tool went down at `start`, and was at `from` when it last did some work. `before` is the mud
-// as the stroke found it, and `is_line` says that it has gone further than a finger slips.
-// `unfinished` has the cells that Restore has passed over, and that are waiting on the barge.
-data Stroke {
-  tool: Tool,
-  start: Place,
-  from: Place,
-  before: Mud,
-  is_line: Bool = false,
-  unfinished: Set<Cell> = Set(),
-}
-
-// A river that the player has left, with the changes there that can still be undone.
-data Left { game: Game, changes: Changes = Changes.new() }
 
 // `steps_due` is the fraction of a step that has passed since the last one. `elsewhere` has the
 // games on the other rivers, which wait as they were left. `panels` are the parts of the window
@@ -134,95 +106,7 @@ pub type Session {
     }
   }
 
-// The game on a river and its changes, if the player has been there.
-spec fn Session.on(self, river: River) -> Left? {
-  if river == @game.river { Left { game: @game, changes: @changes } } else { @elsewhere.get(river) }
-}
-
-// No river's game has been dropped or swapped for another, and a player hasn't been forgotten.
-pub spec fn Session.continues(self, earlier: Session) -> Bool {
-  (@is_attended() or not earlier.is_attended()) and every river: River {
-    if earlier.on(river) is some(was) { @on(river) is some(now) and now.game.continues(was.game) }
-  }
-}
-
-// If Restore was held, its ring has gone straight to the pointer. It has done what it passed over
-// and nothing else, and only remembers those cells that the barge kept it from finishing.
-spec fn Session.has_restored(self, earlier: Session, reach: F64) -> Bool {
-  stroke = earlier.stroke else return true
-  if stroke.tool is not :restore { return true }
-
-  mud = @game.estuary.mud
-  pixel = @pointer
-    else return mud == earlier.game.estuary.mud
-      and (@stroke is none or identical(@stroke, earlier.stroke))
-  to = earlier.camera.place_under(pixel)
-  ring = Sweep {
-    tool: :restore,
-    from: stroke.from,
-    to,
-    reach,
-    seconds: 0,
-    unfinished: stroke.unfinished,
-  }
-
-  ring.restores(earlier.game.estuary.mud, mud)
-    and if @stroke is some(now) {
-      now.tool is :restore and identical(now.from, to) and every cell: Cell {
-        now.unfinished.has(cell)
-          == (ring.has_passed(cell) and mud.heights[cell] != mud.natural[cell])
-      }
-    } else {
-      true
-    }
-}
-
 pub fn Session.new(river: River) -> Session { Session { game: Game(river) } }
-
-// The map can't hold still in a window that changes, so that ends a stroke.
-pub fn Session.resize(edit self, width: F64, height: F64) {
-  if @camera.resize(width, height) { @end_stroke() }
-}
-
-pub fn Session.fit_between(edit self, top: F64, bottom: F64) {
-  if @stroke is none { @camera.fit_between(top, bottom) }
-}
-
-pub fn Session.place_panels(edit self, take panels: List<Rect>) { @panels = panels }
-
-fn Session.is_over_panel(self) -> Bool {
-  at = @pointer else return false
-  @panels.any(box => box.x <= at.x < box.x + box.width and box.y <= at.y < box.y + box.height)
-}
-
-// Where the tool would work, if it could. Only one that's already held reaches under a panel.
-pub fn Session.aim(self) -> Place? {
-  claim (result is not none)
-    == (@game.estuary.phase is :low_water
-      and @pointer is not none
-      and (@stroke is not none or not @is_over_panel()))
-
-  if @game.estuary.phase is not :low_water or (@stroke is none and @is_over_panel()) { return none }
-
-  @camera.place_under(try @pointer)
-}
-
-pub fn Session.held_tool(self) -> Tool? { @stroke?.tool }
-
-// Anything but a passing pointer shows that someone is playing. Pause and Hurry need no picture.
-fn Session.notice(edit self, command: Command) {
-  if command is not :point(_) | :leave { @unattended_for = none }
-  if command is :toggle_pause { @is_paused = not @is_paused }
-  if command is :toggle_hurry { @hurries = not @hurries }
-}
-
-// Pause and Hurry have each changed if this was its own command, and not otherwise.
-spec fn Session.keeps_pace_of(self, earlier: Session, command: Command) -> Bool {
-  (@is_paused != earlier.is_paused) == (command is :toggle_pause)
-    and (@hurries != earlier.hurries) == (command is :toggle_hurry)
-}
-
-spec fn Session.is_attended(self) -> Bool { @unattended_for is none }
 
 // A command that comes while there's no picture is only noticed.
 pub fn Session.miss(edit self, command: Command) {
@@ -341,98 +225,21 @@ pub fn Session.obey(edit self, command: Command, settings: Settings) {
 
   @notice(command)
   match command {
-    :point(pixel) => {
-      @pointer = pixel
-
-      // Restore doesn't wait for a frame, which would cut the corners of a quick drag.
-      if @held_tool() is some(:restore) { @work(0, settings) }
-    }
-    :press(tool) => {
-      @end_stroke()
-      if @aim() is some(from) {
-        @stroke = Stroke { tool, start: from, from, before: @game.estuary.mud }
-      }
-    }
-    :lift => {
-      // A click may begin and end between two frames, and should still leave a mark.
-      @work(0.02, settings)
-      @end_stroke()
-    }
+    :point(pixel) => @point(pixel, settings)
+    :press(tool) => @press(tool)
+    :lift => @lift(settings)
     :leave => @pointer = none
     :pinch => @pinch(settings)
-    :move_map(motion) => if @stroke is none { @camera.move(motion) }
+    :move_map(motion) => @move_map(motion)
     :attend | :toggle_pause | :toggle_hurry => {}
     :let_sea_in => @let_sea_in()
     :undo => @undo()
     :put_all_back => @revert_to(Mud(@game.estuary.mud.natural))
-    :use_ground(number) => if @game.entry(number) is some(entry) { @revert_to(entry.ground.value) }
-    :show(number) => if @game.can_show(number) { @shown_tide = number }
+    :use_ground(number) => @use_ground(number)
+    :show(number) => @show(number)
     :show_all => @shown_tide = none
     :visit(river) => @visit(river)
   }
-}
-
-fn Session.end_stroke(edit self) {
-  if @stroke.take() is some(stroke) { @changes.record(stroke.before, @game.estuary.mud) }
-}
-
-// A pinch begins with one finger, so the mark that this made is taken back. A line was meant, and
-// is kept, with any part that was drawn since the last frame.
-fn Session.pinch(edit self, settings: Settings) {
-  if @is_drawing_line() {
-    @work(0, settings)
-  } else if @stroke is some(stroke) {
-    @game.revert_to(stroke.before)
-  }
-
-  @end_stroke()
-  @camera.hold()
-}
-
-// Whether the tool is further from where it went down than a finger slips, or has been.
-fn Session.is_drawing_line(self) -> Bool {
-  stroke = @stroke else return false
-  stroke.is_line
-    or (@aim() is some(at)
-      and (at - stroke.start).length() > slip_pixels * @camera.meters_per_pixel())
-}
-
-fn Session.let_sea_in(edit self) {
-  if @game.estuary.phase is not :low_water { return }
-
-  @end_stroke()
-  @game.let_sea_in()
-  if @game.estuary.phase is :flood { (@is_paused, @hurries, @shown_tide) = (false, false, none) }
-}
-
-fn Session.undo(edit self) {
-  if not @can_undo() { return }
-
-  @end_stroke()
-  if @changes.take_back() is some(ground) { @game.revert_to(ground) }
-}
-
-fn Session.revert_to(edit self, take ground: Mud) {
-  @end_stroke()
-  before = @game.estuary.mud
-  @game.revert_to(ground)
-  @changes.record(before, @game.estuary.mud)
-}
-
-fn Session.visit(edit self, river: River) {
-  @end_stroke()
-  @elsewhere[@game.river] = Left { game: @game, changes: @changes }
-  found = @elsewhere.swap_remove(river) else Left { game: Game(river) }
-  (@game, @changes, @shown_tide) = (found.game, found.changes, none)
-}
-
-pub fn Session.shown_entry(self) -> read Entry? { @game.entry(try @shown_tide) }
-
-pub fn Session.can_undo(self) -> Bool {
-  if @game.estuary.phase is not :low_water { return false }
-
-  not @changes.earlier.is_empty()
-    or (@stroke is some(stroke) and stroke.before != @game.estuary.mud)
 }
 
 // Returns how many of the river's seconds have passed.
@@ -471,56 +278,4 @@ pub fn Session.advance(edit self, seconds: F64, settings: Settings) -> F64 {
 
   if @stroke is none { @steer_camera(seconds, settings) }
   steps * flow.step_seconds
-}
-
-fn Session.work(edit self, seconds: F64, settings: Settings) {
-  claim @has_restored(old self, settings.reach)
-
-  to = @aim() else return
-  is_line = @is_drawing_line()
-  edit stroke = @stroke else return
-  passes = min((to - stroke.from).length() / (settings.reach * 1.4), 1.0)
-  effort = max(seconds, passes * pass_seconds)
-  sweep = Sweep {
-    tool: stroke.tool,
-    from: stroke.from,
-    to,
-    reach: settings.reach,
-    seconds: effort,
-    unfinished: stroke.unfinished,
-  }
-
-  spec found = @game.estuary.mud
-  @game.reshape(sweep)
-  proof if stroke.tool is :restore {
-    mud.restoring_adds_up(stroke.before, found, @game.estuary.mud)
-  }
-
-  stroke.unfinished = sweep.left_to_restore(@game.estuary.mud)
-  stroke.from = to
-  stroke.is_line = is_line
-}
-
-fn Session.wait_for_player(edit self, seconds: F64) {
-  waited = @unattended_for else return
-  @unattended_for = if @game.estuary.phase is :low_water { waited + seconds } else { 0.0 }
-  if waited >= idle_seconds { @game.let_sea_in() }
-}
-
-// Once there's no ride left to watch, the rest of the tide goes by quickly.
-fn Session.pace(self) -> F64 {
-  estuary = @game.estuary
-  if estuary.phase is :low_water { return 1.0 }
-  if @is_paused { return 0.0 }
-
-  is_coming = estuary.phase is :flood and estuary.seconds < last_takeoff
-  if @hurries or (@game.crew.pack() is none and not is_coming) { hurried_pace } else { 1.0 }
-}
-
-fn Session.steer_camera(edit self, seconds: F64, settings: Settings) {
-  if settings.follows and @game.crew.pack() is some(place) {
-    @camera.chase(place, seconds)
-  } else {
-    @camera.pull_back(seconds)
-  }
 }
