@@ -110,7 +110,7 @@ pub fn Session.new(river: River) -> Session { Session { game: Game(river) } }
 
 // A command that comes while there's no picture is only noticed.
 pub fn Session.miss(edit self, command: Command) {
-  claim @is_attended() == (old @is_attended() or command is not :point(_) | :leave)
+  claim @has_noticed(old self, command)
   claim @keeps_pace_of(old self, command)
 
   // It may have been the end of a stroke, so no tool is left working.
@@ -121,107 +121,29 @@ pub fn Session.miss(edit self, command: Command) {
 }
 
 pub fn Session.obey(edit self, command: Command, settings: Settings) {
-  claim @is_attended() == (old @is_attended() or command is not :point(_) | :leave)
-  claim command is :let_sea_in | :visit(_) or @game.estuary.phase == old @game.estuary.phase
-
-  // A new tide is neither paused nor hurried, and nothing else resets them.
-  spec was_low = old @game.estuary.phase is :low_water
-  claim if command is :let_sea_in and was_low and @game.estuary.phase is :flood {
-    not @is_paused and not @hurries
-  } else {
-    @keeps_pace_of(old self, command)
-  }
-
-  // Asking for a tide while one runs only shows that someone is playing.
-  claim if command is :let_sea_in and not was_low {
-    identical(self, Session { ..old self, unattended_for: none })
-  }
-
-  // Only a press begins a stroke, and at low water any press on the open map does.
-  claim if command is :press(_) {
-    (@stroke is not none)
-      == (@game.estuary.phase is :low_water and @pointer is not none and not @is_over_panel())
-  } else {
-    @stroke is none or old @stroke is not none
-  }
-
-  // Letting go ends a stroke, and so does a pinch. The pointer is where it was last said to be.
-  claim not command.ends_stroke() or @stroke is none
-  claim identical(@pointer, match command {
-    :point(pixel) => some(pixel)
-    :leave => none
-    else => old @pointer
-  })
-
-  // A pinch takes back all that its first finger did, unless that was a line.
-  claim if command is :pinch and old @stroke is some(stroke) and not (old self).is_drawing_line() {
-    @game.estuary.mud == stroke.before
-  }
-
-  // A stroke starts under the pointer, with nothing left over from an earlier one. Restore then
-  // keeps up with each move of the pointer, and no other command moves a tool.
+  // What each command does. Each rule is spelled out in session/, beside the code that keeps it.
   claim match command {
-    :press(tool) => if @stroke is some(stroke) {
-      stroke.tool == tool and identical(@aim(), some(stroke.from)) and stroke.unfinished.is_empty()
-    } else {
-      true
-    }
     :point(_) | :lift => @has_restored(old self, settings.reach)
-    else => @stroke is none or (identical(@stroke, old @stroke) and identical(@game, old @game))
+    :press(tool) => @has_pressed(tool)
+    :pinch => @has_pinched(old self)
+    :let_sea_in => @has_let_sea_in(old self)
+    :undo => @has_undone(old self)
+    :use_ground(number) => @has_used_ground(old self, number)
+    :show(_) | :show_all => identical(@game, old @game)
+    :visit(_) => @has_visited(old self)
+    else => true
   }
 
-  // With no stroke under way, the pointer moves no mud and leaves nothing to undo.
-  claim if old @stroke is none
-      and command is not :undo | :put_all_back | :use_ground(_) | :visit(_) {
-    identical(@game.estuary.mud, old @game.estuary.mud) and @changes == old @changes
-  }
+  claim if command.ends_stroke() { @stroke is none }
 
-  // A visit leaves every river as it was, and with no stroke to end, all that it had to undo.
-  claim every river: River {
-    if command is :visit(_) and (old self).on(river) is some(was) {
-      @on(river) is some(now)
-        and identical(now.game, was.game)
-        and (old @stroke is not none or now.changes == was.changes)
-    }
-  }
-
-  // Whenever Undo is offered, it changes the ground, and otherwise it does nothing.
-  claim if command is :undo {
-    if (old self).can_undo() {
-      @game.estuary.mud.heights != old @game.estuary.mud.heights
-    } else {
-      identical(@game, old @game)
-    }
-  }
-
-  // Between strokes at low water, it goes back by exactly one change, if there's one to go back by.
-  claim if command is :undo and old @stroke is none and old @game.estuary.phase is :low_water {
-    (old @changes.earlier).is_empty()
-      or old @changes.earlier == @changes.earlier + [@game.estuary.mud]
-  }
-
-  // Using a tide's ground gives just that ground and an empty barge, and moves no water. Between
-  // strokes it's one change to undo, and whenever it isn't offered, it does nothing.
-  claim if command is :use_ground(number) {
-    identical(@game.entries, old @game.entries)
-      and identical(@game.estuary.water, old @game.estuary.water)
-      and if (old @game).can_use_ground(number) {
-        @game.estuary.mud.heights == @game.entries[number - 1].ground.heights
-          and @game.estuary.mud.barge == 0
-          and (old @stroke is not none or @changes.follow(old @changes, old @game.estuary.mud))
-      } else {
-        @game.estuary.mud == old @game.estuary.mud
-          and (old @stroke is not none or @changes == old @changes)
-      }
-  }
-
-  // Showing changes nothing in the game, and lasts until it's ended, the sea comes in, or a visit.
-  claim command is not :show(_) | :show_all or identical(@game, old @game)
-  claim @shown_tide == match command {
-    :show(number) if was_low and 1 <= number <= @game.entries.size => some(number)
-    :show_all | :visit(_) => none
-    else => if @game.estuary.phase is :low_water { old @shown_tide } else { none }
-  }
+  // Which commands may change each thing.
+  claim @has_noticed(old self, command)
+  claim @follows_pointer(old self, command)
+  claim @keeps_stroke_of(old self, command)
+  claim @keeps_mud_of(old self, command)
+  claim @keeps_shown_tide_of(old self, command)
+  claim if command is not :let_sea_in { @keeps_pace_of(old self, command) }
+  claim command is :let_sea_in | :visit(_) or @game.estuary.phase == old @game.estuary.phase
 
   @notice(command)
   match command {

@@ -12,17 +12,34 @@ const last_takeoff = 260.0
 
 spec fn Session.is_attended(self) -> Bool { @unattended_for is none }
 
+// Anything but a passing pointer shows that someone is playing, and that's never forgotten.
+spec fn Session.has_noticed(self, earlier: Session, command: Command) -> Bool {
+  @is_attended() == (earlier.is_attended() or command is not :point(_) | :leave)
+}
+
 // Pause and Hurry have each changed if this was its own command, and not otherwise.
 spec fn Session.keeps_pace_of(self, earlier: Session, command: Command) -> Bool {
   (@is_paused != earlier.is_paused) == (command is :toggle_pause)
     and (@hurries != earlier.hurries) == (command is :toggle_hurry)
 }
 
-// Anything but a passing pointer shows that someone is playing. Pause and Hurry need no picture.
+// This is the part of a command that needs no picture.
 fn Session.notice(edit self, command: Command) {
   if command is not :point(_) | :leave { @unattended_for = none }
   if command is :toggle_pause { @is_paused = not @is_paused }
   if command is :toggle_hurry { @hurries = not @hurries }
+}
+
+// Asking for a tide while one runs only shows that someone is playing. A new tide is neither paused
+// nor hurried, and if the sea can't come in, those stay as they were.
+spec fn Session.has_let_sea_in(self, earlier: Session) -> Bool {
+  if earlier.game.estuary.phase is not :low_water {
+    identical(self, Session { ..earlier, unattended_for: none })
+  } else if @game.estuary.phase is :flood {
+    not @is_paused and not @hurries
+  } else {
+    @is_paused == earlier.is_paused and @hurries == earlier.hurries
+  }
 }
 
 fn Session.let_sea_in(edit self) {

@@ -34,11 +34,40 @@ pub fn Session.aim(self) -> Place? {
 
 pub fn Session.held_tool(self) -> Tool? { @stroke?.tool }
 
+// Only a press begins a stroke, and while it lasts, only the pointer changes it or the game.
+spec fn Session.keeps_stroke_of(self, earlier: Session, command: Command) -> Bool {
+  @stroke is none or match command {
+    :press(_) => true
+    :point(_) | :lift => earlier.stroke is not none
+    else => identical(@stroke, earlier.stroke) and identical(@game, earlier.game)
+  }
+}
+
+// The pointer is where it was last said to be.
+spec fn Session.follows_pointer(self, earlier: Session, command: Command) -> Bool {
+  identical(@pointer, match command {
+    :point(pixel) => some(pixel)
+    :leave => none
+    else => earlier.pointer
+  })
+}
+
 fn Session.point(edit self, pixel: Vec2<F64>, settings: Settings) {
   @pointer = pixel
 
   // Restore doesn't wait for a frame, which would cut the corners of a quick drag.
   if @held_tool() is some(:restore) { @work(0, settings) }
+}
+
+// At low water, any press on the open map begins a stroke, and no other press does. It starts under
+// the pointer, with nothing left over from an earlier one.
+spec fn Session.has_pressed(self, tool: Tool) -> Bool {
+  can_begin = @game.estuary.phase is :low_water and @pointer is not none and not @is_over_panel()
+  stroke = @stroke else return not can_begin
+  can_begin
+    and stroke.tool == tool
+    and identical(@aim(), some(stroke.from))
+    and stroke.unfinished.is_empty()
 }
 
 fn Session.press(edit self, tool: Tool) {
@@ -56,8 +85,14 @@ fn Session.lift(edit self, settings: Settings) {
   @end_stroke()
 }
 
-// A pinch begins with one finger, so the mark that this made is taken back. A line was meant, and
-// is kept, with any part that was drawn since the last frame.
+// A pinch takes back all that its first finger did, unless that was a line.
+spec fn Session.has_pinched(self, earlier: Session) -> Bool {
+  stroke = earlier.stroke else return true
+  earlier.is_drawing_line() or @game.estuary.mud == stroke.before
+}
+
+// A pinch begins with one finger, whose mark wasn't meant. A line was, so it's kept, with any part
+// that was drawn since the last frame.
 fn Session.pinch(edit self, settings: Settings) {
   if @is_drawing_line() {
     @work(0, settings)

@@ -16,6 +16,17 @@ pub spec fn Session.continues(self, earlier: Session) -> Bool {
   }
 }
 
+// A visit leaves every river as it was, and with no stroke to end, all that it had to undo.
+spec fn Session.has_visited(self, earlier: Session) -> Bool {
+  every river: River {
+    if earlier.on(river) is some(was) {
+      @on(river) is some(now)
+        and identical(now.game, was.game)
+        and (earlier.stroke is not none or now.changes == was.changes)
+    }
+  }
+}
+
 fn Session.visit(edit self, river: River) {
   @end_stroke()
   @elsewhere[@game.river] = Left { game: @game, changes: @changes }
