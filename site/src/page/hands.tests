@@ -1,31 +1,20 @@
 import vectors { vec2 }
-import ../rules/mud { Mud }
-import ../session { Session, Settings }
+import ../player { Nearby, Player, pixel_of }
 
-const usual = Settings {}
+// A player whose commands all come from the pointers' events.
+data Rig { player: Player, hands: Hands }
 
-// The session, with the hands that play it. In this window, a pixel is two meters.
-data Player { playing: Session, hands: Hands = Hands.new() }
-
-fn start() -> Player {
-  var playing = Session(:sabrina)
-  playing.resize(1600, 720)
-  Player { playing }
-}
+fn Rig.new() -> Rig { Rig { player: Player(), hands: Hands() } }
 
 // A frame follows each event.
-fn Player.hear(edit self, signal: Signal, event: PointerEvent) {
-  for command in @hands.hear(signal, event) { @playing.obey(command, usual) }
-  _ = @playing.advance(0.01, usual)
+fn Rig.hear(edit self, signal: Signal, event: PointerEvent) {
+  @player.send(@hands.hear(signal, event))
+  @player.frame()
 }
 
-fn Player.ground(self) -> Mud { @playing.game.estuary.mud }
-
-// A pixel in the northeast of the map.
-data Nearby { x: u8, y: u8 }
-
 fn Nearby.event(self, id: Int) -> PointerEvent {
-  PointerEvent { x: 1000 + F64(@x), y: F64(@y), id }
+  pixel = pixel_of(@place())
+  PointerEvent { x: pixel.x, y: pixel.y, id }
 }
 
 // A lift comes without a press when a button that went down on a panel is let go over the map.
@@ -44,7 +33,7 @@ test "a stroke moves the same mud, whatever other pointers pass by" (
   turns: Turns,
 ) {
   set_time_limit(5m)
-  var alone = start()
+  var alone = Rig()
   alone.hear(:press(:dredge), Nearby { x: 0, y: 0 }.event(1))
   for signal in [Signal.move, :lift] { alone.hear(signal, Nearby { x: 255, y: 255 }.event(1)) }
   alone.hear(:press(tool), from.event(3))
@@ -52,22 +41,23 @@ test "a stroke moves the same mud, whatever other pointers pass by" (
   var crowded = copy alone
   for turn in turns {
     crowded.hear(turn.passing.signal, turn.at.event(if turn.is_pen { 2 } else { 1 }))
-    _ = alone.playing.advance(0.01, usual)
+    alone.player.frame()
     alone.hear(:move, turn.to.event(3))
     crowded.hear(:move, turn.to.event(3))
-    expect crowded.ground().barge == alone.ground().barge and crowded.ground() == alone.ground()
+    (ground, wanted) = (crowded.player.ground(), alone.player.ground())
+    expect ground.barge == wanted.barge and ground == wanted
   }
 }
 
 // Whether a drag digs, if it begins this long after a click on a button, and this far from it.
 fn digs_after_click(milliseconds: Int, dx: Int, dy: Int) -> Bool {
-  var player = start()
-  player.hands.remember(Click { pixel: vec2(1000.0, 100.0), time_stamp: 9000 })
+  var rig = Rig()
+  rig.hands.remember(Click { pixel: vec2(1000.0, 100.0), time_stamp: 9000 })
   press = PointerEvent { x: F64(1000 + dx), y: F64(100 + dy), time_stamp: F64(9000 + milliseconds) }
   later = PointerEvent { x: 1100, y: 100, time_stamp: 20_000 }
-  player.hear(:press(:dredge), press)
-  for signal in [Signal.move, :lift] { player.hear(signal, later) }
-  player.playing.can_undo()
+  rig.hear(:press(:dredge), press)
+  for signal in [Signal.move, :lift] { rig.hear(signal, later) }
+  rig.player.session.can_undo()
 }
 
 test "a press within half a second and twenty pixels of a click moves no mud, even if it's dragged" {

@@ -82,6 +82,59 @@ test "Restore changes nothing on an untouched river, and leaves nothing to undo"
   expect player.is_untouched()
 }
 
+// ## Giving back an earlier tide
+
+test "a tap of Restore takes out a pit, or a shoal where the sea is too deep to dredge" {
+  set_time_limit(10m)
+  var player = Player()
+  (untouched, field, sea) = (player.ground(), vec2(1400.0, 1050.0), vec2(5.0, 720.0))
+  player.run_tide()
+  player.hold(:dredge, field, 0.5, reach: 25)
+  expect player.picked(1).can_use
+  player.tap(:restore, field, reach: 110)
+  expect player.ground() == untouched and not player.picked(1).can_use
+  player.run_tide()
+
+  player.hold(:dredge, field, 0.5, reach: 25)
+  player.hold(:dump, sea, 1, reach: 25)
+  shoaled = player.ground()
+  shoal = cells_where(cell => shoaled.heights[cell] > untouched.heights[cell])
+  expect shoaled.barge == 0 and shoal.any(cell => untouched.heights[cell] < -300_000)
+  for place in [sea, field] { player.tap(:restore, place, reach: 110) }
+  player.run_tide()
+  expect player.readout().logbook.map(line => (line.total, line.same_ground_as))
+    == [(7348, none), (7348, 1), (7348, 1)]
+}
+
+test "Restore takes out a dam and its trench and leaves older work, and Undo brings each back" {
+  set_time_limit(20m)
+  var player = Player()
+  player.run_tide()
+  player.hold(:dredge, vec2(2000, 150), 0.5)
+  player.hold(:dump, vec2(2600, 150), 1, reach: 110)
+  northern = player.ground()
+  player.run_tide()
+  player.swipe(:dredge, vec2(1300, 1150), vec2(1550, 1150))
+  for _ in 0..2 { player.swipe(:dump, vec2(1400, 500), vec2(1400, 820)) }
+  dammed = player.ground()
+  player.run_tide()
+  three_tides = player.entries()
+
+  player.swipe(:restore, vec2(1400, 500), vec2(1400, 820), reach: 60)
+  trenched = player.ground()
+  player.swipe(:restore, vec2(1300, 1150), vec2(1550, 1150), reach: 60)
+  expect player.ground() == northern and northern.moved_liters() > 0
+  player.run_tide()
+  expect player.are_same_tides(4, 2) and not player.are_same_tides(4, 3)
+  expect player.readout().logbook.map(line => line.same_ground_as) == [none, none, none, 2]
+
+  player.send([:undo])
+  expect player.ground() == trenched and trenched.barge > 0 and player.picked(3).can_use
+  player.send([:undo])
+  expect player.ground() == dammed and not player.picked(3).can_use
+  expect player.entries()[..3] == three_tides
+}
+
 // ## A plain model
 
 type Earthworks = List<(Bool, Nearby, Nearby)> where it.size <= 6
