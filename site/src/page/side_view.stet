@@ -2,7 +2,6 @@
 import ../rules/channels { Channel }
 import ../rules/estuary { Estuary }
 import ../rules/grid { Column, Row }
-import ../rules/mud { Height }
 import ../rules/tally { Tally }
 
 const columns_apart = 2
@@ -37,16 +36,6 @@ fn nearest_dry_row(estuary: Estuary, column: Column, last: Row) -> Row {
   dry.min_by(row => (row - last).abs()) else last
 }
 
-test "the side view keeps to the river, and not to a wider pool that has been banked off" {
-  ground: List<Height> = List.filled_by(grid.cell_count, cell => match cell / grid.columns {
-    70..=80 => grid.to_liters(-1)
-    20..=50 => grid.to_liters(-2)
-    else => grid.to_liters(3)
-  })
-
-  expect soundings(Estuary(ground)) == List.filled(160, Sounding { bed: -1, level: 0 })
-}
-
 // The corners of a shape that's filled from these heights down, in a picture of 318 by 72.
 fn outline(heights: [F64]) -> Text {
   var points = "318,72 0,72"
@@ -56,8 +45,6 @@ fn outline(heights: [F64]) -> Text {
 
   points
 }
-
-expect outline([0.0, 2.0]) == "318,72 0,72 0,38.0 2,20.0"
 
 fn cubic_meters(liters: Int) -> Text { "{(liters / 1000).with_commas()} m³" }
 

@@ -1,8 +1,10 @@
 import vectors { vec2 }
-import ../rules/earthworks { Dam, Pit, Works, pit_floor }
-import ../rules/mud { Mud }
+import ../rules/earthworks { Dam, Pit, Works, engineer, pit_floor }
+import ../rules/game { Game }
+import ../rules/mud { Height, Mud }
 import ../rules/rivers { River }
-import ../rules/tools { Sweep, Tool }
+
+expect outline([0.0, 2.0]) == "318,72 0,72 0,38.0 2,20.0"
 
 fn beds_shown(ground: Mud) -> List<Height> {
   var river = Estuary(ground.natural)
@@ -10,7 +12,11 @@ fn beds_shown(ground: Mud) -> List<Height> {
   soundings(river).map(sounding => i32((sounding.bed * 100_000).round().to_int_clamped()))
 }
 
-test "each untouched river has the side view that it always had" {
+// A fingerprint adds up the bed's heights, each times its place in the view, so that a change to
+// any of them shows. The three weren't worked out by hand, but recorded from the program's own
+// answers. If you mean to change a river or the view's path, look at the new picture, and then copy
+// its fingerprint from the failure.
+test "each untouched river's side view has its recorded fingerprint" {
   river = each(River.all)
   var fingerprint = 0
   for k, sounding in soundings(Estuary(river.chart().heights())) {
@@ -41,20 +47,14 @@ test "the side view shows each dam and the open river, and never a pit, wherever
   }
 }
 
-// One slow pass of a tool, between places in meters. The mud is found or left along the map's edge.
-fn work(edit ground: Mud, tool: Tool, from: (F64, F64), to: (F64, F64), reach: F64 = 45) {
-  edge = Sweep {
-    tool: if tool is :dump { :dredge } else { :dump },
-    from: vec2(900.0, 1400.0),
-    to: vec2(3100.0, 1400.0),
-    reach: 110,
-    seconds: 0.2,
-  }
+test "the side view keeps to the river, and not to a wider pool that has been banked off" {
+  ground: List<Height> = List.filled_by(grid.cell_count, cell => match cell / grid.columns {
+    70..=80 => grid.to_liters(-1)
+    20..=50 => grid.to_liters(-2)
+    else => grid.to_liters(3)
+  })
 
-  edge.work(edit ground)
-  Sweep { tool, from: vec2(from.0, from.1), to: vec2(to.0, to.1), reach, seconds: 1 }.work(
-    edit ground
-  )
+  expect soundings(Estuary(ground)) == List.filled(160, Sounding { bed: -1, level: 0 })
 }
 
 // Whether the side view has water at each of these distances from the sea.
@@ -64,24 +64,34 @@ fn shows_water(ground: Mud, distances: [Int]) -> List<Bool> {
 }
 
 test "the Great Pool doesn't pass for the river once it's banked off" {
-  var ground = Mud(River.sabrina.chart().heights())
-  work(edit ground, :dump, (1480, 520), (1750, 540))
-  work(edit ground, :dump, (1750, 540), (2120, 670))
-  work(edit ground, :dump, (1760, 540), (1760, 860))
-  expect shows_water(ground, [1660, 1760, 1860]) == [true, false, true]
+  var game = Game(:sabrina)
+  engineer(edit game, :dump, vec2(1480, 520), vec2(1750, 540), 45, seconds: 1)
+  engineer(edit game, :dump, vec2(1750, 540), vec2(2120, 670), 45, seconds: 1)
+  engineer(edit game, :dump, vec2(1760, 540), vec2(1760, 860), 45, seconds: 1)
+  expect shows_water(game.estuary.mud, [1660, 1760, 1860]) == [true, false, true]
 }
 
 test "the side view follows a cut through a neck, where the old bend has been filled" {
-  var ground = Mud(River.serpent.chart().heights())
-  work(edit ground, :dredge, (1690, 740), (2010, 740), reach: 90)
-  work(edit ground, :dump, (1840, 280), (1840, 560))
-  expect shows_water(ground, [1740, 1840, 1940]) == [true, true, true]
+  var game = Game(:serpent)
+  engineer(edit game, :dredge, vec2(1690, 740), vec2(2010, 740), 90, seconds: 1)
+  engineer(edit game, :dump, vec2(1840, 280), vec2(1840, 560), 45, seconds: 1)
+  expect shows_water(game.estuary.mud, [1740, 1840, 1940]) == [true, true, true]
+}
+
+fn with_two_dams() -> Game {
+  var game = Game(:sabrina)
+  for x in [1300.0, 1460.0] {
+    engineer(edit game, :dump, vec2(x, 480), vec2(x, 900), 45, seconds: 1)
+  }
+
+  game
 }
 
 test "the river is shown between two dams, even if all of it has been dredged" {
-  var ground = Mud(River.sabrina.chart().heights())
-  for x in [1300.0, 1460.0] { work(edit ground, :dump, (x, 480), (x, 900)) }
-  expect shows_water(ground, [1300, 1380, 1460]) == [false, true, false]
+  game = with_two_dams()
+  expect shows_water(game.estuary.mud, [1300, 1380, 1460]) == [false, true, false]
+
+  var ground = copy game.estuary.mud
   for cell in 0..grid.cell_count {
     if ground.heights[cell] < 0 { ground.dredge(cell, 1) }
   }
@@ -90,10 +100,9 @@ test "the river is shown between two dams, even if all of it has been dredged" {
 }
 
 test "the river is shown between two dams, even if it has been narrowed all the way" {
-  var ground = Mud(River.sabrina.chart().heights())
-  for x in [1300.0, 1460.0] { work(edit ground, :dump, (x, 480), (x, 900)) }
-  work(edit ground, :dump, (1300, 580), (1460, 560))
-  expect shows_water(ground, [1300, 1380, 1460]) == [false, true, false]
+  var game = with_two_dams()
+  engineer(edit game, :dump, vec2(1300, 580), vec2(1460, 560), 45, seconds: 1)
+  expect shows_water(game.estuary.mud, [1300, 1380, 1460]) == [false, true, false]
 }
 
 // The pits' banks make the first dam. The river runs southeast here, so the water beyond the two

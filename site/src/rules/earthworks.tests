@@ -1,7 +1,43 @@
-// Generated dams and landlocked pits, close together on one of the real rivers.
-import ./grid { Cell, Column }
+// Earthworks on the real rivers, for the tests to share.
+import vectors { vec2 }
+import ./game { Game }
+import ./grid { Cell, Column, Place }
 import ./mud { Height, Mud }
 import ./rivers { River }
+import ./tools { Sweep, Tool }
+
+// ## Made with the tools
+
+// One pass of a tool, with the mud found or left along the edges of the map. That leaves the barge
+// empty, and the water then has a moment to run off.
+pub fn engineer(
+  edit game: Game,
+  tool: Tool,
+  from: Place,
+  to: Place,
+  reach: F64,
+  seconds: F64 = 0.5,
+) {
+  pit = Sweep { tool: :dredge, from: vec2(700, 1380), to: vec2(3100, 1380), reach: 110, seconds: 2 }
+  if tool is :dump { game.reshape(pit) }
+  game.reshape(Sweep { tool, from, to, reach, seconds })
+  game.reshape(Sweep { ..pit, tool: :dump })
+  game.reshape(Sweep { ..pit, tool: :dump, from: vec2(700, 60), to: vec2(3100, 60) })
+  for _ in 0..60 { game.step() }
+}
+
+// These two win the Sabrina.
+pub fn bank_off_pool(edit game: Game) {
+  engineer(edit game, :dump, vec2(1480, 520), vec2(1750, 540), 40)
+  engineer(edit game, :dump, vec2(1750, 540), vec2(2120, 670), 40)
+  engineer(edit game, :dump, vec2(1650, 765), vec2(2000, 850), 40)
+}
+
+pub fn bank_off_creek(edit game: Game) {
+  engineer(edit game, :dump, vec2(2280, 925), vec2(2520, 880), 40)
+}
+
+// ## Generated dams and landlocked pits, close together
 
 // No natural cell is at just this height, so it tells a pit from the river.
 pub const pit_floor: Height = -299_999

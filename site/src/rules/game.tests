@@ -1,5 +1,5 @@
 import vectors { vec2 }
-import ./earthworks { Works, pit_floor }
+import ./earthworks { Works, engineer, pit_floor }
 import ./grid { Place }
 import ./lineup
 import ./surfer
@@ -24,7 +24,8 @@ test "each river has a wave for everyone as nature made it, which carries nobody
   river = each(River.all)
   var game = Game(river)
   entry = game.run_tide()
-  expect entry.tracks.map(track => surfer.meters_upriver(track)) == match river {
+  rides = entry.tracks.map(track => surfer.meters_upriver(track))
+  expect rides == match river {
     :sabrina => [1173, 1215, 1253, 1266, 1257, 1184]
     :serpent => [830, 855, 822, 843, 797, 870]
     :braids => [1646, 1455, 1356, 1428, 1496, 1605]
@@ -35,7 +36,7 @@ test "each river has a wave for everyone as nature made it, which carries nobody
   }
 
   expect entry.tracks.all(track => track.size > 10)
-  expect entry.best_meters > 500 and entry.finishers == 0
+  expect entry.best_meters == rides.max() and entry.finishers == 0
   expect game.tide_number() == 2 and game.crew.surfers.all(member => member.track.is_empty())
 }
 
@@ -109,33 +110,13 @@ test "nobody wastes a ride on the splash of mud that was dumped just before the 
   expect game.crew.surfers.count(member => member.stance is :waiting) == 6
 }
 
-// One pass of a tool, with the mud found or left along the edges of the map.
-fn Game.engineer(edit self, tool: tools.Tool, from: (F64, F64), to: (F64, F64), reach: F64) {
-  pit = Sweep {
-    tool: :dredge,
-    from: vec2(700.0, 1380.0),
-    to: vec2(3100.0, 1380.0),
-    reach: 110,
-    seconds: 2,
-  }
-
-  if tool is :dump { @reshape(pit) }
-  @reshape(Sweep { tool, from: vec2(from.0, from.1), to: vec2(to.0, to.1), reach, seconds: 0.5 })
-
-  @reshape(Sweep { ..pit, tool: :dump })
-  @reshape(Sweep { ..pit, tool: :dump, from: vec2(700.0, 60.0), to: vec2(3100.0, 60.0) })
-  for _ in 0..60 { @step() }
-}
-
 test "the Sabrina can be won by banking off its pool and its creek" {
   set_time_limit(5m)
   var game = Game(:sabrina)
-  game.engineer(:dump, (1480, 520), (1750, 540), 40)
-  game.engineer(:dump, (1750, 540), (2120, 670), 40)
-  game.engineer(:dump, (1650, 765), (2000, 850), 40)
+  earthworks.bank_off_pool(edit game)
 
   // Without this bank, one rider turns up the creek.
-  game.engineer(:dump, (2280, 925), (2520, 880), 40)
+  earthworks.bank_off_creek(edit game)
   entry = game.run_tide()
   expect entry.finishers == 6 and entry.endings == List.filled(6, Ending.finished)
 }
@@ -143,24 +124,24 @@ test "the Sabrina can be won by banking off its pool and its creek" {
 test "the Serpent can be won by cutting through its necks" {
   set_time_limit(5m)
   var game = Game(:serpent)
-  game.engineer(:dredge, (1690, 740), (2010, 740), 90)
-  game.engineer(:dump, (1560, 620), (2100, 620), 45)
-  game.engineer(:dredge, (2400, 720), (2760, 720), 80)
-  game.engineer(:dump, (2300, 830), (2830, 830), 45)
+  engineer(edit game, :dredge, vec2(1690, 740), vec2(2010, 740), 90)
+  engineer(edit game, :dump, vec2(1560, 620), vec2(2100, 620), 45)
+  engineer(edit game, :dredge, vec2(2400, 720), vec2(2760, 720), 80)
+  engineer(edit game, :dump, vec2(2300, 830), vec2(2830, 830), 45)
   expect game.run_tide().finishers == 6
 }
 
 test "the Braids can be won by making one channel" {
   set_time_limit(5m)
   var game = Game(:braids)
-  game.engineer(:dredge, (1200, 770), (1450, 780), 100)
-  game.engineer(:dredge, (1580, 610), (1790, 610), 90)
-  game.engineer(:dredge, (1940, 740), (2140, 790), 90)
-  game.engineer(:dredge, (2310, 690), (2530, 740), 80)
-  game.engineer(:dump, (1100, 510), (1650, 540), 45)
-  game.engineer(:dump, (1650, 540), (2200, 580), 45)
-  game.engineer(:dump, (2200, 580), (2800, 610), 45)
-  game.engineer(:dump, (1400, 990), (2200, 890), 45)
-  game.engineer(:dump, (2200, 890), (2850, 865), 45)
+  engineer(edit game, :dredge, vec2(1200, 770), vec2(1450, 780), 100)
+  engineer(edit game, :dredge, vec2(1580, 610), vec2(1790, 610), 90)
+  engineer(edit game, :dredge, vec2(1940, 740), vec2(2140, 790), 90)
+  engineer(edit game, :dredge, vec2(2310, 690), vec2(2530, 740), 80)
+  engineer(edit game, :dump, vec2(1100, 510), vec2(1650, 540), 45)
+  engineer(edit game, :dump, vec2(1650, 540), vec2(2200, 580), 45)
+  engineer(edit game, :dump, vec2(2200, 580), vec2(2800, 610), 45)
+  engineer(edit game, :dump, vec2(1400, 990), vec2(2200, 890), 45)
+  engineer(edit game, :dump, vec2(2200, 890), vec2(2850, 865), 45)
   expect game.run_tide().finishers == 6
 }
