@@ -1,6 +1,9 @@
 // Whole tides, played through the session and read back as the page would give them.
 import vectors { vec2 }
 import ../player { Player }
+import ../rules/earthworks
+
+// ## The rides panel
 
 fn Player.endings(self) -> List<Str> { @readout().rides.map(ride => ride.ending?.title else "") }
 
@@ -33,6 +36,36 @@ test "a surfer who never gets up has no ending until the tide is logged" {
 
   expect player.readout().rides.map(ride => ride.meters) == List.filled(6, 0)
   expect player.endings() == List.filled(6, "No ride")
+}
+
+// ## The heading and the logbook
+
+test "a tide that nobody rode says so, and isn't the record" {
+  set_time_limit(5m)
+  var player = Player()
+  player.dam(700, 350, 1200)
+  player.run_tide()
+  shown = player.readout()
+  expect shown.status
+    == "Nobody got a ride. A bore needs a wide mouth, and then a shallow, narrowing river."
+  expect shown.logbook.map(line => (line.total, line.longest, line.surfer, line.is_record))
+    == [(0, 0, "Nobody", false)]
+}
+
+test "the heading says when everyone has ridden the whole river, or how many have" {
+  set_time_limit(5m)
+  (is_creek_banked, total, heading) = each(
+    (true, 13_878, "Everyone rode the whole river! Try another."),
+    (false, 13_275, "5 of 6 rode the whole river. Can you get them all there?"),
+  )
+  var game = Game(:sabrina)
+  earthworks.bank_off_pool(edit game)
+  if is_creek_banked { earthworks.bank_off_creek(edit game) }
+
+  var player = Player { session: session.resume(game) }
+  player.run_tide()
+  expect player.readout().status == heading
+  expect player.readout().logbook.map(line => line.total) == [total]
 }
 
 test "the heading says when Restore has no mud to fill with, until the next change or tide" {
