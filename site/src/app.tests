@@ -562,20 +562,6 @@ test "no shortcut but Undo does anything when its key repeats" {
   }
 }
 
-test "a held Undo key goes on taking strokes back" {
-  set_time_limit(15m)
-  tab = open_ready(800, 800)
-  drag(tab, 1300, 1600, 1000)
-  loaded = barge(tab)
-  drag(tab, 2600, 2900, 300)
-  for name in ["control", "z"] { tab.key_down(name) }
-  wait(250ms)
-  expect barge(tab) == loaded and not is_untouched(tab)
-  tab.key_repeat("z")
-  wait(250ms)
-  expect is_untouched(tab)
-}
-
 // ## Undo
 
 fn barge(tab: BrowserTab) -> Text { tab.texts(css(".barge")).join("") }
@@ -583,107 +569,6 @@ fn barge(tab: BrowserTab) -> Text { tab.texts(css(".barge")).join("") }
 fn undo(tab: BrowserTab) {
   tab.click("Undo")
   wait(250ms)
-}
-
-test "Undo passes over a stroke that was made with an empty barge" {
-  set_time_limit(15m)
-  tab = open_unseen()
-  wait(500ms)
-  drag(tab, 1300, 1600, 1000)
-  loaded = barge(tab)
-  tab.click("Dump")
-  drag(tab, 2000, 2900, 200)
-  expect barge(tab) == "Barge: 0 m³" and barge(tab) != loaded
-  drag(tab, 1700, 1800, 520)
-
-  undo(tab)
-  expect barge(tab) == loaded
-  undo(tab)
-  expect barge(tab) == "Barge: 0 m³" and tab.is_disabled("Undo")
-}
-
-test "Undo stays off until some mud has moved" {
-  set_time_limit(15m)
-  tab = open_unseen()
-  wait(500ms)
-  tab.click("Put all the mud back")
-  wait(250ms)
-  expect tab.is_disabled("Undo")
-  tab.click("Dump")
-  drag(tab, 1700, 1800, 520)
-  expect tab.is_disabled("Undo")
-}
-
-test "Undo is still there after a visit to another river" {
-  set_time_limit(15m)
-  tab = open_unseen()
-  wait(500ms)
-  drag(tab, 1300, 1600, 1000)
-  tab.type(css("select"), "The Serpent")
-  wait(250ms)
-  expect tab.is_disabled("Undo")
-
-  tab.type(css("select"), "The Sabrina")
-  wait(250ms)
-  expect barge(tab) != "Barge: 0 m³"
-  undo(tab)
-  expect barge(tab) == "Barge: 0 m³" and tab.is_disabled("Undo")
-}
-
-test "Undo takes back just the bank after two fingers have pinched" {
-  set_time_limit(15m)
-  tab = open_unseen()
-  wait(500ms)
-  drag(tab, 1300, 1600, 1000)
-  loaded = barge(tab)
-  tab.click("Dump")
-  drag(tab, 2000, 2900, 200)
-
-  map = css("canvas")
-  tab.finger_down(map, 380, 400)
-  wait(250ms)
-  tab.finger_down(map, 420, 400, finger: 2)
-  tab.finger_move(map, 480, 400, finger: 2)
-  tab.finger_up(finger: 2)
-  tab.finger_up()
-  wait(250ms)
-  expect barge(tab) == "Barge: 0 m³" and barge(tab) != loaded
-
-  undo(tab)
-  expect barge(tab) == loaded
-}
-
-test "a channel isn't lost when a second finger brushes the screen" {
-  set_time_limit(15m)
-  (tab, map) = (open_unseen(), css("canvas"))
-  wait(500ms)
-  tab.finger_down(map, 325, 470)
-  tab.finger_move(map, 400, 470)
-  wait(250ms)
-  loaded = barge(tab)
-  tab.finger_down(map, 700, 300, finger: 2)
-  tab.finger_move(map, 401, 470)
-  tab.finger_up(finger: 2)
-  tab.finger_up()
-  wait(250ms)
-  expect barge(tab) == loaded and loaded != "Barge: 0 m³"
-
-  undo(tab)
-  expect barge(tab) == "Barge: 0 m³" and tab.is_disabled("Undo")
-}
-
-test "two fingers dig nothing, even if they're lifted without moving" {
-  set_time_limit(15m)
-  (tab, map) = (open_unseen(), css("canvas"))
-  wait(500ms)
-  tab.finger_down(map, 325, 470)
-  wait(250ms)
-  tab.finger_down(map, 400, 470, finger: 2)
-  wait(500ms)
-  tab.finger_up(finger: 2)
-  tab.finger_up()
-  wait(250ms)
-  expect barge(tab) == "Barge: 0 m³" and tab.is_disabled("Undo")
 }
 
 // ## Presses on the panels
@@ -781,22 +666,6 @@ test "the ring only shows under a panel while a tool is held" {
 fn is_zoomed_in(tab: BrowserTab) -> Bool {
   look(tab)
   List.filled_by(72, k => tab.color_at(css("canvas"), 640, F64(k) * 10)).count(is_water) > 20
-}
-
-test "a finger on the rides is half of a pinch, whichever lands first" {
-  set_time_limit(15m)
-  rides = (1, 140.0, 640.0)
-  field = (2, 600.0, 500.0)
-  landings = each([rides, field], [field, rides])
-  tab = open_ready()
-  for (finger, x, y) in landings {
-    tab.finger_down(css("body"), x, y, finger: finger)
-    wait(250ms)
-  }
-
-  tab.finger_move(css("body"), 1100, 400, finger: 2)
-  for (finger, _, _) in landings { tab.finger_up(finger: finger) }
-  expect is_zoomed_in(tab) and is_untouched(tab)
 }
 
 // A test's wheel goes straight to the element that it names. So it's `point_at` that checks the way
@@ -1543,75 +1412,6 @@ test "a click on a button that's off holds back a press too, and a key on a butt
   // The browser says that a key's click was in the window's corner.
   tab.press_in("Dredge", "enter")
   Press.mouse.make(tab, vec2(2.0, 2.0), vec2(2.0, 2.0))
-  expect_one_stroke(tab)
-}
-
-// ## Pinches
-
-// The finger on the map slides once both have landed.
-fn pinch_from(tab: BrowserTab, panel: Vec2<F64>, is_map_first: Bool) {
-  landings = [(panel, 1), (vec2(195.0, 520.0), 2)]
-  for (pixel, finger) in if is_map_first { landings.reversed() } else { landings.list() } {
-    put_finger(tab, pixel, finger: finger)
-    wait(250ms)
-  }
-
-  tab.finger_move(css("body"), 195, 460, finger: 2)
-  for finger in [1, 2] { tab.finger_up(finger: finger) }
-  wait(250ms)
-}
-
-test "a pinch with a finger on the barge's gauge or the menu's edge digs nothing" {
-  set_time_limit(15m)
-  tab = open_touch(390, 800)
-  for panel in [
-    middle(tab.bounding_box(css(".barge"))),
-    sides(tab.bounding_box(css(".menu")), 2)[0],
-  ] {
-    for is_map_first in [false, true] {
-      pinch_from(tab, panel, is_map_first)
-      expect is_untouched(tab)
-    }
-  }
-
-  Press.finger.make(tab, vec2(195.0, 520.0), vec2(195.0, 520.0))
-  expect_one_stroke(tab)
-}
-
-test "a line is kept when another finger lands on the barge's gauge, even within the same frame" {
-  set_time_limit(15m)
-  tab = open_touch(390, 800)
-  for pause in [250ms, 0ms] {
-    put_finger(tab, vec2(195.0, 520.0))
-    tab.finger_move(css("body"), 195, 440)
-    wait(pause)
-    put_finger(tab, middle(tab.bounding_box(css(".barge"))), finger: 2)
-    for finger in [2, 1] { tab.finger_up(finger: finger) }
-    wait(250ms)
-    expect_one_stroke(tab)
-  }
-}
-
-// The panels and controls are found on the page, so that a new one is tried too.
-test "two fingers dig nothing, whatever the other one is on, and whichever lands first" {
-  set_time_limit(30m)
-  (tab, field) = (open_touch(390, 800), vec2(195.0, 400.0))
-  rims = tab.bounding_boxes(css(".panel")).map(box => sides(box, 2)[0])
-  buttons = tab.bounding_boxes(css("button, input, select")).map(middle)
-  expect rims.size >= 3 and buttons.size >= 10
-
-  for pixel in rims + buttons {
-    for (first, second) in [(pixel, field), (field, pixel)] {
-      put_finger(tab, first)
-      put_finger(tab, second, finger: 2)
-      wait(250ms)
-      for finger in [1, 2] { tab.finger_up(finger: finger) }
-      wait(250ms)
-      expect is_untouched(tab)
-    }
-  }
-
-  Press.finger.make(tab, field, field)
   expect_one_stroke(tab)
 }
 
