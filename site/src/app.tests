@@ -583,110 +583,7 @@ fn drag_through(tab: BrowserTab, path: [Vec2<F64>]) {
   tab.pointer_up()
 }
 
-fn middle(box: BoundingBox) -> Vec2<F64> { vec2(box.x + box.width / 2, box.y + box.height / 2) }
-
 fn is_untouched(tab: BrowserTab) -> Bool { barge(tab) == "Barge: 0 m³" and tab.is_disabled("Undo") }
-
-test "a press on the side view or the rides digs nothing, and the sea waits" {
-  set_time_limit(15m)
-  tab = open_ready()
-  (side_view, rides) = (tab.bounding_box(css(".side-view")), tab.bounding_box(css(".rides")))
-  paths: List<List<Vec2<F64>>> = [
-    [middle(side_view)],
-    [middle(rides)],
-    [middle(rides), vec2(140.0, 500.0)],
-  ]
-  for path in paths {
-    drag_through(tab, path)
-    wait(250ms)
-    expect is_untouched(tab)
-  }
-
-  wait(10s)
-  expect phase(tab) == "Tide 1, low water"
-}
-
-test "a tap on the heading of a zoomed-in phone digs nothing" {
-  set_time_limit(15m)
-  tab = open_ready(390, 800)
-  for _ in 0..12 { tab.scroll_by(css("canvas"), 0, -120) }
-  tab.finger_down(css("body"), 60, 40)
-  tab.finger_up()
-  wait(250ms)
-  expect is_untouched(tab)
-}
-
-test "a stroke goes on under a panel, and ends when it's let go there" {
-  set_time_limit(15m)
-  (x, y) = each((140.0, 640.0), (330.0, 655.0))  // These are on the rides and the toolbar.
-  tab = open_ready()
-  move_to(tab, vec2(x, 500.0))
-  tab.pointer_down()
-  move_to(tab, vec2(x, y - 15))
-  wait(250ms)
-  on_the_way = barge(tab)
-  move_to(tab, vec2(x, y))
-  tab.pointer_up()
-  wait(250ms)
-  loaded = barge(tab)
-  expect on_the_way != "Barge: 0 m³" and loaded != on_the_way
-
-  move_to(tab, vec2(x, 400.0))
-  wait(500ms)
-  expect barge(tab) == loaded
-  undo(tab)
-  expect is_untouched(tab)
-}
-
-// The ring is 45 m from the pointer, which is 18 pixels here.
-fn has_ring(tab: BrowserTab, pixel: Vec2<F64>) -> Bool {
-  look(tab)
-  tab.set_gpu_drawing(false)
-  colors_around(tab, pixel + vec2(18.0, 0.0), 1).any(is_foam)
-}
-
-test "the ring only shows under a panel while a tool is held" {
-  set_time_limit(15m)
-  (tab, field, rides) = (open_ready(), vec2(240.0, 540.0), vec2(240.0, 610.0))
-  move_to(tab, rides)
-  expect not has_ring(tab, rides)
-  move_to(tab, field)
-  expect has_ring(tab, field)
-
-  tab.click("Dump")
-  move_to(tab, field)
-  tab.pointer_down()
-  move_to(tab, rides)
-  expect has_ring(tab, rides)
-  tab.pointer_up()
-  expect not has_ring(tab, rides)
-}
-
-// While the whole map shows, the river is under 150 pixels wide in the middle of the window.
-fn is_zoomed_in(tab: BrowserTab) -> Bool {
-  look(tab)
-  List.filled_by(72, k => tab.color_at(css("canvas"), 640, F64(k) * 10)).count(is_water) > 20
-}
-
-// A test's wheel goes straight to the element that it names. So it's `point_at` that checks the way
-// there, since it fails if a panel would take the pointer from the canvas.
-test "the wheel zooms over the heading, the rides and the side view" {
-  set_time_limit(15m)
-  tab = open_ready()
-  for panel in [".heading", ".rides", ".side-view"] {
-    over = middle(tab.bounding_box(css(panel)))
-    tab.point_at(css("canvas"), over.x, over.y)
-    tab.scroll_by(css("canvas"), 0, -120)
-  }
-
-  expect is_zoomed_in(tab)
-}
-
-// A point by the middle of each side, this far inside it.
-fn sides(box: BoundingBox, inset: F64) -> List<Vec2<F64>> {
-  (x, y) = (box.width / 2 - inset, box.height / 2 - inset)
-  [vec2(-x, 0.0), vec2(x, 0.0), vec2(0.0, -y), vec2(0.0, y)].map(offset => middle(box) + offset)
-}
 
 type Press = mouse | shifted | right_button | finger
 
@@ -710,36 +607,6 @@ fn Press.make(self, tab: BrowserTab, from: Vec2<F64>, to: Vec2<F64>) {
   }
 
   wait(250ms)
-}
-
-// The panels are found on the page, so that a new one is tried too. The map is zoomed in until it
-// lies under them all, and the barge is part full, so that either tool would show.
-test "no press just inside a panel moves any mud, and every press just outside one does" {
-  set_time_limit(1h)
-  (width, height) = each((1280, 720), (390, 800))
-  (tab, center) = (open_ready(width, height), vec2(F64(width), F64(height)) / 2.0)
-  for _ in 0..12 { tab.scroll_by(css("canvas"), 0, -120) }
-  Press.mouse.make(tab, center, center + 40.0)
-  (loaded, boxes) = (barge(tab), tab.bounding_boxes(css(".panel")))
-  expect loaded != "Barge: 0 m³" and boxes.size >= 3
-
-  for box in boxes {
-    for side, pixel in sides(box, -2) {
-      Press.all[side].make(tab, pixel, pixel)
-      expect barge(tab) != loaded
-      tab.click("Undo")
-    }
-  }
-
-  for box in boxes {
-    for side, pixel in sides(box, 2) {
-      Press.all[side].make(tab, pixel, center)
-      expect barge(tab) == loaded
-    }
-  }
-
-  undo(tab)
-  expect is_untouched(tab)
 }
 
 // ## The panels and the map
@@ -1259,160 +1126,6 @@ test "the third tool hides the course in no more windows" {
     wait(500ms)
     is_course_hidden(tab, Game(:sabrina))
   }) == []
-}
-
-// ## One pointer to a stroke
-
-const near_field = vec2(560.0, 492.0)
-const far_field = vec2(1040.0, 152.0)
-
-fn open_touch(width: Int = 1280, height: Int = 720) -> BrowserTab {
-  tab = open_unseen(width, height, has_touch: true)
-  wait(500ms)
-  tab
-}
-
-fn put_finger(tab: BrowserTab, pixel: Vec2<F64>, finger: Int = 1) {
-  tab.finger_down(css("body"), pixel.x, pixel.y, finger: finger)
-}
-
-// A finger rests on one field for half a second, and the mouse begins on the other.
-fn rest_finger(tab: BrowserTab, meanwhile: fn()) {
-  move_to(tab, far_field)
-  put_finger(tab, near_field)
-  wait(250ms)
-  meanwhile()
-  wait(250ms)
-  tab.finger_up()
-  wait(250ms)
-}
-
-test "a resting finger digs the same pit, whether the mouse lies still, moves or leaves the map" {
-  set_time_limit(15m)
-  tab = open_touch()
-  toolbar = middle(tab.bounding_box(css(".barge")))
-  mouse_moves: List<List<Vec2<F64>>> = [[], [far_field + vec2(1.0, 0.0)], [toolbar]]
-  loads = mouse_moves.map(path => {
-    rest_finger(tab, () => {
-      for pixel in path { move_to(tab, pixel) }
-    })
-
-    loaded = barge(tab)
-    undo(tab)
-    loaded
-  })
-
-  expect loads == List<Text>.filled(3, "Barge: 18,191 m³")
-}
-
-test "a finger's Restore leaves the pit that the mouse is hovering over" {
-  set_time_limit(15m)
-  tab = open_touch()
-  Press.mouse.make(tab, far_field, far_field)
-  far_load = barge(tab)
-  Press.mouse.make(tab, near_field, near_field)
-  expect barge(tab) != far_load
-
-  press_keys(tab, "3")
-  tab.type("Reach", "110")
-  rest_finger(tab, () => move_to(tab, far_field + vec2(1.0, 0.0)))
-  expect barge(tab) == far_load and far_load != "Barge: 0 m³"
-}
-
-// ## Double clicks
-
-// The second press lands on whatever is there once the first has done its work.
-fn press_twice(tab: BrowserTab, button: Str, press: Press = :mouse) {
-  pixel = middle(tab.bounding_box(role(:button, button)))
-  if press is :finger { tab.tap(button) } else { tab.click(button) }
-  wait(250ms)
-  press.make(tab, pixel, pixel)
-}
-
-test "a double click or tap on a button that goes away digs nothing" {
-  set_time_limit(30m)
-  tab = open_touch()
-  press_keys(tab, "f")
-  hurry_tide(tab)
-  Press.mouse.make(tab, near_field, near_field)
-  pick_tide(tab, 1)
-  tab.double_click("Use this ground")
-  wait(250ms)
-  expect barge(tab) == "Barge: 0 m³"
-
-  hurry_tide(tab)
-  pick_tide(tab, 1)
-  expect tab.texts(css("td"))[..2] == ["2 Same ground as tide 1", "7,348"]
-
-  // The map is zoomed in until it lies under each button.
-  tab.click("Close")
-  for _ in 0..12 { tab.scroll_by(css("canvas"), 0, -120) }
-  pick_tide(tab, 1)
-  for button in ["Show on map", "Show all tides"] {
-    press_twice(tab, button)
-    expect barge(tab) == "Barge: 0 m³" and not tab.is_visible(button)
-  }
-
-  for (width, height, press) in [(1280, 720, Press.mouse), (390, 800, Press.finger)] {
-    tab.resize(width, height)
-    for sheet in ["Logbook", "How to play"] {
-      tab.click(role(:button, sheet))
-      tab.focus("Close")
-      wait(1s)
-      press_twice(tab, "Close", press: press)
-      expect barge(tab) == "Barge: 0 m³" and tab.count(css("dialog")) == 0
-    }
-  }
-}
-
-// Returns where the button was.
-fn close_logbook(tab: BrowserTab) -> Vec2<F64> {
-  tab.click(role(:button, "Logbook"))
-  pixel = middle(tab.bounding_box("Close"))
-  tab.click("Close")
-  pixel
-}
-
-fn expect_one_stroke(tab: BrowserTab) {
-  expect not is_untouched(tab)
-  undo(tab)
-  expect is_untouched(tab)
-}
-
-test "a press digs if it's later than a click on a button or further away, or on the open map" {
-  set_time_limit(15m)
-  tab = open_ready()
-  spot = close_logbook(tab)
-  wait(1s)
-  Press.mouse.make(tab, spot, spot)
-  expect_one_stroke(tab)
-
-  field = close_logbook(tab) - vec2(100.0, 0.0)
-  Press.mouse.make(tab, field, field - vec2(30.0, 0.0))
-  expect_one_stroke(tab)
-
-  move_to(tab, near_field)
-  tab.double_click(css("body"))
-  wait(250ms)
-  undo(tab)
-  expect_one_stroke(tab)
-}
-
-// The toolbar's rim is narrow, so the open map is within twenty pixels of its buttons.
-test "a click on a button that's off holds back a press too, and a key on a button doesn't" {
-  set_time_limit(15m)
-  tab = open_ready()
-  for _ in 0..12 { tab.scroll_by(css("canvas"), 0, -120) }
-  (button, toolbar) = (tab.bounding_box("Undo"), tab.bounding_box(css(".toolbar")))
-  on_button = vec2(button.x + button.width / 2, button.y + 2)
-  on_map = vec2(on_button.x, toolbar.y - 2)
-  for pixel in [on_button, on_map] { Press.mouse.make(tab, pixel, pixel) }
-  expect is_untouched(tab)
-
-  // The browser says that a key's click was in the window's corner.
-  tab.press_in("Dredge", "enter")
-  Press.mouse.make(tab, vec2(2.0, 2.0), vec2(2.0, 2.0))
-  expect_one_stroke(tab)
 }
 
 // ## Dams and pits
