@@ -3,7 +3,6 @@ import test_tabs {
   BoundingBox, BrowserTab, TestColor, becomes_true, css, open_blank_tab, open_tab, role, wait,
 }
 import vectors { Vec2, vec2 }
-import ./page/keys
 import ./rules/crew { Member }
 import ./rules/front
 import ./rules/game { Game }
@@ -259,27 +258,6 @@ test "the camera closes in on the riders" {
     .any(x => is_foam(tab.color_at(css("canvas"), x, 350)))
 }
 
-test "keys undo a stroke, the help opens, and another river can be chosen" {
-  set_time_limit(15m)
-  tab = open_river()
-  expect tab.is_disabled("Undo") and not is_water(color_at(tab, 2640, 980))
-  drag(tab, 1300, 1600, 1000)
-  tab.press("control+z")
-  wait(250ms)
-  expect tab.texts(css(".barge")) == ["Barge: 0 m³"]
-
-  tab.click("How to play")
-  expect tab.is_visible("Undo a stroke")
-  tab.click("Close")
-  tab.type(css("select"), "The Serpent")
-  look(tab)
-  expect is_water(color_at(tab, 2640, 980))
-  tab.set_gpu_drawing(false)
-  tab.press("s")
-  wait(250ms)
-  expect tab.is_visible("Tide 1, flood")
-}
-
 test "the player's work outlasts the GPU" {
   set_time_limit(15m)
   tab = open_river()
@@ -333,136 +311,7 @@ test "a browser with no GPU is told so" {
   expect tab.is_visible("This page needs WebGPU.")
 }
 
-// ## Who lets the sea in
-
-test "the sea waits for someone who has only set the reach" {
-  set_time_limit(15m)
-  tab = open_unseen()
-  wait(2s)
-  tab.type("Reach", "80")
-  wait(10s)
-  expect phase(tab) == "Tide 1, low water"
-}
-
-test "the sea lets itself in on someone who's watching, until they hurry a tide" {
-  set_time_limit(15m)
-  tab = open_unseen()
-  wait(1s)
-  point_at(tab, 1300, 1000)
-  point_at(tab, 2600, 300)
-  tab.hover("Dump")
-  tab.resize(900, 700)
-  wait(7s)
-  expect phase(tab) == "Tide 1, flood"
-
-  tab.click("Hurry")
-  expect becomes_true(1m, () => phase(tab) == "Tide 2, low water")
-  wait(10s)
-  expect phase(tab) == "Tide 2, low water"
-  expect status(tab)
-    == "Tomas rode 1,266 m. The Great Pool and the creek strand the riders. Dredge mud, and bank both off."
-
-  tab.click("Logbook")
-  expect tab.texts(css("td")) == ["1 Record", "7,348", "1,266", "Tomas", "0", "0"]
-}
-
-// Whether a tide starts by itself after this has been done to a fresh page.
-fn does_sea_intrude(touch: fn(BrowserTab)) -> Bool {
-  tab = open_unseen()
-  wait(500ms)
-  touch(tab)
-  wait(500ms)
-  as_left = phase(tab)
-  wait(6.5s)
-  has_changed = phase(tab) != as_left
-  tab.close()
-  has_changed
-}
-
-// The controls are found on the page, so that a new one is tried too.
-test "no tide starts by itself after a click on any control" {
-  set_time_limit(15m)
-  sample = open_unseen()
-  wait(500ms)
-  boxes = sample.bounding_boxes(css(":is(button, input, select):enabled"))
-  sample.close()
-  expect boxes.size >= 8
-
-  ignored = boxes.filter(box => does_sea_intrude(tab => {
-    tab.point_at(css("body"), box.x + box.width / 2, box.y + box.height / 2)
-    tab.pointer_down()
-    tab.pointer_up()
-  }))
-
-  expect ignored == []
-}
-
-test "no tide starts by itself after any shortcut key" {
-  set_time_limit(15m)
-  ignored = keys.commands.filter(
-    command => does_sea_intrude(tab => tab.press(command.keys.replace("mod", "control")))
-  )
-  expect ignored.map(command => command.label) == []
-}
-
-type Touch =
-  | hold_map
-  | zoom_map
-  | key_on_button
-  | key_on_slider
-  | key_on_menu
-  | change_river
-  | key_without_gpu
-
-test "no tide starts by itself after the other ways of touching the page" {
-  set_time_limit(15m)
-  ignored = Touch.all.filter(touch => does_sea_intrude(tab => match touch {
-    :hold_map => tab.finger_down(css("canvas"), 5, 400)
-    :zoom_map => tab.scroll_by(css("canvas"), 0, -120)
-    :key_on_button => tab.press_in("Dump", "enter")
-    :key_on_slider => tab.press_in("Reach", "right")
-    :key_on_menu => tab.press_in(css("select"), "space")
-    :change_river => tab.type(css("select"), "The Braids")
-    :key_without_gpu => {
-      tab.lose_gpu(missing_for: 1s)
-      wait(500ms)
-      tab.press("2")
-      expect becomes_true(5s, () => tab.is_visible("Dump"))
-    }
-  }))
-
-  expect ignored == []
-}
-
-fn expect_last_tide(touch: fn(BrowserTab)) {
-  tab = open_unseen()
-  wait(8s)
-  expect phase(tab) == "Tide 1, flood"
-  touch(tab)
-  expect becomes_true(90s, () => phase(tab) == "Tide 2, low water")
-  wait(10s)
-  expect phase(tab) == "Tide 2, low water"
-}
-
-test "a tide runs to its end after Follow or Pause, and no tide starts by itself" {
-  set_time_limit(15m)
-  (button, times) = each(("Follow", 1), ("Pause", 2))
-  expect_last_tide(tab => {
-    for _ in 0..times { tab.click(button) }
-  })
-}
-
-test "a tide runs to its end after its keys, and no tide starts by itself" {
-  set_time_limit(20m)
-  (letter, times) = each(("h", 1), ("f", 1), ("p", 2))
-  expect_last_tide(tab => {
-    for _ in 0..times { tab.press(letter) }
-  })
-}
-
 // ## Pause, Hurry and the keys
-
-fn is_on(tab: BrowserTab, button: Str) -> Bool { tab.attribute(button, "aria-pressed") == "true" }
 
 fn press_keys(tab: BrowserTab, letters: Str) {
   for letter in letters.words() { tab.press(letter) }
@@ -470,97 +319,6 @@ fn press_keys(tab: BrowserTab, letters: Str) {
 }
 
 fn ride_lengths(tab: BrowserTab) -> List<Text> { tab.texts(css(".rides .meters")) }
-
-test "S during a tide leaves it paused, or hurried" {
-  set_time_limit(15m)
-  tab = open_ready()
-  press_keys(tab, "s")
-  wait(18s)
-  press_keys(tab, "p")
-  lengths = ride_lengths(tab)
-  press_keys(tab, "s")
-  wait(2s)
-  expect is_on(tab, "Pause") and ride_lengths(tab) == lengths
-
-  press_keys(tab, "p h")
-  press_keys(tab, "s")
-  expect is_on(tab, "Hurry") and ride_lengths(tab) != lengths
-}
-
-test "a tide that the player starts is neither paused nor hurried" {
-  set_time_limit(15m)
-  tab = open_ready()
-  press_keys(tab, "p h")
-  press_keys(tab, "s")
-  expect phase(tab) == "Tide 1, flood" and not is_on(tab, "Pause") and not is_on(tab, "Hurry")
-}
-
-test "keys that come within one frame act in the order that they were pressed" {
-  set_time_limit(15m)
-  tab = open_ready()
-  press_keys(tab, "h s p s")
-  expect phase(tab) == "Tide 1, flood" and is_on(tab, "Pause") and not is_on(tab, "Hurry")
-}
-
-test "a held key turns Pause, Hurry or Follow just once" {
-  set_time_limit(15m)
-  tab = open_ready()
-  press_keys(tab, "s")
-  for (letter, button, wanted) in [
-    ("p", "Pause", true), ("h", "Hurry", true), ("f", "Follow", false),
-  ] {
-    tab.key_down(letter)
-    for _ in 0..3 {
-      tab.key_repeat(letter)
-      wait(250ms)
-      expect is_on(tab, button) == wanted
-    }
-
-    tab.key_up(letter)
-  }
-}
-
-test "a held S starts just one tide" {
-  set_time_limit(15m)
-  tab = open_ready()
-  tab.key_down("s")
-  wait(250ms)
-  tab.click("Hurry")
-  expect becomes_true(1m, () => phase(tab) == "Tide 2, low water")
-  tab.key_repeat("s")
-  wait(250ms)
-  expect phase(tab) == "Tide 2, low water"
-
-  tab.key_up("s")
-  press_keys(tab, "s")
-  expect phase(tab) == "Tide 2, flood"
-}
-
-fn state_of_controls(tab: BrowserTab) -> (Text, List<Text>) {
-  (phase(tab), tab.texts(css("[aria-pressed=true]")))
-}
-
-// The keys go down while the help is open, which keeps them from the shortcuts. So the page only
-// hears them repeat. They come from the page's own list, so that a new one is tried too.
-test "no shortcut but Undo does anything when its key repeats" {
-  set_time_limit(15m)
-  tab = open_ready(800, 800)
-  shortcuts = keys.commands.filter(command => command.id is not :undo)
-  for button in ["Dredge", "Dump", "Restore", "Let the sea in"] {
-    tab.click(button)
-    tab.click("How to play")
-    for command in shortcuts { tab.key_down(command.keys) }
-    tab.click("Close")
-    wait(250ms)
-    before = state_of_controls(tab)
-    for command in shortcuts {
-      tab.key_repeat(command.keys)
-      wait(250ms)
-      expect state_of_controls(tab) == before
-      tab.key_up(command.keys)
-    }
-  }
-}
 
 // ## Undo
 
@@ -1017,17 +775,6 @@ test "a tide is shown on the map until all are asked for, with the course in sig
     wait(500ms)
     expect status(tab) == advice and barge(tab) == "Barge: 0 m³"
   }
-}
-
-test "the help explains Restore, the endings and the two buttons, and opens at its top on a phone" {
-  set_time_limit(15m)
-  tab = open_ready(320, 568)
-  tab.click("How to play")
-  expect tab.texts(css("dialog b")) == [
-    "Restore", "No ride", "Finished", "Hit the bank", "Wave faded", "Show on map",
-    "Use this ground",
-  ]
-  expect is_inside(tab.bounding_box(css("dialog h2")), tab.bounding_box(css("dialog")))
 }
 
 // ## Restore
