@@ -42,8 +42,8 @@ canvas { position: fixed; inset: 0; width: 100%; height: 100%; touch-action: non
   justify-content: center;
   pointer-events: auto;
 }
-/* Each name is under its icon, and the group's rim lies in the gaps around it. A toolbar that was
-   any wider or taller would cover the lineup in more short windows. */
+/* Each name is under its icon, and the group's rim lies in the gaps around it. That keeps the
+   toolbar small enough to leave the lineup in sight in a short window, such as 568 by 320. */
 .tools { display: grid; grid-template-columns: repeat(3, 1fr); width: 10.75rem; margin-block: -3px; }
 .tools button { flex-direction: column; gap: 1px; height: 2rem; padding: 0; font-size: 0.75rem; line-height: 1; }
 .tools svg { width: 1rem; height: 1rem; }

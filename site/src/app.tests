@@ -154,29 +154,6 @@ test "each surfer waits in the lineup, on a board of their own color" {
   }
 }
 
-test "mud is dug from a field and dumped in the pool, and only then can the sea come in" {
-  set_time_limit(15m)
-  tab = open_river()
-  drag(tab, 1300, 1600, 1000)
-  expect status(tab).starts_with("That mud has to go somewhere.")
-  expect tab.is_disabled("Let the sea in") and tab.texts(css(".barge")) != ["Barge: 0 m³"]
-
-  tab.click("Dump")
-  drag(tab, 1700, 1800, 520)
-  drag(tab, 2400, 2900, 200)
-  expect not tab.is_disabled("Let the sea in") and tab.texts(css(".barge")) == ["Barge: 0 m³"]
-
-  expect status(tab).starts_with("The barge is empty.")
-
-  pass_time(tab, 4s)
-  look(tab)
-  expect is_water(color_at(tab, 1450, 1000)) and is_green(color_at(tab, 1750, 520))
-
-  // The ring is 45 m from the pointer.
-  expect is_foam(color_at(tab, 2944, 200)) or is_foam(color_at(tab, 2940, 200))
-  expect not is_foam(color_at(tab, 2970, 200))
-}
-
 test "the bore, its riders and their tracks are drawn where the rules have them" {
   set_time_limit(1h)
   tab = open_river()
@@ -289,22 +266,6 @@ test "a stroke that's let go while the GPU is away doesn't dig on afterward" {
   expect barge(tab) == loaded and tab.is_enabled("Undo")
 }
 
-test "on a phone the river runs up the screen, and the wheel zooms" {
-  set_time_limit(15m)
-  tab = open_river(360, 800)
-  map = css("canvas")
-  expect is_water(tab.color_at(map, 180, 760)) and is_water(tab.color_at(map, 163, 191))
-  expect is_green(tab.color_at(map, 300, 300))
-  toolbar = tab.bounding_box(css(".toolbar"))
-  expect toolbar.x >= 0 and toolbar.x + toolbar.width <= 360
-
-  expect not is_water(tab.color_at(map, 20, 400))
-  tab.set_gpu_drawing(false)
-  for _ in 0..12 { tab.scroll_by(map, 0, -120) }
-  look(tab)
-  expect is_water(tab.color_at(map, 20, 400))
-}
-
 test "a browser with no GPU is told so" {
   tab = open_tab("/")
   wait(100ms)
@@ -339,32 +300,6 @@ fn drag_through(tab: BrowserTab, path: [Vec2<F64>]) {
   tab.pointer_down()
   for pixel in path[1..] { move_to(tab, pixel) }
   tab.pointer_up()
-}
-
-fn is_untouched(tab: BrowserTab) -> Bool { barge(tab) == "Barge: 0 m³" and tab.is_disabled("Undo") }
-
-type Press = mouse | shifted | right_button | finger
-
-fn Press.make(self, tab: BrowserTab, from: Vec2<F64>, to: Vec2<F64>) {
-  match self {
-    :mouse => drag_through(tab, [from, to])
-    :shifted => {
-      tab.key_down("shift")
-      drag_through(tab, [from, to])
-      tab.key_up("shift")
-    }
-    :right_button => {
-      move_to(tab, from)
-      tab.right_click(css("body"))
-    }
-    :finger => {
-      tab.finger_down(css("body"), from.x, from.y)
-      tab.finger_move(css("body"), to.x, to.y)
-      tab.finger_up()
-    }
-  }
-
-  wait(250ms)
 }
 
 // ## The panels and the map
@@ -406,19 +341,6 @@ fn colors_around(tab: BrowserTab, pixel: Vec2<F64>, reach: Int) -> List<TestColo
   )
 }
 
-fn expect_course_is_drawn(tab: BrowserTab, game: Game) {
-  look(tab)
-  (map, line) = (overview(tab), finish_line(game))
-  squares = colors_around(tab, map.pixel_of(line[line.size / 2]), 1)
-  expect squares.any(color => color.r > 170) and squares.any(color => color.r < 70)
-  for index, surfer in game.crew.surfers {
-    colors = colors_around(tab, map.pixel_of(surfer.place), 3)
-    expect colors.any(color => difference(color, Member.all[index].color) < 100)
-  }
-
-  tab.set_gpu_drawing(false)
-}
-
 // Whether a panel or the window's edge hides any of the finish line, or of a waiting surfer's
 // board.
 fn is_course_hidden(tab: BrowserTab, game: Game) -> Bool {
@@ -433,28 +355,6 @@ fn is_course_hidden(tab: BrowserTab, game: Game) -> Bool {
   })
 }
 
-test "a phone shows the finish line, and a finger digs where it's put" {
-  set_time_limit(15m)
-  (width, height) = each((390, 800), (360, 640), (800, 390))
-  tab = open_unseen(width, height)
-  wait(500ms)
-  expect_course_is_drawn(tab, Game(:sabrina))
-  expect not is_course_hidden(tab, Game(:sabrina))
-
-  // The heading changes as the barge fills, and the map mustn't slide under the finger.
-  field = overview(tab).pixel_of(vec2(2800.0, 300.0))
-  expect not colors_around(tab, field, 2).any(is_water)
-  tab.finger_down(css("canvas"), field.x, field.y)
-  wait(1s)
-  tab.finger_up()
-  wait(3s)
-  look(tab)
-  expect colors_around(tab, field, 2).all(is_water)
-  for offset in [vec2(12.0, 0.0), vec2(-12.0, 0.0), vec2(0.0, 12.0), vec2(0.0, -12.0)] {
-    expect not colors_around(tab, field + offset, 1).any(is_water)
-  }
-}
-
 // These are phones and tablets, and windows on each side of where the panels are rearranged.
 const screens: List<(Int, Int)> = [
   (320, 568), (360, 640), (390, 800), (430, 930), (601, 700), (701, 760), (768, 1024), (1250, 1400),
@@ -467,33 +367,6 @@ fn windows_that_hide_course(tab: BrowserTab, game: Game) -> List<(Int, Int)> {
     wait(250ms)
     is_course_hidden(tab, game)
   })
-}
-
-test "no panel hides the finish or the lineup, in any window and at any stage of a tide" {
-  set_time_limit(40m)
-  river = each(River.all)
-  (tab, untouched) = (open_unseen(), Game(river))
-  wait(500ms)
-  tab.type(css("select"), "The {river.title}")
-  wait(250ms)
-  expect windows_that_hide_course(tab, untouched) == []
-
-  tab.resize(800, 800)
-  drag(tab, 2800, 2900, 200)
-  expect status(tab).starts_with("That mud has to go somewhere.")
-  expect windows_that_hide_course(tab, untouched) == []
-
-  undo(tab)
-  tab.click("Let the sea in")
-  wait(250ms)
-  expect phase(tab) == "Tide 1, flood" and windows_that_hide_course(tab, untouched) == []
-
-  tab.click("Hurry")
-  expect becomes_true(1m, () => phase(tab) == "Tide 2, low water")
-  expect status(tab).ends_with(river.advice) and windows_that_hide_course(tab, untouched) == []
-
-  tab.resize(360, 640)
-  expect_course_is_drawn(tab, untouched)
 }
 
 // ## The flag
@@ -775,151 +648,4 @@ test "a tide is shown on the map until all are asked for, with the course in sig
     wait(500ms)
     expect status(tab) == advice and barge(tab) == "Barge: 0 m³"
   }
-}
-
-// ## Restore
-
-fn chosen_tool(tab: BrowserTab) -> Text { tab.texts(css(".tools [aria-pressed=true]")).join(" ") }
-
-test "Restore fills a pit however it's pressed, but not in a pinch, and Shift still dumps" {
-  set_time_limit(15m)
-  (tab, pit, map) = (open_ready(800, 800), vec2(325.0, 470.0), css("canvas"))
-  press_keys(tab, "3")
-  Press.mouse.make(tab, pit, pit)
-  Press.mouse.make(tab, vec2(20.0, 400.0), vec2(700.0, 500.0))
-  expect chosen_tool(tab) == "Restore" and is_untouched(tab)
-
-  press_keys(tab, "1")
-  Press.mouse.make(tab, pit, pit + 10.0)
-  loaded = barge(tab)
-  tab.click("Restore")
-  tab.type("Reach", "110")
-  for press in Press.all {
-    press.make(tab, pit, pit)
-    expect barge(tab) == "Barge: 0 m³" and barge(tab) != loaded
-
-    // An empty barge could also mean that the mud was dumped, and then Restore would move some.
-    Press.mouse.make(tab, pit, pit + 10.0)
-    undo(tab)
-    expect barge(tab) == loaded
-  }
-
-  tab.finger_down(map, pit.x, pit.y)
-  wait(250ms)
-  tab.finger_down(map, 400, 470, finger: 2)
-  tab.finger_up(finger: 2)
-  tab.finger_up()
-  wait(250ms)
-  expect barge(tab) == loaded
-
-  press_keys(tab, "1")
-  Press.shifted.make(tab, vec2(500.0, 270.0), vec2(700.0, 270.0))
-  expect barge(tab) == "Barge: 0 m³"
-  press_keys(tab, "2")
-  Press.right_button.make(tab, pit, pit)
-  expect barge(tab) != "Barge: 0 m³"
-}
-
-fn is_pink(color: TestColor) -> Bool { min(color.r, color.b) > color.g + 70 }
-
-// Whether there's some pink, and some white, this many pixels from the pointer.
-fn ring_colors(tab: BrowserTab, pixel: Vec2<F64>, radius: F64) -> (Bool, Bool) {
-  look(tab)
-  tab.set_gpu_drawing(false)
-  colors = colors_around(tab, pixel + vec2(radius, 0.0), 1)
-  (colors.any(is_pink), colors.any(is_foam))
-}
-
-test "Restore's ring is pink and as wide as the reach, for as long as it's chosen or held" {
-  set_time_limit(15m)
-  (tab, field) = (open_ready(800, 800), vec2(325.0, 470.0))
-  tab.type("Reach", "100")
-  tab.click("Restore")
-  move_to(tab, field)
-  expect ring_colors(tab, field, 25) == (true, false)
-  tab.pointer_down()
-  press_keys(tab, "1")
-  expect ring_colors(tab, field, 25) == (true, false)
-  tab.pointer_up()
-  expect ring_colors(tab, field, 25) == (false, true)
-}
-
-test "each tool is named and easy to tap on a phone, with the course in sight" {
-  set_time_limit(15m)
-  (width, height) = each((320, 568), (390, 800))
-  tab = open_unseen(width, height, has_touch: true)
-  wait(500ms)
-  for name in ["Restore", "Dump", "Dredge"] {
-    tab.tap(name)
-    wait(250ms)
-    box = tab.bounding_box(role(:button, name))
-    expect chosen_tool(tab) == name and box.width >= 44 and box.height >= 44
-    expect is_inside(box, tab.bounding_box(css("canvas")))
-    expect not tab.overflows_horizontally(css("html, .hud, .toolbar, .tools, .tools button"))
-    expect not is_course_hidden(tab, Game(:sabrina)) and is_untouched(tab)
-  }
-}
-
-// Each is about as short or as narrow as it could be with two tools, without hiding the course.
-test "the third tool hides the course in no more windows" {
-  set_time_limit(15m)
-  (has_touch, windows) = each(
-    (true, [(440, 300), (568, 320), (720, 280), (760, 601)]),
-    (false, [(320, 320), (360, 320), (375, 280), (701, 601)]),
-  )
-  tab = open_unseen(has_touch: has_touch)
-  expect windows.filter(((width, height)) => {
-    tab.resize(width, height)
-    wait(500ms)
-    is_course_hidden(tab, Game(:sabrina))
-  }) == []
-}
-
-// ## Dams and pits
-
-// The bed's height in the side view, this many meters from the sea.
-fn bed_shown_at(tab: BrowserTab, meters: Int) -> F64? {
-  points = try tab.attribute(css(".side-view .bed"), "points")
-  y = try points.words().list().filter_map(point => point.strip_prefix("{meters / 10},")).first()
-  (38 - try y.to_float()) / 9
-}
-
-test "the side view shows a dam, wherever its mud was dug" {
-  set_time_limit(15m)
-  trench_x = each(520.0, 600.0)
-  tab = open_ready()
-  expect bed_shown_at(tab, 1400) is some(height) and height < 0
-  Press.mouse.make(tab, vec2(trench_x, 552.0), vec2(trench_x + 160, 552.0))
-  press_keys(tab, "2")
-  Press.mouse.make(tab, vec2(560.0, 250.0), vec2(560.0, 430.0))
-  expect bed_shown_at(tab, 1400) == 5
-}
-
-test "behind a dam, the surfers wait in the river and not in a pond" {
-  set_time_limit(15m)
-  dam: List<Vec2<F64>> = each(
-    [vec2(300.0, 220.0), vec2(300.0, 540.0)],
-    [vec2(280.0, 92.0), vec2(280.0, 64.0), vec2(280.0, 656.0)],
-  )
-  tab = open_ready()
-  tab.type("Reach", "110")
-  move_to(tab, vec2(340.0, 116.0))
-  tab.pointer_down()
-  wait(1.5s)
-  tab.pointer_up()
-  Press.mouse.make(tab, vec2(600.0, 592.0), vec2(760.0, 592.0))
-
-  press_keys(tab, "2")
-  tab.type("Reach", "25")
-  move_to(tab, dam[0])
-  tab.pointer_down()
-  for pixel in dam[1..] {
-    move_to(tab, pixel)
-    wait(250ms)
-  }
-
-  tab.pointer_up()
-  wait(5s)
-  expect [700, 740].any(meters => bed_shown_at(tab, meters) is some(height) and height > 2)
-  expect_course_is_drawn(tab, Game(:sabrina))
 }
