@@ -1,10 +1,11 @@
-// Where the lineup and the finish line should be in the window, and whether they're in sight.
+// Where the lineup, the rides and the finish line should be, and whether they're in sight.
 import test_tabs { BoundingBox, BrowserTab, css, wait }
 import vectors { Vec2, vec2 }
 import ../../rules/crew { Member }
 import ../../rules/game { Game }
 import ../../rules/grid { Place }
-import ../../rules/logbook
+import ../../rules/logbook { Entry }
+import ../../rules/rivers { River }
 import ../../scene/camera { Camera }
 import ./colors { colors_around, difference, look }
 
@@ -70,4 +71,12 @@ pub fn windows_that_hide_course(tab: BrowserTab, game: Game) -> List<(Int, Int)>
     wait(250ms)
     is_course_hidden(tab, game)
   })
+}
+
+// The rides that the page should give, worked out by the rules alone.
+pub fn first_tide(river: River) -> Entry {
+  var twin = Game(river)
+  twin.let_sea_in()
+  while twin.entries.is_empty() { twin.step() }
+  twin.entries[0]
 }
