@@ -3,8 +3,8 @@ import test_tabs { BrowserTab, css, role, wait }
 import vectors { Vec2, vec2 }
 import ./helpers/readings { barge, empty_barge, is_untouched, middle }
 import ./helpers/steps {
-  Press, click_pixel, drag_pixels, hurry_tide, open_page, pick_tide, point_at_pixel, press_keys,
-  undo, undo_only_change, zoom_in,
+  Press, click_by_keys, click_pixel, drag_pixels, hurry_tide, open_page, pick_tide, point_at_pixel,
+  press_keys, undo, undo_only_change, zoom_in,
 }
 
 with test_tabs
@@ -97,4 +97,19 @@ test "a click on a button that's off holds back a press too, and a key on a butt
   tab.press_in("Dredge", "enter")
   click_pixel(tab, vec2(2.0, 2.0))
   undo_only_change(tab)
+}
+
+// This is one of README.md's limits.
+test "a double click outside a dialog closes it, and then digs" {
+  set_time_limit(15m)
+  tab = open_page()
+  point_at_pixel(tab, vec2(700, 600))
+  click_by_keys(tab, "Logbook")
+  expect tab.count(css("dialog")) == 1
+  for load in [empty_barge, "Barge: 747 m³"] {
+    tab.pointer_down()
+    tab.pointer_up()
+    wait(250ms)
+    expect tab.count(css("dialog")) == 0 and barge(tab) == load
+  }
 }

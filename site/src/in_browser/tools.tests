@@ -2,10 +2,10 @@
 import test_tabs { BrowserTab, TestColor, wait }
 import vectors { Vec2, vec2 }
 import ./helpers/colors { color_at_meters, colors_around, is_foam, is_green, is_water, look }
-import ./helpers/readings { barge, chosen_tool, empty_barge, heading, is_untouched }
+import ./helpers/readings { barge, chosen_tool, empty_barge, heading, is_untouched, phase }
 import ./helpers/steps {
-  Press, click_pixel, drag_meters, drag_pixels, open_page, point_at_pixel, press_keys, put_finger,
-  undo,
+  Press, click_pixel, drag_meters, drag_pixels, hurry_tide, open_page, point_at_pixel, press_keys,
+  put_finger, undo,
 }
 
 with test_tabs
@@ -32,6 +32,39 @@ test "mud is dug from a field and dumped in the pool, and only then can the sea 
   expect is_foam(color_at_meters(tab, 2944, 200)) or is_foam(color_at_meters(tab, 2940, 200))
   expect not is_foam(color_at_meters(tab, 2970, 200))
 }
+
+test "a full barge holds up the tide until its mud is put back, and Undo fills it again" {
+  set_time_limit(15m)
+  tab = open_page()
+  empty = (empty_barge, "Dredge a funnel for the tide, or let the sea in and see what it does.")
+  full = ("Barge: 300,000 m³", "The barge is full. Dump some mud where you want a bank.")
+  expect (barge(tab), heading(tab)) == empty
+
+  tab.type("Reach", "110")
+  drag_pixels(tab, vec2(400, 552), vec2(1200, 552))
+  expect (barge(tab), heading(tab)) == full
+  press_keys(tab, "s")
+  expect phase(tab) == "Tide 1, low water"
+
+  tab.click("Put all the mud back")
+  wait(250ms)
+  expect (barge(tab), heading(tab)) == empty
+  undo(tab)
+  expect (barge(tab), heading(tab)) == full
+}
+
+test "after a tide, Dump has given way to Dredge, but Restore is still chosen" {
+  set_time_limit(15m)
+  tab = open_page()
+  for (key, before, after) in [("2", "Dump", "Dredge"), ("3", "Restore", "Restore")] {
+    press_keys(tab, key)
+    expect chosen_tool(tab) == before
+    hurry_tide(tab)
+    expect chosen_tool(tab) == after
+  }
+}
+
+// ## Restore
 
 test "Restore fills a pit however it's pressed, but not in a pinch, and Shift still dumps" {
   set_time_limit(15m)
